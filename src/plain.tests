@@ -1,0 +1,112 @@
+// A plain check of one label at a time, written from README.md, and files to try it on. It uses
+// nothing of the program's.
+import random
+
+pub data Outcome { report: List<u8> = [], good: Int = 0, mistyped: Int = 0, malformed: Int = 0 }
+
+// Each of the two is from 0 to 10.
+fn check_digits(serial: [u8]) -> (Int, Int) {
+  var first = 0, second = 0
+  for place in 1..=10 {
+    digit = Int(serial[place - 1]) - 48
+    first += place * digit
+    second += place * place * digit
+  }
+
+  (first % 11, second % 11)
+}
+
+fn verdict(line: [u8]) -> Text? {
+  for at, byte in line {
+    if at < 12 and not (48 <= byte <= 57) { return "malformed: stray character in column {at + 1}" }
+  }
+
+  if line.size < 12 { return "malformed: too short" }
+  if line.size > 12 { return "malformed: too long" }
+  if check_digits(line) == (Int(line[10]) - 48, Int(line[11]) - 48) { return none }
+  "mistyped: the check digits don't match"
+}
+
+fn quoted(line: [u8]) -> Text {
+  var text = ""
+  for byte in line.first_items(32) {
+    is_escaped = byte < 32 or byte > 126 or byte == 34 or byte == 92
+    text.add(if is_escaped { "\\x{Int(byte).hex(2)}" } else { "{Char(byte)}" })
+  }
+
+  if line.size > 32 { "\"{text}\"..." } else { "\"{text}\"" }
+}
+
+pub fn check(file: [u8]) -> Outcome {
+  var outcome = Outcome {}
+  parts = file.split('\n').list()
+  for at, part in parts {
+    is_last = at == parts.size - 1
+    if is_last and part.is_empty() { break }
+
+    line = if not is_last and part.last() == '\r' { part[..part.size - 1] } else { part }
+    if verdict(line) is some(words) {
+      outcome.report.extend("line {at + 1}: {quoted(line)} {words}\n")
+      if words.starts_with("mistyped") { outcome.mistyped += 1 } else { outcome.malformed += 1 }
+    } else {
+      outcome.good += 1
+    }
+  }
+
+  outcome
+}
+
+pub fn any_label(edit rng: random.Rng) -> List<u8> {
+  loop {
+    serial = rng.below(10_000_000_000).zero_pad(10)
+    (first, second) = check_digits(serial)
+    if first < 10 and second < 10 { return copy "{serial}{first}{second}".bytes }
+  }
+}
+
+pub table Ending | text: Str {
+  lf             | "\n"
+  crlf           | "\r\n"
+}
+
+// A run can fill two batches of the vector code and start a third.
+pub type RunSize = Int where 0 <= it <= 70
+pub type Column = Int where 0 <= it < 12
+pub type DigitValue = Int where 0 <= it <= 9
+
+pub type Stretch =
+  | labels(RunSize, Ending)
+  | digit_replaced(Column, DigitValue, Ending)
+  | byte_replaced(Column, u8, Ending)
+  | digits(RunSize, Ending)
+  | unended_label
+  | ending(Ending)
+  | lone_cr
+  | junk(List<u8>)
+
+pub fn file_of(stretches: [Stretch], seed: Int) -> List<u8> {
+  var rng = random.new(seed), file = List<u8>()
+  for stretch in stretches {
+    var line = any_label(edit rng)
+    match stretch {
+      :labels(count, ending) => for _ in 0..count {
+        file.extend(concat([any_label(edit rng), ending.text]))
+      }
+      :digit_replaced(column, digit, ending) => {
+        line[column] = u8(48 + digit)
+        file.extend(concat([line, ending.text]))
+      }
+      :byte_replaced(column, byte, ending) => {
+        line[column] = byte
+        file.extend(concat([line, ending.text]))
+      }
+      :digits(count, ending) => file.extend(concat([line.repeat(6)[..count], ending.text]))
+      :unended_label => file.extend(line)
+      :ending(ending) => file.extend(ending.text)
+      :lone_cr => file.push('\r')
+      :junk(bytes) => file.extend(bytes)
+    }
+  }
+
+  file
+}
