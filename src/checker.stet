@@ -13,6 +13,10 @@ pub data Counts { good: Size = 0, mistyped: Size = 0, malformed: Size = 0 }
 
 pub fn Counts.lines(self) -> Int { @good + @mistyped + @malformed }
 
+pub fn Counts.summary(self) -> Text {
+  "{@lines().with_noun("line", "lines")}: {@good} good, {@mistyped} mistyped, {@malformed} malformed"
+}
+
 pub type Checker {
   counts: Counts = Counts {},
   unfinished: List<u8> = [],  // The start of a line whose end hasn't arrived
