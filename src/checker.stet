@@ -1,5 +1,7 @@
 // Checks a stocktake file as it arrives, in pieces of any size, and writes a line of the report for
-// each failure.
+// each failure. Runs of good labels go through the vector code, and the line that ends a run is
+// checked by itself.
+import ./batch
 import ./label
 
 // The report shows this many bytes of a line.
@@ -28,6 +30,12 @@ pub fn Checker.new() -> Checker { Checker {} }
 pub fn Checker.add(edit self, piece: [u8], edit report: List<u8>) {
   var at: Size = 0
   while at < piece.size {
+    if @unfinished.is_empty() and stride_at(piece[at..]) is some(stride) {
+      count = batch.count_good(piece[at..], stride)
+      @counts.good += count
+      at += count * stride
+    }
+
     (line, after) = piece[at..].cut('\n')
     if after is none { return @keep(line) }
 
@@ -51,6 +59,15 @@ pub fn Checker.finish(take self, edit report: List<u8>) -> Counts {
 
 fn Checker.keep(edit self, more: [u8]) {
   @unfinished.extend(more.first_items(kept_size - @unfinished.size))
+}
+
+// Returns none unless a line ending starts where a label's would, so that no batch is wasted.
+fn stride_at(text: [u8]) -> batch.Stride? {
+  match try text.get(label.size) {
+    '\n' => label.size + 1
+    '\r' => label.size + 2
+    else => none
+  }
 }
 
 fn without_cr(line: [u8]) -> [u8] { line.strip_suffix("\r") else line }
