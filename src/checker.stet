@@ -16,7 +16,9 @@ pub data Counts { good: Size = 0, mistyped: Size = 0, malformed: Size = 0 }
 pub fn Counts.lines(self) -> Int { @good + @mistyped + @malformed }
 
 pub fn Counts.summary(self) -> Text {
-  "{@lines().with_noun("line", "lines")}: {@good} good, {@mistyped} mistyped, {@malformed} malformed"
+  lines = @lines().with_noun("line", "lines")
+  failures = "{@mistyped.with_commas()} mistyped, {@malformed.with_commas()} malformed"
+  "{lines}: {@good.with_commas()} good, {failures}"
 }
 
 pub type Checker {
