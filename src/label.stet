@@ -88,6 +88,21 @@ pub fn problem(line: [u8]) -> Problem? {
   if is_right { none } else { :wrong_check_digits }
 }
 
+// Fills in the check digits after a serial number. Returns false if either would be 10, since such
+// a serial number has no label.
+pub fn set_check_digits(edit digits: [u8]) -> Bool {
+  require digits.size == size, digits.all(character => character.is_digit())
+  claim result == is_label(digits)
+
+  first = check_digit(digits, first_weights)
+  second = check_digit(digits, second_weights)
+  if first > 9 or second > 9 { return false }
+
+  digits[serial_size] = u8('0' + first)
+  digits[serial_size + 1] = u8('0' + second)
+  true
+}
+
 // A line that differs from a label in one place, or in two, never passes.
 pub proof fn one_or_two_mistakes_are_caught(label: [u8], typed: [u8], i: Position, j: Position) {
   require problem(label) is none

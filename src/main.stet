@@ -3,15 +3,25 @@ import cli
 import io
 import system
 import ./checker { Checker, Counts }
+import ./sample
 
 // Finds the mistyped labels in a stocktake.
 type Command =
-  | check(Check)  // list the lines to read again, from FILE or standard input
+  | check(Check)    // list the lines to read again, from FILE or standard input
+  | sample(Sample)  // print COUNT made-up labels, with errors planted among them
 
 data Check { file: cli.FileOrDash? }
 
+data Sample {
+  count: Size,
+  errors: Size = 0,  // how many lines have an error
+  seed: Int = 1,     // the same seed gives the same file
+  key: Bool,         // list the planted errors instead of printing the labels
+} where errors <= count, "--errors is more than COUNT"
+
 Command is cli.Cli
 Check is cli.Cli { file as "FILE" }
+Sample is cli.Cli { count as "COUNT" }
 
 const exit_found_failures = 1
 const exit_unreadable = 2
@@ -55,6 +65,21 @@ fn check(options: Check) -> u8 {
   if counts.good == counts.lines() { 0 } else { exit_found_failures }
 }
 
+fn print_sample(options: Sample) -> u8 {
+  io.with_stdout(write => {
+    sample.each_line(options.count, options.errors, options.seed, line => {
+      if not options.key {
+        write(line.typed)
+        write("\n")
+      } else if line.key_entry() is some(entry) {
+        write(entry)
+      }
+    })
+  })
+
+  0
+}
+
 fn report_error(exit_code: u8, message: Str) -> u8 {
   io.report(exit_code, "stocktake: {system.unquoted_line(message)}")
 }
@@ -63,6 +88,7 @@ fn main() -> u8 {
   command = cli.read<Command>("stocktake") catch e { return cli.report(e) }
   match command {
     :check(options) => check(options)
+    :sample(options) => print_sample(options)
   } catch failure {
     match failure {
       Unreadable(unreadable) => report_error(exit_unreadable, "{unreadable.cause}")

@@ -79,3 +79,26 @@ test "a file that's emptied while it's read doesn't pass as clean"
   Fs.files["labels"] = copy "400638133334\n".repeat(10_000).bytes
   expect write_report("labels", _ => { Fs.files["labels"] = [] }) fails Unreadable { .. }
 }
+
+// Returns the start of each line of a report or a key, which has its number and what was typed.
+fn lines_named(text: Str) -> List<Text> { text.lines().map(line => "{line.cut_last('"').0}") }
+
+test "check finds just the lines in a sample's key" with scenarios {
+  with_tool(() => {
+    labels = run_command("sample 500 --errors 40 --seed 3").stdout
+    key = run_command("sample 500 --errors 40 --seed 3 --key").stdout
+    expect (labels.lines().size, key.lines().size) == (500, 40)
+    expect lines_named(run_command("check", input: labels).stdout) == lines_named(key)
+  })
+}
+
+test "sample refuses numbers that make no sense" with scenarios {
+  with_tool(() => {
+    expect run_command("sample 0") == CommandResult {}
+    expect run_command("sample 3 --errors 4").stderr.contains("--errors is more than COUNT")
+    for arguments in ["3 --errors 4", "3 --errors -1", "-1", "many", ""] {
+      result = run_command("sample {arguments}")
+      expect (result.exit_code, result.stdout) == (2, "")
+    }
+  })
+}
