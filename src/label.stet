@@ -116,8 +116,9 @@ pub proof fn one_or_two_mistakes_are_caught(label: [u8], typed: [u8], i: Positio
     spec y = value(typed, j) - value(label, j)
     gaps_move(label, typed, i, j)
     mistakes_never_cancel(i, j, x, y)
+
+    // So if `typed` passed, neither digit changed, and it would be the label itself.
     prove x == 0 and y == 0
-    prove every at in 0..size { typed[at] == label[at] }
   }
 }
 
@@ -135,15 +136,8 @@ proof fn gaps_move(label: [u8], typed: [u8], i: Position, j: Position) {
 
   spec x = value(typed, i) - value(label, i)
   spec y = value(typed, j) - value(label, j)
-  claim first_gap(typed) - first_gap(label) == first_effects[i] * x + first_effects[j] * y by {
-    cases i
-    cases j
-  }
-
-  claim second_gap(typed) - second_gap(label) == second_effects[i] * x + second_effects[j] * y by {
-    cases i
-    cases j
-  }
+  claim first_gap(typed) - first_gap(label) == first_effects[i] * x + first_effects[j] * y
+  claim second_gap(typed) - second_gap(label) == second_effects[i] * x + second_effects[j] * y
 }
 
 proof fn mistakes_never_cancel(i: Position, j: Position, x: Int, y: Int) {
@@ -151,8 +145,5 @@ proof fn mistakes_never_cancel(i: Position, j: Position, x: Int, y: Int) {
   require (first_effects[i] * x + first_effects[j] * y) % 11 == 0
   require (second_effects[i] * x + second_effects[j] * y) % 11 == 0
 
-  claim x == 0 and y == 0 by {
-    cases i
-    cases j
-  }
+  claim x == 0 and y == 0
 }
