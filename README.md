@@ -27,7 +27,7 @@ A label is a serial number of ten digits, and then two check digits. For each ch
 | Weight for the first check digit | 1 | 2 | 3 | 4 | 5 | 6 | 7 | 8 | 9 | 10 |
 | Weight for the second | 1 | 4 | 9 | 5 | 3 | 3 | 5 | 9 | 4 | 1 |
 
-The sums for 4006381333 are 179 and 125, which leave 3 and 4, so its label is 400638133334. If either remainder is 10, that serial number has no label. Three or more wrong digits can cancel out.
+The sums for 4006381333 are 179 and 114, which leave 3 and 4, so its label is 400638133334. If either remainder is 10, that serial number has no label. Three or more wrong digits can cancel out.
 
 ## Speed
 

@@ -1,5 +1,5 @@
-// The sums of 1234567890 are 285 and 2025, which leave 10 and 1, so it has no
-// label. Those of 4006381333 are 179 and 1247, which leave 3 and 4.
+// The sums of 1234567890 are 285 and 232, which leave 10 and 1, so it has no
+// label. Those of 4006381333 are 179 and 114, which leave 3 and 4.
 const good = "400638133334"
 
 expect problem(good) is none
