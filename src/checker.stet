@@ -1,6 +1,5 @@
-// Checks a stocktake file as it arrives, in pieces of any size, and writes a line of the report for
-// each failure. Runs of good labels go through the vector code, and the line that ends a run is
-// checked by itself.
+// Finds the failures in one part of a stocktake file. A part may start and end anywhere, and needs
+// nothing from the others, so the lines at its two edges are left for the report to join up.
 import ./batch
 import ./label
 
@@ -11,56 +10,70 @@ const shown_size = 32
 // there's more, and one that may turn out to be the CR of a line ending.
 const kept_size = shown_size + 2
 
-pub data Counts { good: Size = 0, mistyped: Size = 0, malformed: Size = 0 }
+// A part can't be larger, since a Failure counts good labels in 16 bits.
+pub const max_part_size = 0xffff * (label.size + 1)
 
-pub fn Counts.lines(self) -> Int { @good + @mistyped + @malformed }
+// A label.Problem in one byte. For a stray character, it's the position of that character.
+pub type Reason = u8 where it <= too_long
 
-pub fn Counts.summary(self) -> Text {
-  lines = @lines().with_noun("line", "lines")
-  failures = "{@mistyped.with_commas()} mistyped, {@malformed.with_commas()} malformed"
-  "{lines}: {@good.with_commas()} good, {failures}"
+pub const too_short: u8 = label.size
+pub const mistyped: u8 = too_short + 1
+pub const too_long: u8 = too_short + 2
+
+pub data Failure {
+  good_before: u16,  // The good labels between the last failure and this one
+  quoted_size: u8,
+  reason: Reason,
 }
 
-pub type Checker {
-  counts: Counts = Counts {},
-  unfinished: List<u8> = [],  // The start of a line whose end hasn't arrived
-} where unfinished.size <= kept_size
+// What was found in some whole lines.
+pub type Findings {
+  pub readonly failures: List<Failure> = [],
+  pub readonly quoted: List<u8> = [],  // Each failure's line as it's shown, one after another
+  pub readonly good_after: Size = 0,   // The good labels since the last failure
+}
 
-pub fn Checker.new() -> Checker { Checker {} }
+// As much as matters of a line that arrives in pieces.
+pub type Fragment { pub readonly bytes: List<u8> = [] } where bytes.size <= kept_size
 
-// Checks the lines that end in this piece, and adds their failures to `report`.
-pub fn Checker.add(edit self, piece: [u8], edit report: List<u8>) {
-  var at: Size = 0
-  while at < piece.size {
-    if @unfinished.is_empty() and stride_at(piece[at..]) is some(stride) {
+pub fn Fragment.new() -> Fragment { Fragment {} }
+
+pub fn Fragment.add(edit self, more: [u8]) {
+  @bytes.extend(more.first_items(kept_size - @bytes.size))
+}
+
+pub type Part {
+  pub readonly head: Fragment? = none,  // What comes before the first LF, if there's an LF
+  pub readonly findings: Findings = Findings {},
+  pub readonly tail: Fragment = Fragment {},  // What comes after the last LF
+}
+
+pub fn Part.new() -> Part { Part {} }
+
+// Checks the lines that end in the part's next piece. Runs of good labels go through the vector
+// code, and the line that ends a run is checked by itself.
+pub fn Part.add(edit self, piece: [u8]) {
+  (first, after) = piece.cut('\n')
+  @tail.add(first)
+  if after is none { return }
+
+  if @head is none { @head = @tail } else { @findings.check_line(without_cr(@tail.bytes)) }
+  @tail.bytes.clear()
+
+  var at: Size = first.size + 1
+  loop {
+    if stride_at(piece[at..]) is some(stride) {
       count = batch.count_good(piece[at..], stride)
-      @counts.good += count
+      @findings.good_after += count
       at += count * stride
     }
 
-    (line, after) = piece[at..].cut('\n')
-    if after is none { return @keep(line) }
+    (line, rest) = piece[at..].cut('\n')
+    if rest is none { return @tail.add(line) }
 
-    if @unfinished.is_empty() {
-      check_line(without_cr(line), edit @counts, edit report)
-    } else {
-      @keep(line)
-      check_line(without_cr(@unfinished), edit @counts, edit report)
-      @unfinished.clear()
-    }
-
+    @findings.check_line(without_cr(line))
     at += line.size + 1
   }
-}
-
-// Checks the last line, if it had no line ending.
-pub fn Checker.finish(take self, edit report: List<u8>) -> Counts {
-  if not @unfinished.is_empty() { check_line(@unfinished, edit @counts, edit report) }
-  @counts
-}
-
-fn Checker.keep(edit self, more: [u8]) {
-  @unfinished.extend(more.first_items(kept_size - @unfinished.size))
 }
 
 // Returns none unless a line ending starts where a label's would, so that no batch is wasted.
@@ -72,37 +85,47 @@ fn stride_at(text: [u8]) -> batch.Stride? {
   }
 }
 
-fn without_cr(line: [u8]) -> [u8] { line.strip_suffix("\r") else line }
+pub fn without_cr(line: [u8]) -> [u8] { line.strip_suffix("\r") else line }
 
-fn check_line(line: [u8], edit counts: Counts, edit report: List<u8>) {
+// Checks one line, which comes without its line ending.
+pub fn Findings.of_line(line: [u8]) -> Findings {
+  var findings = Findings {}
+  findings.check_line(line)
+  findings
+}
+
+fn Findings.check_line(edit self, line: [u8]) {
   some(problem) = label.problem(line) else {
-    counts.good += 1
+    @good_after += 1
     return
   }
 
-  if problem is :wrong_check_digits { counts.mistyped += 1 } else { counts.malformed += 1 }
+  size_before = @quoted.size
+  quote(line, edit @quoted)
+  @add_failure(@quoted.size - size_before, match problem {
+    :stray_character(column) => u8(column - 1)
+    :too_short => too_short
+    :wrong_check_digits => mistyped
+    :too_long => too_long
+  })
+}
 
-  report.extend("line {counts.lines()}: ")
-  quote(line, edit report)
-  match problem {
-    :wrong_check_digits => report.extend(" mistyped: the check digits don't match\n")
-    :too_short => report.extend(" malformed: too short\n")
-    :too_long => report.extend(" malformed: too long\n")
-    :stray_character(column) => report.extend(" malformed: stray character in column {column}\n")
-  }
+inline fn Findings.add_failure(edit self, quoted_size: Int, reason: Reason) {
+  @failures.push(Failure { good_before: u16(@good_after), quoted_size: u8(quoted_size), reason })
+  @good_after = 0
 }
 
 // Escapes all but printable ASCII, so that a stray byte can be seen, and can't control a terminal.
-fn quote(line: [u8], edit report: List<u8>) {
-  report.push('"')
+// The opening quote is left to the report.
+fn quote(line: [u8], edit quoted: List<u8>) {
   for byte in line.first_items(shown_size) {
-    if byte is ' '..='~' and byte != '"' and byte != '\\' {
-      report.push(byte)
-    } else {
-      report.extend("\\x{Int(byte).hex(2)}")
-    }
+    if needs_escape(byte) { quoted.extend("\\x{Int(byte).hex(2)}") } else { quoted.push(byte) }
   }
 
-  report.push('"')
-  if line.size > shown_size { report.extend("...") }
+  quoted.push('"')
+  if line.size > shown_size { quoted.extend("...") }
+}
+
+inline fn needs_escape(byte: u8) -> Bool {
+  (byte < ' ') | (byte > '~') | (byte == '"') | (byte == '\\')
 }

@@ -2,7 +2,8 @@
 import cli
 import io
 import system
-import ./checker { Checker, Counts }
+import ./checker { Part }
+import ./report { Counts, Report }
 import ./sample
 
 // Finds the mistyped labels in a stocktake.
@@ -42,20 +43,19 @@ fn open_labels(path: Path?) -> io.Reader {
 
 fn write_report(path: Path?, write: fn([u8]) fails io.Error) -> Counts {
   var reader = open_labels(path) catch cause { fail Unreadable { cause } }
-  var labels = Checker.new(), report = List<u8>()
+  var labels = Report.new()
   loop {
     size = reader.fill(1) catch cause { fail Unreadable { cause } }
     if size == 0 { break }
 
-    labels.add(reader.buffered(), edit report)
-    reader.skip(reader.buffered().size)
-    write(report)
-    report.clear()
+    piece = reader.buffered().first_items(checker.max_part_size)
+    var part = Part.new()
+    part.add(piece)
+    reader.skip(piece.size)
+    labels.add(part, write)
   }
 
-  counts = labels.finish(edit report)
-  write(report)
-  counts
+  labels.finish(write)
 }
 
 fn check(options: Check) -> u8 {

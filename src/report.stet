@@ -1,0 +1,105 @@
+// Joins the parts of a file in order, numbers their failures, and writes a line for each.
+import ./checker { Findings, Fragment, Part, Reason }
+
+pub data Counts { good: Size = 0, mistyped: Size = 0, malformed: Size = 0 }
+
+pub fn Counts.lines(self) -> Int { @good + @mistyped + @malformed }
+
+pub fn Counts.summary(self) -> Text {
+  lines = @lines().with_noun("line", "lines")
+  failures = "{@mistyped.with_commas()} mistyped, {@malformed.with_commas()} malformed"
+  "{lines}: {@good.with_commas()} good, {failures}"
+}
+
+// The report is written once this much of it is waiting.
+const write_size = 64 * 1024
+
+// The end of a line of the report. It's padded, so that copying it needs no branch on its size.
+data Verdict { padded: [u8; 48], size: Int where 0 <= it <= 48 }
+
+const verdicts = List.filled_by(checker.too_long + 1, reason => verdict_for(u8(reason)))
+
+fn verdict_for(reason: Reason) -> Verdict {
+  words = if reason == checker.mistyped {
+    " mistyped: the check digits don't match\n"
+  } else if reason == checker.too_short {
+    " malformed: too short\n"
+  } else if reason == checker.too_long {
+    " malformed: too long\n"
+  } else {
+    " malformed: stray character in column {reason + 1}\n"
+  }
+
+  var padded = [u8(0); 48]
+  padded[..words.size].copy_from(words)
+  Verdict { padded, size: words.size }
+}
+
+pub type Report {
+  counts: Counts = Counts {},
+  unfinished: Fragment = Fragment.new(),  // The start of a line whose end hasn't arrived
+}
+
+pub fn Report.new() -> Report { Report {} }
+
+// Writes the failures among the lines that end in the file's next part.
+pub fn Report.add<E>(edit self, part: Part, write: fn([u8]) fails E) {
+  var text = List<u8>()
+  if part.head is some(head) {
+    @unfinished.add(head.bytes)
+    @list(Findings.of_line(checker.without_cr(@unfinished.bytes)), edit text, write)
+    @unfinished = Fragment.new()
+  }
+
+  @list(part.findings, edit text, write)
+  @unfinished.add(part.tail.bytes)
+  write(text)
+}
+
+// Checks the last line, if it had no line ending.
+pub fn Report.finish<E>(take self, write: fn([u8]) fails E) -> Counts {
+  var text = List<u8>()
+  if not @unfinished.bytes.is_empty() {
+    @list(Findings.of_line(@unfinished.bytes), edit text, write)
+  }
+
+  write(text)
+  @counts
+}
+
+fn Report.list<E>(edit self, findings: Findings, edit text: List<u8>, write: fn([u8]) fails E) {
+  first_number = @counts.lines()
+  var number = first_number, mistyped = 0, at: Size = 0
+  for failure in findings.failures {
+    number += Int(failure.good_before) + 1
+    mistyped += Int(failure.reason == checker.mistyped)
+
+    text.extend("line ")
+    text.extend_number(number, 10)
+    text.extend(": \"")
+    extend_short(edit text, findings.quoted[at..], failure.quoted_size, 16)
+    at += failure.quoted_size
+    verdict = verdicts[failure.reason]
+    extend_short(edit text, verdict.padded, verdict.size, 48)
+
+    if text.size >= write_size {
+      write(text)
+      text.clear()
+    }
+  }
+
+  @counts.good += number - first_number - findings.failures.size + findings.good_after
+  @counts.mistyped += mistyped
+  @counts.malformed += findings.failures.size - mistyped
+}
+
+// Appends the first `size` bytes of `from`. It's quicker to copy a fixed `width` and drop the rest.
+inline fn extend_short(edit text: List<u8>, from: [u8], size: Size, width: Size) {
+  if size <= width <= from.size {
+    end = text.size + size
+    text.extend(from[..width])
+    text.truncate(end)
+  } else {
+    text.extend(from[..size])
+  }
+}

@@ -1,0 +1,78 @@
+import ./plain { Outcome, Stretch }
+
+// Cuts the file into pieces of these sizes, and one more for the rest. Each part gets
+// `pieces_per_part` of them.
+fn check_in_pieces(file: [u8], sizes: [Size], pieces_per_part: Size = 1) -> Outcome {
+  var report = Report.new(), text = List<u8>(), at = 0
+  for group in (sizes.list() + [file.size]).chunks(pieces_per_part) {
+    var part = Part.new()
+    for size in group {
+      piece = file[at..].first_items(size)
+      part.add(piece)
+      at += piece.size
+    }
+
+    report.add(part, more => text.extend(more))
+  }
+
+  Counts { good, mistyped, malformed } = report.finish(more => text.extend(more))
+  Outcome { report: text, good, mistyped, malformed }
+}
+
+fn report_on(file: [u8]) -> Text { check_in_pieces(file, []).report.utf8_lossy() }
+
+expect report_on("") == ""
+expect report_on("400638133334\n400638133334\r\n400638133334") == ""
+expect report_on("\n") == "line 1: \"\" malformed: too short\n"
+expect report_on("400638133334\r") == "line 1: \"400638133334\\x0d\" malformed: too long\n"
+
+expect report_on([0x1b, '"', '\\', 0xff])
+  == `line 1: "\x1b\x22\x5c\xff" malformed: stray character in column 1` + "\n"
+
+expect report_on("7".repeat(33)) == "line 1: \"{"7".repeat(32)}\"... malformed: too long\n"
+
+expect Counts { good: 1_000_000, mistyped: 2000, malformed: 3000 }.summary()
+  == "1,005,000 lines: 1,000,000 good, 2,000 mistyped, 3,000 malformed"
+
+test "the failures are those of the plain check, however the file is cut" (
+  stretches: List<Stretch>,
+  seed: Int,
+  sizes: List<u8>,
+) {
+  file = plain.file_of(stretches, seed)
+  expected = plain.check(file)
+  expect check_in_pieces(file, []) == expected
+  for pieces_per_part in [1, 3, 1000] {
+    expect check_in_pieces(file, sizes.map(size => Size(size)), pieces_per_part) == expected
+  }
+}
+
+test "a line of any length may be cut anywhere" {
+  for size in 0..40 {
+    for ending in ["\n", "\r\n", "\r\r\n", "\r0\n", "\r", ""] {
+      file = "0".repeat(size) + ending
+      expected = plain.check(file)
+      expect check_in_pieces(file, List.filled(file.size, Size(1))) == expected
+      for cut in 0..=file.size { expect check_in_pieces(file, [cut]) == expected }
+    }
+  }
+}
+
+test "a line inside a part may be cut anywhere too" {
+  for size in [0, 11, 12, 13, 31, 32, 33, 34, 35] {
+    for ending in ["\n", "\r\n", "\r\r\n", "\r0\n", "\r", ""] {
+      file = "\n" + "0".repeat(size) + ending
+      expected = plain.check(file)
+      for cut in 0..=file.size { expect check_in_pieces(file, [cut], 2) == expected }
+    }
+  }
+}
+
+test "a long report is written in pieces, with nothing lost between them" {
+  file = "?\n".repeat(3000)
+  var part = Part.new(), report = Report.new(), pieces = List<List<u8>>()
+  part.add(file)
+  report.add(part, piece => pieces.push(piece))
+  expect pieces.size == 3
+  expect pieces.flatten() == plain.check(file).report
+}
