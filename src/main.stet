@@ -1,9 +1,8 @@
-// The stocktake command. Only this module reads and writes.
+// The stocktake command.
 import cli
 import io
 import system
-import ./checker { Part }
-import ./report { Counts, Report }
+import ./input { Unreadable }
 import ./sample
 
 // Finds the mistyped labels in a stocktake.
@@ -27,40 +26,10 @@ Sample is cli.Cli { count as "COUNT" }
 const exit_found_failures = 1
 const exit_unreadable = 2
 const exit_output_lost = 3
-
-// Spreadsheets and some editors start a file with this, and don't show it.
-const byte_order_mark: [u8; 3] = [0xef, 0xbb, 0xbf]
-
-// Tells a failure to read from a failure to write, which stays an io.Error.
-type Unreadable { cause: io.Error }
-
-fn open_labels(path: Path?) -> io.Reader {
-  var reader = io.reader_or_stdin(path)
-  _ = reader.fill(byte_order_mark.size)
-  if reader.buffered().starts_with(byte_order_mark) { reader.skip(byte_order_mark.size) }
-  reader
-}
-
-fn write_report(path: Path?, write: fn([u8]) fails io.Error) -> Counts {
-  var reader = open_labels(path) catch cause { fail Unreadable { cause } }
-  var labels = Report.new()
-  loop {
-    size = reader.fill(1) catch cause { fail Unreadable { cause } }
-    if size == 0 { break }
-
-    piece = reader.buffered().first_items(checker.max_part_size)
-    var part = Part.new()
-    part.add(piece)
-    reader.skip(piece.size)
-    labels.add(part, write)
-  }
-
-  labels.finish(write)
-}
+const exit_output_closed = 141  // What a shell shows for a program that SIGPIPE ended
 
 fn check(options: Check) -> u8 {
-  var counts = Counts {}
-  io.with_stdout(write => { counts = write_report(options.file?.path(), write) })
+  counts = input.print_report(options.file?.path())
   io.print_error(counts.summary())
   if counts.good == counts.lines() { 0 } else { exit_found_failures }
 }
@@ -92,6 +61,7 @@ fn main() -> u8 {
   } catch failure {
     match failure {
       Unreadable(unreadable) => report_error(exit_unreadable, "{unreadable.cause}")
+      io.Error { reason: :closed, .. } => exit_output_closed
       io.Error(cause) => report_error(exit_output_lost, "the output is incomplete: {cause}")
     }
   }

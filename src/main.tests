@@ -40,7 +40,7 @@ test "a file with no failures exits with 0" with scenarios {
 
 test "a byte-order mark is only skipped at the start of the file" with scenarios {
   with_tool(() => {
-    write_file("marked", concat([byte_order_mark, "400638133334\r\n"]).repeat(2))
+    write_file("marked", "\u{feff}400638133334\r\n".repeat(2))
     expect run_command("check marked").stdout
       == `line 2: "\xef\xbb\xbf400638133334" malformed: stray character in column 1` + "\n"
   })
@@ -72,12 +72,6 @@ test "a reader that goes away ends the tool with 141" with scenarios {
     process.close_output()
     expect process.wait_for_exit(1m) == 141
   })
-}
-
-test "a file that's emptied while it's read doesn't pass as clean"
-    with Fs, Disk, FileInfo, FileControl = system.FakeDisk.new() {
-  Fs.files["labels"] = copy "400638133334\n".repeat(10_000).bytes
-  expect write_report("labels", _ => { Fs.files["labels"] = [] }) fails Unreadable { .. }
 }
 
 // Returns the start of each line of a report or a key, which has its number and what was typed.

@@ -3,10 +3,10 @@
 # so this is what tries the processor's own instructions.
 set -eu
 
-# Checks standard input, which has failures, and saves the report and the summary.
+# Checks a file or standard input, which has failures, and saves the report and the summary.
 check() {
   code=0
-  "$PROGRAM" check > report 2> summary || code=$?
+  "$PROGRAM" check "$@" > report 2> summary || code=$?
   [ "$code" = 1 ] || { echo "expected exit code 1, but got $code: $(cat summary)"; exit 1; }
 }
 
@@ -25,6 +25,21 @@ grep -q '^5,000,000 lines: 4,950,000 good' summary
 mv report expected
 awk '{ printf "%s\r\n", $0 }' labels | check
 cmp report expected
+
+# And from a file with CR LF and a byte-order mark, on one core or several.
+{ printf '\357\273\277'; awk '{ printf "%s\r\n", $0 }' labels; } > marked
+for cores in 1 3; do
+  (export STET_CORES=$cores; check marked)
+  cmp report expected
+done
+
+# The cores stop if the report can't be written, and quietly if its reader has gone.
+{ "$PROGRAM" check labels 2> summary || echo $? > code; } | head -n 1 > /dev/null
+[ "$(cat code summary)" = 141 ]
+if [ -w /dev/full ]; then
+  "$PROGRAM" check labels > /dev/full 2> summary || echo $? > code
+  [ "$(cat code)" = 3 ]
+fi
 
 # A plain check in another language finds the same lines. Every third line gets random check
 # digits, so that many are right in one sum only.

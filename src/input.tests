@@ -1,0 +1,67 @@
+import system { FakeDisk, FakeStdin, FakeStdout }
+import ./plain { Outcome, Stretch }
+
+with Fs, Disk, FileInfo, FileControl = FakeDisk.new(),
+  Stdout, Console = FakeStdout.new(),
+  Stdin = FakeStdin.new("")
+
+fn outcome_of(file: [u8], sizes: Sizes) -> Outcome {
+  Fs.files["labels"] = file
+  Counts { good, mistyped, malformed } = print_report("labels", sizes)
+  Outcome { report: Stdout.out, good, mistyped, malformed }
+}
+
+test "the cores print what the plain check finds, with parts and pieces of any size" (
+  stretches: List<Stretch>,
+  seed: Int,
+  piece: u8,
+  more: u8,
+) {
+  file = plain.file_of(stretches, seed)
+  sizes = Sizes { piece: Int(piece) + 3, part: Int(piece) + 3 + Int(more) }
+  expect outcome_of(file, sizes) == plain.check(file)
+}
+
+const mixed = "400638133334\n400683133334\n4006381333\n".repeat(4)
+
+test "the report is in order, whichever core finishes first" {
+  outcome = simulate(only: [], () => outcome_of(mixed, Sizes { part: 20, piece: 8 }))
+  expect outcome == plain.check(mixed)
+}
+
+test "whatever goes wrong, the report is either whole, or a true start of it and a failure" {
+  expected = plain.check(mixed)
+  outcome = simulate(() => outcome_of(mixed, Sizes { part: 20, piece: 8 })) catch _ {
+    expect expected.report.starts_with(Stdout.out)
+    return
+  }
+
+  expect outcome == expected
+}
+
+test "a byte-order mark isn't skipped at the start of a later part or piece" {
+  line = concat([byte_order_mark, "400638133334\n"])
+  file = line.repeat(4)
+  expect outcome_of(file, Sizes { part: 2 * line.size, piece: line.size }) == plain.check(file[3..])
+}
+
+test "a file that's emptied while it's read doesn't pass as clean" {
+  Fs.files["labels"] = copy "400638133334\n".repeat(10_000).bytes
+  expect check_in_order(io.reader("labels"), _ => { Fs.files["labels"] = [] }) fails Unreadable {
+    ..,
+  }
+}
+
+test "nor does one that's cut short under the cores, and the failures so far stay printed" {
+  Fs.files["labels"] = copy "400683133334\n".repeat(5).bytes
+  expect check_on_cores(io.open("labels"), 1300, Sizes { part: 26, piece: 13 }) fails Unreadable {
+    cause: io.Error { reason: :busy, .. },
+  }
+
+  expect Stdout.out == plain.check("400683133334\n".repeat(4)).report
+}
+
+test "a file that grows is read to the size that it had" {
+  Fs.files["labels"] = copy "400638133334\n".repeat(100).bytes
+  expect check_on_cores(io.open("labels"), 65, Sizes { part: 26, piece: 20 }) == Counts { good: 5 }
+}
