@@ -1,136 +1,211 @@
-// Checks 32 labels at once, one in each lane of a vector.
+// Checks 16 labels at once, one in each 32-bit lane of a vector.
 //
-// Nothing searches for line endings. The code supposes that the next 32 lines are all as long as a
-// label's, and each lane tests that for its own line. A lane is only believed if all the lanes
-// before it passed, since they show that it starts where a line does.
+// Nothing searches for a label's line ending. The code supposes that the next 16 lines are all as
+// long as a label's, and each lane tests that for its own line. A lane is only believed if all the
+// lanes before it had their line endings, since they show that it starts where a line does.
 import masks
+import cpu/simd512
 import ./label
 
-const lanes = 32
-const half = lanes / 2  // Vector shuffles keep to 16 bytes, so each half of a row is turned alone.
-
-// A batch reads 16 bytes from the start of each of its lines.
-const batch_reach = lanes * half
+const lanes = 16
+const row_size = 4 * lanes
 
 // The size of a label's line, with LF or with CR LF.
-pub type Stride = Int where label.size + 1 <= it <= label.size + 2
+pub type Stride = Int where lf_stride <= it <= crlf_stride
 
-type Row = [u8; lanes]
-type Block = [Row; half]
+pub const lf_stride = label.size + 1
+pub const crlf_stride = label.size + 2
 
-// What the digit at each position adds to a sum, modulo 11. The sum's own check digit is taken
-// away, so a good label's total is a multiple of 11. A total is at most 110, and fits in a byte.
-type Terms = [[u8; 16]; label.size]
+// A batch reads no further than this from its start.
+pub const reach = 256
 
-const first_terms = terms_for(label.first_weights, label.serial_size)
-const second_terms = terms_for(label.second_weights, label.serial_size + 1)
+// Sixteen lanes of four bytes each.
+type Row = [u8; row_size]
 
-fn terms_for(weights: label.Weights, check_position: label.Position) -> Terms {
-  var terms = [[u8(0); 16]; label.size]
-  for digit in 0..=9 {
-    for position, weight in weights {
-      terms[position][digit] = u8(Int(weight) * digit % label.modulus)
-    }
-
-    terms[check_position][digit] = u8((-digit).floor_mod(label.modulus))
-  }
-
-  terms
+// Each of these has a bit for each lane.
+pub data Verdicts {
+  unended: u16,  // It has no line ending where a label would.
+  failed: u16,   // What it has before that place isn't a label.
 }
 
-// Returns how many lines at the start of `text` are good labels that take `stride` bytes each.
-pub simd fn count_good(text: [u8], stride: Stride) -> Size {
-  tested claim same as plain_count_good
+pub inline fn judge(text: [u8], stride: Stride) -> Verdicts {
+  require text.size >= reach
+  tested claim same as plain_judge
 
-  var count: Size = 0
-  loop {
-    rest = text[count * stride..]
-    run = if rest.size >= batch_reach {
-      good_run(rest, stride)
-    } else {
-      var padded = [u8(0); batch_reach]  // A zero is no digit, so the padding ends the run.
-      padded[..rest.size].copy_from(rest)
-      good_run(padded, stride)
-    }
-
-    // Adding a constant lets the processor start on the next batch before this one's result is in.
-    if run < lanes { return count + run }
-    count += lanes
-  }
-}
-
-fn plain_count_good(text: [u8], stride: Stride) -> Size {
-  ending = if stride == label.size + 1 { "\n" } else { "\r\n" }
-  var count: Size = 0
-  while text.slice(count * stride, (count + 1) * stride) is some(line)
-      and line.ends_with(ending)
-      and label.problem(line[..label.size]) is none {
-    count += 1
-  }
-
-  count
-}
-
-// Returns the number of lanes that pass before the first that doesn't.
-inline fn good_run(text: [u8], stride: Stride) -> Size {
-  require text.size >= batch_reach
-
+  simd512.enable()
   columns = side_by_side(text, stride)
-  var first_sum = [u8(0); lanes], second_sum = [u8(0); lanes], highest = [u8(0); lanes]
-  for position in 0..label.size {
-    (first, second) = (first_terms[position], second_terms[position])
-    for lane in 0..lanes {
-      digit = columns[position][lane] -% '0'  // Any other character comes out above 9.
-      highest[lane] = max(highest[lane], digit)
-      first_sum[lane] +%= first[Int(digit & 15)]
-      second_sum[lane] +%= second[Int(digit & 15)]
+
+  var digits = [[u8(0); row_size]; 3], strays = [u8(0); row_size]
+  for column in 0..3 {
+    // Any other character comes out above 9.
+    for at in 0..row_size { digits[column][at] = columns[column][at] -% '0' }
+  }
+
+  for at in 0..row_size {
+    strays[at] = max(max(digits[0][at], digits[1][at]), digits[2][at]).saturating_sub(9)
+  }
+
+  misses = missed_sums(digits)
+  ending: u32 = if stride == lf_stride { 0x0a0a_0a0a } else { 0x0a0d_0a0d }
+  Verdicts {
+    unended: masks.bitmask_x16(lane => columns[3].load_le32(4 * lane) != ending),
+    failed: masks.bitmask_x16(lane => (strays.load_le32(4 * lane) | misses[lane]) != 0),
+  }
+}
+
+fn plain_judge(text: [u8], stride: Stride) -> Verdicts {
+  require text.size >= reach
+
+  ending = if stride == lf_stride { "\n" } else { "\r\n" }
+  var verdicts = Verdicts { unended: 0, failed: 0 }
+  for lane in 0..lanes {
+    line = text[lane * stride..(lane + 1) * stride]
+    if not line.ends_with(ending) { verdicts.unended |= u16(1) << lane }
+    if label.problem(line[..label.size]) is not none { verdicts.failed |= u16(1) << lane }
+  }
+
+  verdicts
+}
+
+// Returns four columns. The first three have four characters of each label, and the last has its
+// line ending, repeated to fill the lane.
+inline fn side_by_side(text: [u8], stride: Stride) -> [Row; 4] {
+  require text.size >= reach
+
+  // Each row takes four lines, and gives a quarter of itself to each of their columns.
+  var rows = [[u8(0); row_size]; 4]
+  for row in 0..4 {
+    var lines = [u8(0); row_size]
+    for at in 0..row_size { lines[at] = text[4 * row * stride + at] }
+    for at in 0..row_size {
+      in_line = if at < 48 { at / 16 * 4 + at % 4 } else { label.size + at % (stride - label.size) }
+      rows[row][at] = lines[at % 16 / 4 * stride + in_line]
     }
   }
 
-  is_lf = stride == label.size + 1
-  after_label: u8 = if is_lf { '\n' } else { '\r' }
-  good = masks.bitmask_x32(lane => {
-    (highest[lane] <= 9)
-      & (columns[label.size][lane] == after_label)
-      & (is_lf | (columns[label.size + 1][lane] == '\n'))
-      & is_multiple_of_modulus(first_sum[lane])
-      & is_multiple_of_modulus(second_sum[lane])
-  })
-
-  (~good).trailing_zeros()
+  // Two of these shuffles transpose the quarters.
+  shuffled(shuffled(rows))
 }
 
-// Vectors can't divide. But 163 * 11 is 1 modulo 256, so this product divides a multiple of 11
-// exactly, which leaves only the higher results for the other bytes.
-inline fn is_multiple_of_modulus(sum: u8) -> Bool {
-  claim result == (sum % label.modulus == 0)
-
-  sum *% 163 <= 23
-}
-
-// Returns a row for each position in a line, which has that byte of each of the 32 lines.
-inline fn side_by_side(text: [u8], stride: Stride) -> Block {
-  require text.size >= batch_reach
-
-  var lines = [[u8(0); lanes]; half]
-  for row in 0..half {
-    for at in 0..half { lines[row][at] = text[row * stride + at] }
-    for at in 0..half { lines[row][half + at] = text[(half + row) * stride + at] }
-  }
-
-  // Four perfect shuffles transpose a square of 16 by 16.
-  shuffled(shuffled(shuffled(shuffled(lines))))
-}
-
-// Interleaves the bytes of the first eight rows with those of the last eight.
-inline fn shuffled(rows: Block) -> Block {
-  var mixed = [[u8(0); lanes]; half]
-  for row in 0..half {
-    for lane in 0..lanes {
-      from = lane / half * half + row % 2 * 8 + lane % half / 2
-      mixed[row][lane] = if lane % 2 == 0 { rows[row / 2][from] } else { rows[row / 2 + 8][from] }
+// Puts the rows' even quarters in the first two rows, and their odd quarters in the other two.
+inline fn shuffled(rows: [Row; 4]) -> [Row; 4] {
+  var mixed = [[u8(0); row_size]; 4]
+  for row in 0..4 {
+    for at in 0..row_size {
+      from = at % 32 / 16 * 32 + row / 2 * 16 + at % 16
+      mixed[row][at] = if at < 32 { rows[row % 2 * 2][from] } else { rows[row % 2 * 2 + 1][from] }
     }
   }
 
   mixed
+}
+
+// The weights of a sum, for each lane of each column. Its own check digit counts as 10, which is -1
+// modulo 11, so a good label's total is a multiple of 11.
+type Weights = [[i8; row_size]; 3]
+
+const weights = [
+  spread(label.first_weights, label.serial_size),
+  spread(label.second_weights, label.serial_size + 1),
+]
+
+fn spread(serial_weights: label.Weights, check_position: label.Position) -> Weights {
+  var by_position = [i8(0); label.size], rows = [[i8(0); row_size]; 3]
+  for position, weight in serial_weights { by_position[position] = i8(weight) }
+  by_position[check_position] = label.modulus - 1
+  for column in 0..3 {
+    for at in 0..row_size { rows[column][at] = by_position[4 * column + at % 4] }
+  }
+
+  rows
+}
+
+// Returns 0 in each lane whose two totals are both multiples of 11.
+inline fn missed_sums(digits: [Row; 3]) -> [u32; lanes] {
+  // A total is at most 255 * 65, so the two fit in the halves of a lane.
+  var totals = [i32(0); lanes]
+  for sum in 0..2 {
+    for lane in 0..lanes { totals[lane] = totals[lane] <<% 16 }
+    for column in 0..3 {
+      for lane in 0..lanes {
+        // In this form, the four products take one instruction.
+        var four = i32(0)
+        for at in 0..4 {
+          four +%= i32(digits[column][4 * lane + at]) * i32(weights[sum][column][4 * lane + at])
+        }
+
+        totals[lane] +%= four
+      }
+    }
+  }
+
+  var halves = [u16(0); 2 * lanes], misses = [u32(0); lanes]
+  for lane in 0..lanes {
+    halves[2 * lane] = u16.wrap(totals[lane])
+    halves[2 * lane + 1] = u16.wrap(totals[lane] >> 16)
+  }
+
+  for at in 0..2 * lanes { halves[at] = zero_if_multiple(halves[at]) }
+  for lane in 0..lanes {
+    misses[lane] = u32(halves[2 * lane]) | (u32(halves[2 * lane + 1]) << 16)
+  }
+
+  misses
+}
+
+// Vectors can't divide. But 35,747 * 11 is 1 modulo 65,536, so this product divides a multiple of
+// 11 exactly, which leaves only the higher results for the other numbers.
+inline fn zero_if_multiple(total: u16) -> u16 {
+  claim (result == 0) == (total % label.modulus == 0)
+
+  (total *% 35_747).saturating_sub(0xffff / label.modulus)
+}
+
+// One or more whole lines that the vector code didn't pass.
+pub data Suspect { start: u32, end: u32 }
+
+pub const most_suspects = 128
+
+pub type Suspects = [Suspect; most_suspects]
+
+pub data Scanned { size: Size, suspects: Int where 0 <= it <= most_suspects }
+
+// Goes through some whole lines at the start of `text`, and lists the suspects among them in order.
+// All the rest are good labels of `stride` bytes. It stops near the end of `text`, when the list is
+// nearly full, or where the lines stop looking like labels.
+pub inline fn scan(text: [u8], stride: Stride, edit suspects: Suspects) -> Scanned {
+  require text.size <= 0xffff_ffff
+
+  var at: Size = 0, count: Size = 0
+  while at + reach <= text.size and count < most_suspects - lanes {
+    Verdicts { unended, failed } = judge(text[at..], stride)
+
+    // Whether a lane failed is hard to predict, and takes long to find out. So the first is always
+    // written down, with no branch, and only counted if it's real.
+    var believed = u32(failed) & (u32(unended) -% 1) & ~u32(unended)
+    loop {
+      start = at + believed.trailing_zeros() * stride
+      suspects[count] = Suspect { start: u32.wrap(start), end: u32.wrap(start + stride) }
+      count += Int(believed != 0)
+      believed &= believed -% 1
+      if believed == 0 { break }
+    }
+
+    if unended == 0 {
+      at += lanes * stride
+      continue
+    }
+
+    // This line has another length, so the next batch has to start after it.
+    at += unended.trailing_zeros() * stride
+    line_feeds = masks.bitmask_x16(k => text[at + k] == '\n')
+    if unended & 1 != 0 or line_feeds == 0 { break }
+
+    end = at + line_feeds.trailing_zeros() + 1
+    suspects[count] = Suspect { start: u32(at), end: u32(end) }
+    count += 1
+    at = end
+  }
+
+  Scanned { size: at, suspects: count }
 }

@@ -1,40 +1,60 @@
 import random
 import ./plain { Ending, Stretch }
 
+const all_good = Verdicts { unended: 0, failed: 0 }
+
 fn stride_of(ending: Ending) -> Stride { label.size + ending.text.size }
 
 fn good_labels(count: Size, ending: Ending) -> List<u8> {
   plain.file_of([:labels(count, ending)], count)
 }
 
-test "counts every good label, in full batches and in a last one that isn't" {
+fn padded(text: [u8]) -> List<u8> { concat([text, [u8(0); reach]]) }
+
+// Returns the size of the lines that were scanned, and the suspects' text.
+fn scanned(text: [u8], stride: Stride) -> (Size, List<List<u8>>) {
+  var suspects = [Suspect { start: 0, end: 0 }; most_suspects]
+  found = scan(padded(text), stride, edit suspects)
+  (found.size, suspects[..found.suspects].map(suspect => copy text[suspect.start..suspect.end]))
+}
+
+test "passes every good label, in full batches and in a last one that isn't" {
   ending = each(Ending.all)
   for count in 0..=70 {
-    expect count_good(good_labels(count, ending), stride_of(ending)) == count
+    text = good_labels(count, ending)
+    expect scanned(text, stride_of(ending)) == (text.size, [])
   }
 }
 
-test "stops at a changed byte, in any lane and any column" {
+test "finds a changed byte, in any lane and any column" {
   ending = each(Ending.all)
   stride = stride_of(ending)
   var rng = random.new(1), text = good_labels(lanes + 8, ending)
   for at in 0..(lanes + 1) * stride {
     was = text[at]
     text[at] = if was.is_digit() { '0' + u8((was - '0' + rng.between(1, 9)) % 10) } else { '0' }
-    expect count_good(text, stride) == at / stride
+    lane = u16.wrap(1 << (at / stride))
+    expect judge(text, stride)
+      == if was.is_digit() {
+        Verdicts { ..all_good, failed: lane }
+      } else {
+        Verdicts { ..all_good, unended: lane }
+      }
+
     text[at] = was
   }
 }
 
-// All of this label's terms are 0, as are those of most stray bytes, so the sums can't catch these.
-test "stops at every byte that's out of place" {
+// All of this label's terms are 0, as are those of many stray bytes, so the sums can't catch these.
+test "finds every byte that's out of place" {
   ending = each(Ending.all)
   line = "000000000000{ending.text}"
   for column, right in line.bytes {
-    var text = copy line.repeat(2).bytes
+    var text = copy line.repeat(20).bytes
     for byte in 0..256 {
       text[line.size + column] = u8(byte)
-      expect count_good(text, line.size) == if byte == right { 2 } else { 1 }
+      verdicts = judge(text, line.size)
+      expect verdicts.unended | verdicts.failed == if byte == right { 0 } else { 0b10 }
     }
   }
 }
@@ -43,16 +63,38 @@ test "only one pair of check digits passes, even with the largest sums" {
   for serial in ["9999999999", "4006381333", "1234567890"] {
     for ending in 0..100 {
       line = "{serial}{ending.zero_pad(2)}\n"
-      expect count_good(line, line.size) == plain.check(line).good
+      expect Int(judge(padded(line), line.size).failed & 1) == plain.check(line).mistyped
     }
   }
 }
 
-test "agrees with the plain count on generated files" (
+test "carries on after a failure, and after a line of another length" {
+  ending = each(Ending.all)
+  good = good_labels(5, ending)
+  bad = ["400683133334", "40063813333", "4006381333344", ""].map(line => concat([
+    line,
+    ending.text,
+  ]))
+  text = concat([good, bad.join(good), good])
+  expect scanned(text, stride_of(ending)) == (text.size, bad)
+}
+
+test "stops before its list of suspects is full" {
+  (size, suspects) = scanned("400683133334\n".repeat(2 * most_suspects), lf_stride)
+  expect suspects.size >= most_suspects - lanes
+  expect size == suspects.size * lf_stride
+}
+
+test "on generated files, all that isn't suspected is good labels" (
   stretches: List<Stretch>,
   seed: Int,
   stride: Stride,
 ) {
   file = plain.file_of(stretches, seed)
-  expect count_good(file, stride) == plain_count_good(file, stride)
+  (size, suspects) = scanned(file, stride)
+  whole = plain.check(file[..size])
+  suspected = plain.check(suspects.flatten())
+  expect size == 0 or file[size - 1] == '\n'
+  expect (whole.mistyped, whole.malformed) == (suspected.mistyped, suspected.malformed)
+  expect (whole.good - suspected.good) * stride == size - suspects.flatten().size
 }

@@ -1,6 +1,8 @@
 // Finds the failures in one part of a stocktake file. A part may start and end anywhere, and needs
 // nothing from the others, so the lines at its two edges are left for the report to join up.
-import ./batch
+import hint
+import masks
+import ./batch { Stride, Suspect, Suspects }
 import ./label
 
 // The report shows this many bytes of a line.
@@ -50,8 +52,8 @@ pub type Part {
 
 pub fn Part.new() -> Part { Part {} }
 
-// Checks the lines that end in the part's next piece. Runs of good labels go through the vector
-// code, and the line that ends a run is checked by itself.
+// Checks the lines that end in the part's next piece. Runs of lines that look like labels go
+// through the vector code, and the line that ends a run is checked by itself.
 pub fn Part.add(edit self, piece: [u8]) {
   (first, after) = piece.cut('\n')
   @tail.add(first)
@@ -60,16 +62,21 @@ pub fn Part.add(edit self, piece: [u8]) {
   if @head is none { @head = @tail } else { @findings.check_line(without_cr(@tail.bytes)) }
   @tail.bytes.clear()
 
-  var at: Size = first.size + 1
+  var at: Size = first.size + 1, suspects = [Suspect { start: 0, end: 0 }; batch.most_suspects]
   loop {
     if stride_at(piece[at..]) is some(stride) {
-      count = batch.count_good(piece[at..], stride)
-      @findings.good_after += count
-      at += count * stride
+      rest = piece[at..]
+      at += if rest.size >= batch.reach {
+        @findings.check_run(rest, stride, edit suspects)
+      } else {
+        var padded = [u8(0); 2 * batch.reach]  // This has no LF, so no line reaches into it.
+        padded[..rest.size].copy_from(rest)
+        @findings.check_run(padded, stride, edit suspects)
+      }
     }
 
-    (line, rest) = piece[at..].cut('\n')
-    if rest is none { return @tail.add(line) }
+    (line, next) = piece[at..].cut('\n')
+    if next is none { return @tail.add(line) }
 
     @findings.check_line(without_cr(line))
     at += line.size + 1
@@ -77,10 +84,10 @@ pub fn Part.add(edit self, piece: [u8]) {
 }
 
 // Returns none unless a line ending starts where a label's would, so that no batch is wasted.
-fn stride_at(text: [u8]) -> batch.Stride? {
+fn stride_at(text: [u8]) -> Stride? {
   match try text.get(label.size) {
-    '\n' => label.size + 1
-    '\r' => label.size + 2
+    '\n' => batch.lf_stride
+    '\r' => batch.crlf_stride
     else => none
   }
 }
@@ -94,6 +101,78 @@ pub fn Findings.of_line(line: [u8]) -> Findings {
   findings
 }
 
+// Checks some whole lines at the start of `text`, and returns their size.
+simd fn Findings.check_run(edit self, text: [u8], stride: Stride, edit suspects: Suspects) -> Size {
+  // Each stride gets its own copy of the code, in which the shuffles are constants.
+  if stride == batch.lf_stride {
+    @check_run_of(text, batch.lf_stride, edit suspects)
+  } else {
+    @check_run_of(text, batch.crlf_stride, edit suspects)
+  }
+}
+
+inline fn Findings.check_run_of(
+  edit self,
+  text: [u8],
+  stride: Stride,
+  edit suspects: Suspects,
+) -> Size {
+  scanned = batch.scan(text, stride, edit suspects)
+  var at: Size = 0
+  for suspect in suspects[..scanned.suspects] {
+    @good_after += Int((suspect.start - u32(at)) / u32(stride))
+    at = suspect.end
+    @check_suspect(text[suspect.start..], suspect.end - suspect.start, stride)
+  }
+
+  @good_after += (scanned.size - at) / stride
+  scanned.size
+}
+
+// Checks the first `size` bytes of `text`. Nearly always they're one short line that has the run's
+// line ending and nothing to escape, and then its reason is found without a branch.
+inline fn Findings.check_suspect(edit self, text: [u8], size: Size, stride: Stride) {
+  var start = [u8(0); 16]
+  for at in 0..16 { start[at] = text[at] }
+  line_size = masks.bitmask_x16(at => needs_escape(start[at])).trailing_zeros()
+  if line_size + stride - label.size != size
+      or (stride == batch.crlf_stride and text[line_size] != '\r') {
+    return @check_lines(text[..size - 1])
+  }
+
+  // A line of twelve digits is only a suspect if its sums were wrong.
+  digits = masks.bitmask_x16(at => start[at] -% '0' > 9).trailing_zeros()
+  reason = simple_reasons[line_size][digits]
+
+  end = @quoted.size + line_size
+  @quoted.extend(start)
+  @quoted[end] = '"'
+  @quoted.truncate(end + 1)
+  @add_failure(line_size + 1, reason)
+}
+
+// The reason why a short line fails, by its size and the number of digits that it starts with.
+const simple_reasons = make_simple_reasons()
+
+fn make_simple_reasons() -> [[Reason; 17]; 17] {
+  var reasons: [[Reason; 17]; 17] = [[mistyped; 17]; 17]
+  for size in 0..=16 {
+    for digits in 0..=size {
+      if label.problem("0".repeat(digits) + "?".repeat(size - digits)) is some(problem) {
+        reasons[size][digits] = reason_for(problem)
+      }
+    }
+  }
+
+  reasons
+}
+
+// Checks some lines, which come without the last one's LF.
+fn Findings.check_lines(edit self, lines: [u8]) {
+  hint.no_inline()
+  for line in lines.split('\n') { @check_line(without_cr(line)) }
+}
+
 fn Findings.check_line(edit self, line: [u8]) {
   some(problem) = label.problem(line) else {
     @good_after += 1
@@ -102,12 +181,16 @@ fn Findings.check_line(edit self, line: [u8]) {
 
   size_before = @quoted.size
   quote(line, edit @quoted)
-  @add_failure(@quoted.size - size_before, match problem {
+  @add_failure(@quoted.size - size_before, reason_for(problem))
+}
+
+fn reason_for(problem: label.Problem) -> Reason {
+  match problem {
     :stray_character(column) => u8(column - 1)
     :too_short => too_short
     :wrong_check_digits => mistyped
     :too_long => too_long
-  })
+  }
 }
 
 inline fn Findings.add_failure(edit self, quoted_size: Int, reason: Reason) {

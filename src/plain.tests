@@ -69,7 +69,7 @@ pub table Ending | text: Str {
   crlf           | "\r\n"
 }
 
-// A run can fill two batches of the vector code and start a third.
+// A run can fill four batches of the vector code and start a fifth.
 pub type RunSize = Int where 0 <= it <= 70
 pub type Column = Int where 0 <= it < 12
 pub type DigitValue = Int where 0 <= it <= 9

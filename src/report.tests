@@ -1,4 +1,4 @@
-import ./plain { Outcome, Stretch }
+import ./plain { Ending, Outcome, Stretch }
 
 // Cuts the file into pieces of these sizes, and one more for the rest. Each part gets
 // `pieces_per_part` of them.
@@ -75,4 +75,36 @@ test "a long report is written in pieces, with nothing lost between them" {
   report.add(part, piece => pieces.push(piece))
   expect pieces.size == 3
   expect pieces.flatten() == plain.check(file).report
+}
+
+// Among labels, a line goes through the vector code, which has its own way to find the reason.
+test "a line of any length among labels gets the plain check's reason" {
+  ending = each(Ending.all)
+  label = "400638133334{ending.text}"
+  for size in 0..20 {
+    for line_ending in Ending.all {
+      line = label.first_bytes(12).repeat(2).first_bytes(size) + line_ending.text
+      file = label + label + line + label
+      expect check_in_pieces(file, []) == plain.check(file)
+    }
+  }
+}
+
+test "so does one with a stray character anywhere, or two short lines in a label's place" {
+  ending = each(Ending.all)
+  size = each(11, 12, 13, 14)
+  label = "400638133334{ending.text}"
+  for at in 0..size {
+    for stray in "O/: ~\"\\\r\n\u{7f}\u{1f}é".bytes {
+      var file = concat([label, label, "4006381333340000"[..size], ending.text, label])
+      file[2 * label.size + at] = stray
+      expect check_in_pieces(file, []) == plain.check(file)
+    }
+  }
+}
+
+test "a part may have any number of failures in a row, or none" {
+  ending = each(Ending.all)
+  file = "400683133334{ending.text}".repeat(300) + "400638133334{ending.text}".repeat(300)
+  expect check_in_pieces(file, []) == plain.check(file)
 }
