@@ -123,9 +123,8 @@ fn spread(serial_weights: label.Weights, check_position: label.Position) -> Weig
 // Returns 0 in each lane whose two totals are both multiples of 11.
 inline fn missed_sums(digits: [Row; 3]) -> [u32; lanes] {
   // A total is at most 255 * 65, so the two fit in the halves of a lane.
-  var totals = [i32(0); lanes]
+  var totals = [[i32(0); lanes]; 2]
   for sum in 0..2 {
-    for lane in 0..lanes { totals[lane] = totals[lane] <<% 16 }
     for column in 0..3 {
       for lane in 0..lanes {
         // In this form, the four products take one instruction.
@@ -134,15 +133,16 @@ inline fn missed_sums(digits: [Row; 3]) -> [u32; lanes] {
           four +%= i32(digits[column][4 * lane + at]) * i32(weights[sum][column][4 * lane + at])
         }
 
-        totals[lane] +%= four
+        totals[sum][lane] +%= four
       }
     }
   }
 
   var halves = [u16(0); 2 * lanes], misses = [u32(0); lanes]
   for lane in 0..lanes {
-    halves[2 * lane] = u16.wrap(totals[lane])
-    halves[2 * lane + 1] = u16.wrap(totals[lane] >> 16)
+    both = totals[0][lane] | (totals[1][lane] <<% 16)
+    halves[2 * lane] = u16.wrap(both)
+    halves[2 * lane + 1] = u16.wrap(both >> 16)
   }
 
   for at in 0..2 * lanes { halves[at] = zero_if_multiple(halves[at]) }
@@ -161,51 +161,51 @@ inline fn zero_if_multiple(total: u16) -> u16 {
   (total *% 35_747).saturating_sub(0xffff / label.modulus)
 }
 
-// One or more whole lines that the vector code didn't pass.
-pub data Suspect { start: u32, end: u32 }
+// The lines of one batch that didn't pass. Bit k of `lanes` stands for the `size` bytes that start
+// k strides after `start`. They end in LF, and may hold other LFs too.
+pub data Suspects { start: u32 = 0, lanes: u16 = 0, size: u16 = 0 }
 
-pub const most_suspects = 128
+const most_notes = 128
 
-pub type Suspects = [Suspect; most_suspects]
+pub type Notes = [Suspects; most_notes]
 
-pub data Scanned { size: Size, suspects: Int where 0 <= it <= most_suspects }
+pub fn blank_notes() -> Notes { [Suspects {}; most_notes] }
 
-// Goes through some whole lines at the start of `text`, and lists the suspects among them in order.
-// All the rest are good labels of `stride` bytes. It stops near the end of `text`, when the list is
-// nearly full, or where the lines stop looking like labels.
-pub inline fn scan(text: [u8], stride: Stride, edit suspects: Suspects) -> Scanned {
+pub data Scanned { size: Size, notes: Int where 0 <= it <= most_notes }
+
+// Goes through some whole lines at the start of `text`, and notes the suspects among them in order.
+// All the rest are good labels of `stride` bytes. It stops near the end of `text`, when the notes
+// are full, or where the lines stop looking like labels.
+pub inline fn scan(text: [u8], stride: Stride, edit notes: Notes) -> Scanned {
   require text.size <= 0xffff_ffff
 
   var at: Size = 0, count: Size = 0
-  while at + reach <= text.size and count < most_suspects - lanes {
+  while at + reach <= text.size and count + 2 <= most_notes {
     Verdicts { unended, failed } = judge(text[at..], stride)
 
-    // Whether a lane failed is hard to predict, and takes long to find out. So the first is always
-    // written down, with no branch, and only counted if it's real.
-    var believed = u32(failed) & (u32(unended) -% 1) & ~u32(unended)
-    loop {
-      start = at + believed.trailing_zeros() * stride
-      suspects[count] = Suspect { start: u32.wrap(start), end: u32.wrap(start + stride) }
-      count += Int(believed != 0)
-      believed &= believed -% 1
-      if believed == 0 { break }
-    }
-
+    // Whether a lane failed is hard to predict, and takes long to find out. So a note is always
+    // written, with no branch, and only counted if it has a suspect.
     if unended == 0 {
+      notes[count] = Suspects { start: u32(at), lanes: failed, size: u16(stride) }
+      count += Int(failed != 0)
       at += lanes * stride
       continue
     }
+
+    believed = failed & (unended - 1) & ~unended
+    notes[count] = Suspects { start: u32(at), lanes: believed, size: u16(stride) }
+    count += Int(believed != 0)
 
     // This line has another length, so the next batch has to start after it.
     at += unended.trailing_zeros() * stride
     line_feeds = masks.bitmask_x16(k => text[at + k] == '\n')
     if unended & 1 != 0 or line_feeds == 0 { break }
 
-    end = at + line_feeds.trailing_zeros() + 1
-    suspects[count] = Suspect { start: u32(at), end: u32(end) }
+    size = line_feeds.trailing_zeros() + 1
+    notes[count] = Suspects { start: u32(at), lanes: 1, size: u16(size) }
     count += 1
-    at = end
+    at += size
   }
 
-  Scanned { size: at, suspects: count }
+  Scanned { size: at, notes: count }
 }

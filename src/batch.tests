@@ -13,9 +13,16 @@ fn padded(text: [u8]) -> List<u8> { concat([text, [u8(0); reach]]) }
 
 // Returns the size of the lines that were scanned, and the suspects' text.
 fn scanned(text: [u8], stride: Stride) -> (Size, List<List<u8>>) {
-  var suspects = [Suspect { start: 0, end: 0 }; most_suspects]
-  found = scan(padded(text), stride, edit suspects)
-  (found.size, suspects[..found.suspects].map(suspect => copy text[suspect.start..suspect.end]))
+  var notes = blank_notes(), lines = List<List<u8>>()
+  found = scan(padded(text), stride, edit notes)
+  for suspects in notes[..found.notes] {
+    for lane in 0..lanes {
+      start = Int(suspects.start) + lane * stride
+      if (suspects.lanes >> lane) & 1 == 1 { lines.push(text[start..start + suspects.size]) }
+    }
+  }
+
+  (found.size, lines)
 }
 
 test "passes every good label, in full batches and in a last one that isn't" {
@@ -79,10 +86,13 @@ test "carries on after a failure, and after a line of another length" {
   expect scanned(text, stride_of(ending)) == (text.size, bad)
 }
 
-test "stops before its list of suspects is full" {
-  (size, suspects) = scanned("400683133334\n".repeat(2 * most_suspects), lf_stride)
-  expect suspects.size >= most_suspects - lanes
-  expect size == suspects.size * lf_stride
+test "stops when its notes are full" {
+  // Each of these takes two notes, and the first line puts them out of step with the limit.
+  pair = "400683133334\n40063813333\n"
+  text = each("", "400638133334\n4\n") + pair.repeat(most_notes)
+  (size, suspects) = scanned(text, lf_stride)
+  expect most_notes - 1 <= suspects.size <= most_notes
+  expect plain.check(text[..size]).report.count(byte => byte == '\n') == suspects.size
 }
 
 test "on generated files, all that isn't suspected is good labels" (

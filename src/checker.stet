@@ -2,7 +2,7 @@
 // nothing from the others, so the lines at its two edges are left for the report to join up.
 import hint
 import masks
-import ./batch { Stride, Suspect, Suspects }
+import ./batch { Notes, Stride }
 import ./label
 
 // The report shows this many bytes of a line.
@@ -62,16 +62,16 @@ pub fn Part.add(edit self, piece: [u8]) {
   if @head is none { @head = @tail } else { @findings.check_line(without_cr(@tail.bytes)) }
   @tail.bytes.clear()
 
-  var at: Size = first.size + 1, suspects = [Suspect { start: 0, end: 0 }; batch.most_suspects]
+  var at: Size = first.size + 1, notes = batch.blank_notes()
   loop {
     if stride_at(piece[at..]) is some(stride) {
       rest = piece[at..]
       at += if rest.size >= batch.reach {
-        @findings.check_run(rest, stride, edit suspects)
+        @findings.check_run(rest, stride, edit notes)
       } else {
         var padded = [u8(0); 2 * batch.reach]  // This has no LF, so no line reaches into it.
         padded[..rest.size].copy_from(rest)
-        @findings.check_run(padded, stride, edit suspects)
+        @findings.check_run(padded, stride, edit notes)
       }
     }
 
@@ -102,27 +102,27 @@ pub fn Findings.of_line(line: [u8]) -> Findings {
 }
 
 // Checks some whole lines at the start of `text`, and returns their size.
-simd fn Findings.check_run(edit self, text: [u8], stride: Stride, edit suspects: Suspects) -> Size {
+simd fn Findings.check_run(edit self, text: [u8], stride: Stride, edit notes: Notes) -> Size {
   // Each stride gets its own copy of the code, in which the shuffles are constants.
   if stride == batch.lf_stride {
-    @check_run_of(text, batch.lf_stride, edit suspects)
+    @check_run_of(text, batch.lf_stride, edit notes)
   } else {
-    @check_run_of(text, batch.crlf_stride, edit suspects)
+    @check_run_of(text, batch.crlf_stride, edit notes)
   }
 }
 
-inline fn Findings.check_run_of(
-  edit self,
-  text: [u8],
-  stride: Stride,
-  edit suspects: Suspects,
-) -> Size {
-  scanned = batch.scan(text, stride, edit suspects)
+inline fn Findings.check_run_of(edit self, text: [u8], stride: Stride, edit notes: Notes) -> Size {
+  scanned = batch.scan(text, stride, edit notes)
   var at: Size = 0
-  for suspect in suspects[..scanned.suspects] {
-    @good_after += Int((suspect.start - u32(at)) / u32(stride))
-    at = suspect.end
-    @check_suspect(text[suspect.start..], suspect.end - suspect.start, stride)
+  for suspects in notes[..scanned.notes] {
+    var lanes = u64(suspects.lanes)
+    while lanes != 0 {
+      start = suspects.start + masks.first_set_bit(lanes) * stride
+      @good_after += u32(start - at) / u32(stride)
+      @check_suspect(text[start..], suspects.size, stride)
+      at = start + suspects.size
+      lanes = masks.clear_first_set_bit(lanes)
+    }
   }
 
   @good_after += (scanned.size - at) / stride

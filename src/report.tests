@@ -105,6 +105,6 @@ test "so does one with a stray character anywhere, or two short lines in a label
 
 test "a part may have any number of failures in a row, or none" {
   ending = each(Ending.all)
-  file = "400683133334{ending.text}".repeat(300) + "400638133334{ending.text}".repeat(300)
+  file = "400683133334{ending.text}".repeat(2100) + "400638133334{ending.text}".repeat(300)
   expect check_in_pieces(file, []) == plain.check(file)
 }
