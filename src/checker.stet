@@ -15,6 +15,9 @@ const kept_size = shown_size + 2
 // A part can't be larger, since a Failure counts good labels in 16 bits.
 pub const max_part_size = 0xffff * (label.size + 1)
 
+// A part starts with room for this many failures, and grows if it has more.
+const usual_failures = 1024
+
 // A label.Problem in one byte. For a stray character, it's the position of that character.
 pub type Reason = u8 where it <= too_long
 
@@ -50,7 +53,14 @@ pub type Part {
   pub readonly tail: Fragment = Fragment {},  // What comes after the last LF
 }
 
-pub fn Part.new() -> Part { Part {} }
+// Parts that start with room of one size can reuse each other's memory. Lists that grow from
+// nothing leave blocks of every size behind on each core.
+pub fn Part.new() -> Part {
+  var part = Part {}
+  part.findings.failures.reserve(usual_failures)
+  part.findings.quoted.reserve(usual_failures * (label.size + 2))
+  part
+}
 
 // Checks the lines that end in the part's next piece. Runs of lines that look like labels go
 // through the vector code, and the line that ends a run is checked by itself.

@@ -11,8 +11,9 @@ pub fn Counts.summary(self) -> Text {
   "{lines}: {@good.with_commas()} good, {failures}"
 }
 
-// The report is written once this much of it is waiting.
-const write_size = 64 * 1024
+// The report is written when a buffer of this size may have no room for another line.
+const buffer_size = 64 * 1024
+const longest_line = 256
 
 // The end of a line of the report. It's padded, so that copying it needs no branch on its size.
 data Verdict { padded: [u8; 48], size: Int where 0 <= it <= 48 }
@@ -45,6 +46,7 @@ pub fn Report.new() -> Report { Report {} }
 // Writes the failures among the lines that end in the file's next part.
 pub fn Report.add<E>(edit self, part: Part, write: fn([u8]) fails E) {
   var text = List<u8>()
+  text.reserve(buffer_size)
   if part.head is some(head) {
     @unfinished.add(head.bytes)
     @list(Findings.of_line(checker.without_cr(@unfinished.bytes)), edit text, write)
@@ -82,7 +84,7 @@ fn Report.list<E>(edit self, findings: Findings, edit text: List<u8>, write: fn(
     verdict = verdicts[failure.reason]
     extend_short(edit text, verdict.padded, verdict.size, 48)
 
-    if text.size >= write_size {
+    if text.size > buffer_size - longest_line {
       write(text)
       text.clear()
     }
