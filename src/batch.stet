@@ -71,6 +71,33 @@ fn plain_judge(text: [u8], stride: Stride) -> Verdicts {
 // line ending, repeated to fill the lane.
 inline fn side_by_side(text: [u8], stride: Stride) -> [Row; 4] {
   require text.size >= reach
+  claim same as plain_side_by_side
+
+  if has_avx512() { by_wide_shuffles(text, stride) } else { by_narrow_shuffles(text, stride) }
+}
+
+fn plain_side_by_side(text: [u8], stride: Stride) -> [Row; 4] {
+  require text.size >= reach
+
+  var columns = [[u8(0); row_size]; 4]
+  for column in 0..4 {
+    for at in 0..row_size {
+      in_line = if column < 3 {
+        4 * column + at % 4
+      } else {
+        label.size + at % (stride - label.size)
+      }
+
+      columns[column][at] = text[at / 4 * stride + in_line]
+    }
+  }
+
+  columns
+}
+
+// AVX-512 can put a row's bytes in any order with one instruction.
+inline fn by_wide_shuffles(text: [u8], stride: Stride) -> [Row; 4] {
+  require text.size >= reach
 
   // Each row takes four lines, and gives a quarter of itself to each of their columns.
   var rows = [[u8(0); row_size]; 4]
@@ -83,17 +110,51 @@ inline fn side_by_side(text: [u8], stride: Stride) -> [Row; 4] {
     }
   }
 
-  // Two of these shuffles transpose the quarters.
-  shuffled(shuffled(rows))
+  quarters_dealt(quarters_dealt(rows))  // Twice transposes them.
 }
 
 // Puts the rows' even quarters in the first two rows, and their odd quarters in the other two.
-inline fn shuffled(rows: [Row; 4]) -> [Row; 4] {
+inline fn quarters_dealt(rows: [Row; 4]) -> [Row; 4] {
   var mixed = [[u8(0); row_size]; 4]
   for row in 0..4 {
     for at in 0..row_size {
       from = at % 32 / 16 * 32 + row / 2 * 16 + at % 16
       mixed[row][at] = if at < 32 { rows[row % 2 * 2][from] } else { rows[row % 2 * 2 + 1][from] }
+    }
+  }
+
+  mixed
+}
+
+// Other processors shuffle best within 16 bytes, so here each quarter of a row loads its own line.
+inline fn by_narrow_shuffles(text: [u8], stride: Stride) -> [Row; 4] {
+  require text.size >= reach
+
+  var rows = [[u8(0); row_size]; 4]
+  for row in 0..4 {
+    for quarter in 0..4 {
+      for at in 0..16 {
+        rows[row][16 * quarter + at] = text[(4 * quarter + row) * stride + at]
+      }
+    }
+  }
+
+  var columns = lanes_interleaved(lanes_interleaved(rows))  // Twice transposes each quarter.
+  endings = columns[3]
+  for at in 0..row_size {
+    columns[3][at] = endings[at / 4 * 4 + at % (stride - label.size)]
+  }
+
+  columns
+}
+
+// Within each quarter, interleaves the lanes of the first two rows with those of the last two.
+inline fn lanes_interleaved(rows: [Row; 4]) -> [Row; 4] {
+  var mixed = [[u8(0); row_size]; 4]
+  for row in 0..4 {
+    for at in 0..row_size {
+      from = at / 16 * 16 + row % 2 * 8 + at % 16 / 8 * 4 + at % 4
+      mixed[row][at] = if at % 8 < 4 { rows[row / 2][from] } else { rows[row / 2 + 2][from] }
     }
   }
 
@@ -120,24 +181,57 @@ fn spread(serial_weights: label.Weights, check_position: label.Position) -> Weig
   rows
 }
 
-// Returns 0 in each lane whose two totals are both multiples of 11.
-inline fn missed_sums(digits: [Row; 3]) -> [u32; lanes] {
-  // A total is at most 255 * 65, so the two fit in the halves of a lane.
+// Returns each lane's total for both sums.
+inline fn totals_of(digits: [Row; 3]) -> [[i32; lanes]; 2] {
+  claim same as totals_by_fours
+
+  if has_avx512() { totals_by_fours(digits) } else { totals_by_pairs(digits) }
+}
+
+// With AVX-512, adding four products to each lane takes one instruction.
+inline fn totals_by_fours(digits: [Row; 3]) -> [[i32; lanes]; 2] {
   var totals = [[i32(0); lanes]; 2]
   for sum in 0..2 {
     for column in 0..3 {
       for lane in 0..lanes {
-        // In this form, the four products take one instruction.
         var four = i32(0)
         for at in 0..4 {
-          four +%= i32(digits[column][4 * lane + at]) * i32(weights[sum][column][4 * lane + at])
+          four += i32(digits[column][4 * lane + at]) * i32(weights[sum][column][4 * lane + at])
         }
 
-        totals[sum][lane] +%= four
+        totals[sum][lane] += four
       }
     }
   }
 
+  totals
+}
+
+// AVX2 has an instruction for two products. It's only chosen with the clamp, which changes nothing.
+inline fn totals_by_pairs(digits: [Row; 3]) -> [[i32; lanes]; 2] {
+  var totals = [[i32(0); lanes]; 2]
+  for sum in 0..2 {
+    var pairs = [i16(0); 2 * lanes]
+    for column in 0..3 {
+      for at in 0..2 * lanes {
+        even = i32(digits[column][2 * at]) * i32(weights[sum][column][2 * at])
+        odd = i32(digits[column][2 * at + 1]) * i32(weights[sum][column][2 * at + 1])
+        pairs[at] += i16((even + odd).clamp(-32_768, 32_767))
+      }
+    }
+
+    for lane in 0..lanes {
+      totals[sum][lane] = i32(pairs[2 * lane]) + i32(pairs[2 * lane + 1])
+    }
+  }
+
+  totals
+}
+
+// Returns 0 in each lane whose two totals are both multiples of 11.
+inline fn missed_sums(digits: [Row; 3]) -> [u32; lanes] {
+  // A total is at most 255 * 65, so the two fit in the halves of a lane.
+  totals = totals_of(digits)
   var halves = [u16(0); 2 * lanes], misses = [u32(0); lanes]
   for lane in 0..lanes {
     both = totals[0][lane] | (totals[1][lane] <<% 16)

@@ -108,3 +108,18 @@ test "on generated files, all that isn't suspected is good labels" (
   expect (whole.mistyped, whole.malformed) == (suspected.mistyped, suspected.malformed)
   expect (whole.good - suspected.good) * stride == size - suspects.flatten().size
 }
+
+// A processor only runs one of each of these pairs.
+test "the wide and narrow shuffles put every byte in its place" {
+  stride: Stride = each(lf_stride, crlf_stride)
+  text = List.filled_by(reach, at => u8(at))
+  expect by_wide_shuffles(text, stride) == plain_side_by_side(text, stride)
+  expect by_narrow_shuffles(text, stride) == plain_side_by_side(text, stride)
+}
+
+test "the totals are the same by pairs and by fours" (digits: [Row; 3]) {
+  expect totals_by_pairs(digits) == totals_by_fours(digits)
+}
+
+expect totals_by_pairs([[255; row_size]; 3]) == [[255 * 65; lanes], [255 * 54; lanes]]
+expect totals_by_fours([[255; row_size]; 3]) == [[255 * 65; lanes], [255 * 54; lanes]]
