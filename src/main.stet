@@ -35,17 +35,22 @@ fn check(options: Check) -> u8 {
 }
 
 fn print_sample(options: Sample) -> u8 {
-  io.with_stdout(write => {
-    sample.each_line(options.count, options.errors, options.seed, line => {
-      if not options.key {
-        write(line.typed)
-        write("\n")
-      } else if line.key_entry() is some(entry) {
-        write(entry)
-      }
-    })
+  var text = List<u8>()
+  sample.each_line(options.count, options.errors, options.seed, line => {
+    if not options.key {
+      text.extend(line.typed)
+      text.push('\n')
+    } else if line.key_entry() is some(entry) {
+      text.extend(entry)
+    }
+
+    if text.size >= 64 * 1024 {
+      io.write_stdout(text)
+      text.clear()
+    }
   })
 
+  if not text.is_empty() { io.write_stdout(text) }
   0
 }
 
