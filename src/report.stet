@@ -71,14 +71,12 @@ pub fn Report.finish<E>(take self, write: fn([u8]) fails E) -> Counts {
 
 fn Report.list<E>(edit self, findings: Findings, edit text: List<u8>, write: fn([u8]) fails E) {
   first_number = @counts.lines()
-  var number = first_number, mistyped = 0, at: Size = 0
+  var number = first_number, mistyped = 0, at: Size = 0, numbering = Numbering {}
   for failure in findings.failures {
     number += Int(failure.good_before) + 1
     mistyped += Int(failure.reason == checker.mistyped)
 
-    text.extend("line ")
-    text.extend_number(number, 10)
-    text.extend(": \"")
+    numbering.start_line(number, edit text)
     extend_short(edit text, findings.quoted[at..], failure.quoted_size, 16)
     at += failure.quoted_size
     verdict = verdicts[failure.reason]
@@ -93,6 +91,34 @@ fn Report.list<E>(edit self, findings: Findings, edit text: List<u8>, write: fn(
   @counts.good += number - first_number - findings.failures.size + findings.good_after
   @counts.mistyped += mistyped
   @counts.malformed += findings.failures.size - mistyped
+}
+
+// Failures that are near each other share all but the last three digits of their line numbers, so
+// the words up to there are kept ready.
+type Numbering {
+  thousand: Int = 0,    // The multiple of 1,000 that `lead` is for
+  lead: List<u8> = [],  // "line 12" for the lines from 12,000 to 12,999, and then padding
+  lead_size: Size = 0,
+}
+
+// Each has three digits, a colon, a space and the opening quote, and then two bytes of padding.
+const last_digits = List.filled_by(1000, n => "{n.zero_pad(3)}: \"  ".bytes.load_le64(0).le_bytes())
+
+// Writes a line of the report up to its opening quote. The numbers have to come in order.
+inline fn Numbering.start_line(edit self, number: Int, edit text: List<u8>) {
+  if number < 1000 { return text.extend("line {number}: \"") }
+
+  if number - @thousand >= 1000 {
+    @thousand = number - number % 1000
+    @lead.clear()
+    @lead.extend("line ")
+    @lead.extend_number(number / 1000, 10)
+    @lead_size = @lead.size
+    @lead.extend([0; 16])
+  }
+
+  extend_short(edit text, @lead, @lead_size, 16)
+  extend_short(edit text, last_digits[number - @thousand], 6, 8)
 }
 
 // Appends the first `size` bytes of `from`. It's quicker to copy a fixed `width` and drop the rest.

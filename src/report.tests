@@ -108,3 +108,33 @@ test "a part may have any number of failures in a row, or none" {
   file = "400683133334{ending.text}".repeat(2100) + "400638133334{ending.text}".repeat(300)
   expect check_in_pieces(file, []) == plain.check(file)
 }
+
+test "a line's number is written in full, whatever its size and whatever came before it" (
+  steps: List<u16>,
+) {
+  var numbering = Numbering {}
+  for start in [1, 999, 1000, 9999, 99_999_999, 99_999_999_999, 99_999_999_999_999, 1 << 56] {
+    for number in [start, start + 1] {
+      var text = List<u8>()
+      numbering.start_line(number, edit text)
+      expect text == "line {number}: \"".bytes
+    }
+  }
+
+  numbering = Numbering {}
+  var number = 1
+  for step in steps {
+    var text = List<u8>()
+    number += step
+    numbering.start_line(number, edit text)
+    expect text == "line {number}: \"".bytes
+  }
+}
+
+test "a part of the largest size may be all good labels, up to a failure at its end" {
+  set_time_limit(120s)
+  count = checker.max_part_size / 13 - 1
+  outcome = check_in_pieces("\n" + "400638133334\n".repeat(count) + "40063813333\n", [])
+  expect (outcome.good, outcome.malformed) == (count, 2)
+  expect outcome.report.ends_with("line {count + 2}: \"40063813333\" malformed: too short\n")
+}
