@@ -76,8 +76,23 @@ inline fn side_by_side(text: [u8], stride: Stride) -> [Row; 4] {
   if has_avx512() { by_wide_shuffles(text, stride) } else { by_narrow_shuffles(text, stride) }
 }
 
+spec fn are_columns(columns: [Row; 4], text: [u8], stride: Stride) -> Bool {
+  every c in 0..4 {
+    every k in 0..row_size { columns[c][k] == text[source(c, k, stride)] }
+  }
+}
+
+spec fn source(column: Int, at: Int, stride: Stride) -> Int {
+  if stride == lf_stride {
+    at / 4 * 13 + if column < 3 { 4 * column + at % 4 } else { 12 }
+  } else {
+    at / 4 * 14 + if column < 3 { 4 * column + at % 4 } else { 12 + at % 2 }
+  }
+}
+
 fn plain_side_by_side(text: [u8], stride: Stride) -> [Row; 4] {
   require text.size >= reach
+  claim are_columns(result, text, stride)
 
   var columns = [[u8(0); row_size]; 4]
   for column in 0..4 {
@@ -98,6 +113,7 @@ fn plain_side_by_side(text: [u8], stride: Stride) -> [Row; 4] {
 // AVX-512 can put a row's bytes in any order with one instruction.
 inline fn by_wide_shuffles(text: [u8], stride: Stride) -> [Row; 4] {
   require text.size >= reach
+  claim are_columns(result, text, stride)
 
   // Each row takes four lines, and gives a quarter of itself to each of their columns.
   var rows = [[u8(0); row_size]; 4]
@@ -115,6 +131,12 @@ inline fn by_wide_shuffles(text: [u8], stride: Stride) -> [Row; 4] {
 
 // Puts the rows' even quarters in the first two rows, and their odd quarters in the other two.
 inline fn quarters_dealt(rows: [Row; 4]) -> [Row; 4] {
+  claim every r in 0..4 {
+    every k in 0..row_size {
+      result[r][k] == rows[r % 2 * 2 + k / 32][k % 32 / 16 * 32 + r / 2 * 16 + k % 16]
+    }
+  }
+
   var mixed = [[u8(0); row_size]; 4]
   for row in 0..4 {
     for at in 0..row_size {
@@ -129,6 +151,7 @@ inline fn quarters_dealt(rows: [Row; 4]) -> [Row; 4] {
 // Other processors shuffle best within 16 bytes, so here each quarter of a row loads its own line.
 inline fn by_narrow_shuffles(text: [u8], stride: Stride) -> [Row; 4] {
   require text.size >= reach
+  claim are_columns(result, text, stride)
 
   var rows = [[u8(0); row_size]; 4]
   for row in 0..4 {
@@ -150,6 +173,12 @@ inline fn by_narrow_shuffles(text: [u8], stride: Stride) -> [Row; 4] {
 
 // Within each quarter, interleaves the lanes of the first two rows with those of the last two.
 inline fn lanes_interleaved(rows: [Row; 4]) -> [Row; 4] {
+  claim every r in 0..4 {
+    every k in 0..row_size {
+      result[r][k] == rows[r / 2 + k % 8 / 4 * 2][k / 16 * 16 + r % 2 * 8 + k % 16 / 8 * 4 + k % 4]
+    }
+  }
+
   var mixed = [[u8(0); row_size]; 4]
   for row in 0..4 {
     for at in 0..row_size {
@@ -188,18 +217,39 @@ inline fn totals_of(digits: [Row; 3]) -> [[i32; lanes]; 2] {
   if has_avx512() { totals_by_fours(digits) } else { totals_by_pairs(digits) }
 }
 
+// These are exact sums, so the claims below show that no `+%` there ever wraps.
+spec fn are_totals(totals: [[i32; lanes]; 2], digits: [Row; 3]) -> Bool {
+  every sum in 0..2 {
+    every lane in 0..lanes {
+      totals[sum][lane]
+        == products(digits[0], weights[sum][0], lane)
+          + products(digits[1], weights[sum][1], lane)
+          + products(digits[2], weights[sum][2], lane)
+    }
+  }
+}
+
+spec fn products(digits: Row, by: [i8; row_size], lane: Int) -> Int {
+  Int(digits[4 * lane]) * by[4 * lane]
+    + Int(digits[4 * lane + 1]) * by[4 * lane + 1]
+    + Int(digits[4 * lane + 2]) * by[4 * lane + 2]
+    + Int(digits[4 * lane + 3]) * by[4 * lane + 3]
+}
+
 // With AVX-512, adding four products to each lane takes one instruction.
 inline fn totals_by_fours(digits: [Row; 3]) -> [[i32; lanes]; 2] {
+  claim are_totals(result, digits)
+
   var totals = [[i32(0); lanes]; 2]
   for sum in 0..2 {
     for column in 0..3 {
       for lane in 0..lanes {
         var four = i32(0)
         for at in 0..4 {
-          four += i32(digits[column][4 * lane + at]) * i32(weights[sum][column][4 * lane + at])
+          four +%= i32(digits[column][4 * lane + at]) * i32(weights[sum][column][4 * lane + at])
         }
 
-        totals[sum][lane] += four
+        totals[sum][lane] +%= four
       }
     }
   }
@@ -209,6 +259,8 @@ inline fn totals_by_fours(digits: [Row; 3]) -> [[i32; lanes]; 2] {
 
 // AVX2 has an instruction for two products. It's only chosen with the clamp, which changes nothing.
 inline fn totals_by_pairs(digits: [Row; 3]) -> [[i32; lanes]; 2] {
+  claim are_totals(result, digits)
+
   var totals = [[i32(0); lanes]; 2]
   for sum in 0..2 {
     var pairs = [i16(0); 2 * lanes]
@@ -216,7 +268,7 @@ inline fn totals_by_pairs(digits: [Row; 3]) -> [[i32; lanes]; 2] {
       for at in 0..2 * lanes {
         even = i32(digits[column][2 * at]) * i32(weights[sum][column][2 * at])
         odd = i32(digits[column][2 * at + 1]) * i32(weights[sum][column][2 * at + 1])
-        pairs[at] += i16((even + odd).clamp(-32_768, 32_767))
+        pairs[at] +%= i16((even + odd).clamp(-32_768, 32_767))
       }
     }
 
@@ -252,6 +304,10 @@ inline fn missed_sums(digits: [Row; 3]) -> [u32; lanes] {
 inline fn zero_if_multiple(total: u16) -> u16 {
   claim (result == 0) == (total % label.modulus == 0)
 
+  spec quotient = Int(total) / 11
+  spec rest = Int(total) % 11
+  prove Int(total) * 35_747 == 65_536 * 6 * quotient + quotient + 35_747 * rest
+  prove Int(total *% 35_747) == (quotient + 35_747 * rest) % 65_536
   (total *% 35_747).saturating_sub(0xffff / label.modulus)
 }
 
