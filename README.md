@@ -31,7 +31,17 @@ The sums for 4006381333 are 179 and 114, which leave 3 and 4, so its label is 40
 
 ## Speed
 
-src/batch.stet lays 32 labels side by side, and adds up their sums together with vector instructions. A line that doesn't pass there is checked by itself. On an AMD EPYC with AVX2, five million labels take about 0.01 s from a cached file, or 0.4 s if every one is wrong. Memory doesn't grow with the file or with a line's length.
+src/batch.stet lays 16 labels side by side, and adds up their sums together with vector instructions, using AVX-512 if the processor has it. A large file is cut into parts, which up to eight cores read and check at once, and the report is still written in file order. `STET_CORES=1` keeps it to one core. A pipe is checked on one core, as it arrives.
+
+These times are for five million labels in a cached file, with the report written to a new file, on a four-core Xeon with AVX-512. More than half of the usual time is the system's, for reading and writing.
+
+| Input | Time | Peak memory |
+|-|-|-|
+| One line in fifty is wrong, with LF or CR LF | 7 to 8 ms | 3 MB |
+| The same, on one core | 22 ms | 2 MB |
+| Every line is wrong | 0.15 s | 25 MB |
+
+Memory doesn't grow with the file or with a line's length, but it does with the number of cores and the share of lines that fail. The most seen on four cores is 55 MB, for a file of nothing but blank lines.
 
 ## What's proved, and what's tested
 
@@ -40,9 +50,12 @@ Proved, of the check of one line by itself (src/label.stet):
 - It calls a line malformed exactly when that isn't twelve digits.
 - It never passes a label that has one or two of its characters wrong, which covers any swapped pair.
 
-It's also proved that filling in a sample's check digits succeeds exactly when it leaves a good label, and that the vector code's test for a multiple of 11 is right.
+It's also proved that filling in a sample's check digits succeeds exactly when it leaves a good label.
+
+Three steps of the vector code are proved, with and without AVX-512: each byte goes to the right lane, the totals are the exact sums of the digits times the weights in its table, and its test for a multiple of 11 is right. That table, and putting the steps together, are only tested.
 
 Only tested:
-- That the vector code passes the same labels as the check of one line. Most labels are passed by the vector code alone, so the command's promise to catch a wrong digit rests on these tests too. They try a change in every lane and column, every stray byte, and generated files.
-- Splitting the file into lines, and the report's order, line numbers and reasons. They're compared with a plain version (src/plain.tests), with the file cut into pieces at generated places.
+- That the vector code gives the same verdicts as the check of one line. Most lines are passed or failed by the vector code alone, so the command's promises to catch a wrong digit, and never to report a good label, rest on these tests too. They try a change in every lane and column, every stray byte, and generated files.
+- Splitting the file into lines, and the report's order, line numbers and reasons. They're compared with a plain version (src/plain.tests), with the file cut into parts and pieces at generated places.
+- That the cores' parts are reported in order, and that a failed read or write, or a file that gets shorter, never passes as a whole report.
 - That a sample has just the errors in its key, the exit codes, and the time for five million labels.

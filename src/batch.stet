@@ -304,6 +304,7 @@ inline fn missed_sums(digits: [Row; 3]) -> [u32; lanes] {
 inline fn zero_if_multiple(total: u16) -> u16 {
   claim (result == 0) == (total % label.modulus == 0)
 
+  // The product wraps around to the quotient, plus a term that's too large unless the rest is 0.
   spec quotient = Int(total) / 11
   spec rest = Int(total) % 11
   prove Int(total) * 35_747 == 65_536 * 6 * quotient + quotient + 35_747 * rest
