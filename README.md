@@ -37,7 +37,7 @@ These times are for five million labels in a cached file, with the report writte
 
 | Input | Time | Peak memory |
 |-|-|-|
-| One line in fifty is wrong, with LF or CR LF | 7 to 8 ms | 3 MB |
+| One line in fifty is wrong, with LF or CR LF | 7 to 9 ms | 3 MB |
 | The same, on one core | 22 ms | 2 MB |
 | Every line is wrong | 0.15 s | 25 MB |
 

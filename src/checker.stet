@@ -1,6 +1,5 @@
 // Finds the failures in one part of a stocktake file. A part may start and end anywhere, and needs
 // nothing from the others, so the lines at its two edges are left for the report to join up.
-import hint
 import masks
 import ./batch { Notes, Stride }
 import ./label
@@ -179,7 +178,6 @@ fn make_simple_reasons() -> [[Reason; 17]; 17] {
 
 // Checks some lines, which come without the last one's LF.
 fn Findings.check_lines(edit self, lines: [u8]) {
-  hint.no_inline()
   for line in lines.split('\n') { @check_line(without_cr(line)) }
 }
 
