@@ -3,6 +3,8 @@
 // Nothing searches for a label's line ending. The code supposes that the next 16 lines are all as
 // long as a label's, and each lane tests that for its own line. A lane is only believed if all the
 // lanes before it had their line endings, since they show that it starts where a line does.
+part proofs/lanes
+
 import masks
 import cpu/simd512
 import ./label
@@ -28,38 +30,117 @@ pub data Verdicts {
   failed: u16,   // What it has before that place isn't a label.
 }
 
+// Whether the `stride` bytes at `start` end as a label's line would.
+pub spec fn is_ended(text: [u8], start: Int, stride: Stride) -> Bool {
+  0 <= start
+    and start + stride <= text.size
+    and text[start + stride - 1] == '\n'
+    and (stride == lf_stride or text[start + label.size] == '\r')
+}
+
+pub spec fn has_label(text: [u8], start: Int) -> Bool {
+  0 <= start and start + label.size <= text.size and label.is_label(text[start..start + label.size])
+}
+
+spec fn are_verdicts(verdicts: Verdicts, text: [u8], stride: Stride) -> Bool {
+  every lane in 0..lanes {
+    has_bit(verdicts.unended, lane) != is_ended(text, lane * stride, stride)
+      and has_bit(verdicts.failed, lane) != has_label(text, lane * stride)
+  }
+}
+
+// Gives each of the 16 lines that `text` may start with the verdict that it would get by itself.
 pub inline fn judge(text: [u8], stride: Stride) -> Verdicts {
   require text.size >= reach
-  tested claim same as plain_judge
+  claim are_verdicts(result, text, stride)
+  claim same as plain_judge
 
   simd512.enable()
   columns = side_by_side(text, stride)
+  prove every lane in 0..lanes { holds_line(columns, lane, text, lane * stride, stride) } by {
+    lane_holds_its_line(columns, text, stride, lane)
+  }
 
-  var digits = [[u8(0); row_size]; 3], strays = [u8(0); row_size]
+  verdicts = Verdicts { unended: unended_lanes(columns[3], stride), failed: failed_lanes(columns) }
+  prove every lane in 0..lanes {
+    has_bit(verdicts.unended, lane) != is_ended(text, lane * stride, stride)
+  } by {
+    prove holds_line(columns, lane, text, lane * stride, stride)
+  }
+
+  prove every lane in 0..lanes {
+    has_bit(verdicts.failed, lane) != has_label(text, lane * stride)
+  } by {
+    prove holds_line(columns, lane, text, lane * stride, stride)
+  }
+
+  verdicts
+}
+
+inline fn unended_lanes(endings: Row, stride: Stride) -> u16 {
+  claim every lane in 0..lanes { has_bit(result, lane) != has_ending(endings, lane, stride) }
+
+  ending: u32 = if stride == lf_stride { 0x0a0a_0a0a } else { 0x0a0d_0a0d }
+  masks.bitmask_x16(lane => endings.load_le32(4 * lane) != ending)
+}
+
+inline fn failed_lanes(columns: [Row; 4]) -> u16 {
+  claim every lane in 0..lanes { has_bit(result, lane) != passes(columns, lane) }
+
+  digits = digits_of(columns)
+  strays = strays_among(digits)
+  misses = missed_sums(digits)
+  prove every lane in 0..lanes {
+    ((strays.load_le32(4 * lane) | misses[lane]) == 0) == passes(columns, lane)
+  } by {
+    lane_passes(columns, digits, lane)
+  }
+
+  masks.bitmask_x16(lane => (strays.load_le32(4 * lane) | misses[lane]) != 0)
+}
+
+// Turns the characters of the first three columns into their values.
+inline fn digits_of(columns: [Row; 4]) -> [Row; 3] {
+  claim are_digits(result, columns)
+
+  var digits = [[u8(0); row_size]; 3]
   for column in 0..3 {
     // Any other character comes out above 9.
     for at in 0..row_size { digits[column][at] = columns[column][at] -% '0' }
   }
 
+  digits
+}
+
+// Returns 0 in each lane that has nothing but digits.
+inline fn strays_among(digits: [Row; 3]) -> Row {
+  claim every lane in 0..lanes {
+    (result.load_le32(4 * lane) == 0) == has_only_digits(digits, lane)
+  }
+
+  var strays = [u8(0); row_size]
   for at in 0..row_size {
     strays[at] = max(max(digits[0][at], digits[1][at]), digits[2][at]).saturating_sub(9)
   }
 
-  misses = missed_sums(digits)
-  ending: u32 = if stride == lf_stride { 0x0a0a_0a0a } else { 0x0a0d_0a0d }
-  Verdicts {
-    unended: masks.bitmask_x16(lane => columns[3].load_le32(4 * lane) != ending),
-    failed: masks.bitmask_x16(lane => (strays.load_le32(4 * lane) | misses[lane]) != 0),
-  }
+  strays
 }
 
 fn plain_judge(text: [u8], stride: Stride) -> Verdicts {
   require text.size >= reach
+  claim are_verdicts(result, text, stride)
 
   ending = if stride == lf_stride { "\n" } else { "\r\n" }
   var verdicts = Verdicts { unended: 0, failed: 0 }
   for lane in 0..lanes {
+    invariant every k in 0..lanes {
+      has_bit(verdicts.unended, k) == (k < lane and not is_ended(text, k * stride, stride))
+        and has_bit(verdicts.failed, k) == (k < lane and not has_label(text, k * stride))
+    }
+
     line = text[lane * stride..(lane + 1) * stride]
+    prove line.ends_with(ending) == is_ended(text, lane * stride, stride)
+    prove line[..label.size] == text[lane * stride..lane * stride + label.size]
     if not line.ends_with(ending) { verdicts.unended |= u16(1) << lane }
     if label.problem(line[..label.size]) is not none { verdicts.failed |= u16(1) << lane }
   }
@@ -72,6 +153,7 @@ fn plain_judge(text: [u8], stride: Stride) -> Verdicts {
 inline fn side_by_side(text: [u8], stride: Stride) -> [Row; 4] {
   require text.size >= reach
   claim same as plain_side_by_side
+  claim are_columns(result, text, stride)
 
   if has_avx512() { by_wide_shuffles(text, stride) } else { by_narrow_shuffles(text, stride) }
 }
@@ -213,6 +295,7 @@ fn spread(serial_weights: label.Weights, check_position: label.Position) -> Weig
 // Returns each lane's total for both sums.
 inline fn totals_of(digits: [Row; 3]) -> [[i32; lanes]; 2] {
   claim same as totals_by_fours
+  claim are_totals(result, digits)
 
   if has_avx512() { totals_by_fours(digits) } else { totals_by_pairs(digits) }
 }
@@ -220,13 +303,16 @@ inline fn totals_of(digits: [Row; 3]) -> [[i32; lanes]; 2] {
 // These are exact sums, so the claims below show that no `+%` there ever wraps.
 spec fn are_totals(totals: [[i32; lanes]; 2], digits: [Row; 3]) -> Bool {
   every sum in 0..2 {
-    every lane in 0..lanes {
-      totals[sum][lane]
-        == products(digits[0], weights[sum][0], lane)
-          + products(digits[1], weights[sum][1], lane)
-          + products(digits[2], weights[sum][2], lane)
-    }
+    every lane in 0..lanes { totals[sum][lane] == total(digits, sum, lane) }
   }
+}
+
+spec fn total(digits: [Row; 3], sum: Int, lane: Int) -> Int {
+  require 0 <= sum < 2, 0 <= lane < lanes
+
+  products(digits[0], weights[sum][0], lane)
+    + products(digits[1], weights[sum][1], lane)
+    + products(digits[2], weights[sum][2], lane)
 }
 
 spec fn products(digits: Row, by: [i8; row_size], lane: Int) -> Int {
@@ -282,8 +368,16 @@ inline fn totals_by_pairs(digits: [Row; 3]) -> [[i32; lanes]; 2] {
 
 // Returns 0 in each lane whose two totals are both multiples of 11.
 inline fn missed_sums(digits: [Row; 3]) -> [u32; lanes] {
+  claim every lane in 0..lanes { (result[lane] == 0) == has_right_sums(digits, lane) }
+
   // A total is at most 255 * 65, so the two fit in the halves of a lane.
   totals = totals_of(digits)
+  prove every lane in 0..lanes {
+    0 <= totals[0][lane] <= 255 * 65 and 0 <= totals[1][lane] <= 255 * 65
+  } by {
+    totals_are(digits, lane)
+  }
+
   var halves = [u16(0); 2 * lanes], misses = [u32(0); lanes]
   for lane in 0..lanes {
     both = totals[0][lane] | (totals[1][lane] <<% 16)
@@ -291,9 +385,19 @@ inline fn missed_sums(digits: [Row; 3]) -> [u32; lanes] {
     halves[2 * lane + 1] = u16.wrap(both >> 16)
   }
 
+  prove every lane in 0..lanes {
+    halves[2 * lane] == totals[0][lane] and halves[2 * lane + 1] == totals[1][lane]
+  }
+
+  spec sums = halves
   for at in 0..2 * lanes { halves[at] = zero_if_multiple(halves[at]) }
+  prove every at in 0..2 * lanes { (halves[at] == 0) == (sums[at] % 11 == 0) }
   for lane in 0..lanes {
     misses[lane] = u32(halves[2 * lane]) | (u32(halves[2 * lane + 1]) << 16)
+  }
+
+  prove every lane in 0..lanes {
+    (misses[lane] == 0) == (halves[2 * lane] == 0 and halves[2 * lane + 1] == 0)
   }
 
   misses
