@@ -3,7 +3,7 @@
 // Nothing searches for a label's line ending. The code supposes that the next 16 lines are all as
 // long as a label's, and each lane tests that for its own line. A lane is only believed if all the
 // lanes before it had their line endings, since they show that it starts where a line does.
-part proofs/lanes
+part proofs/lanes, proofs/notes
 
 import masks
 import cpu/simd512
@@ -428,20 +428,98 @@ pub fn blank_notes() -> Notes { [Suspects {}; most_notes] }
 
 pub data Scanned { size: Size, notes: Int where 0 <= it <= most_notes }
 
+// A good label and its line ending.
+pub spec fn is_good_line(text: [u8], start: Int, stride: Stride) -> Bool {
+  opaque
+
+  is_ended(text, start, stride) and has_label(text, start)
+}
+
+// There's nothing but such lines between `from` and `to`.
+pub spec fn is_good_run(text: [u8], from: Int, to: Int, stride: Stride) -> Bool {
+  decreases max(to - from, 0)
+  claim if result { from <= to }
+
+  if to <= from { return to == from }
+  is_good_line(text, to - stride, stride) and is_good_run(text, from, to - stride, stride)
+}
+
+// It ends in LF, and isn't such a line. The 16 bytes at its start can all be read.
+pub spec fn is_suspect(text: [u8], start: Int, size: Int, stride: Stride) -> Bool {
+  0 <= start
+    and 1 <= size <= 16
+    and start + 16 <= text.size
+    and text[start + size - 1] == '\n'
+    and not is_good_line(text, start, stride)
+}
+
+// The highest lane that's in a mask.
+pub spec fn last_lane(mask: u16) -> Int {
+  opaque
+
+  claim 0 <= result < lanes
+  claim mask == 0 or has_bit(mask, result)
+  claim every lane in 0..64 { lane <= result or not has_bit(mask, lane) }
+
+  max(mask.bit_width() - 1, 0)
+}
+
+// Where the last suspect of the first `count` notes ends.
+pub spec fn end_of(notes: Notes, count: Int, stride: Stride) -> Int {
+  require 0 <= count <= most_notes
+
+  if count == 0 { return 0 }
+  note = notes[count - 1]
+  note.start + last_lane(note.lanes) * stride + note.size
+}
+
+// From `from` to the note's last suspect, the text is its suspects and good labels, with no gap and
+// no overlap. They all end in LF, so each starts where a line does.
+pub spec fn is_true_note(text: [u8], from: Int, note: Suspects, stride: Stride) -> Bool {
+  opaque
+
+  note.lanes != 0
+    and (note.size == stride or note.lanes == 1)
+    and is_good_run(text, from, note.start, stride)
+    and every lane in 0..last_lane(note.lanes) + 1 {
+      if has_bit(note.lanes, lane) {
+        is_suspect(text, note.start + lane * stride, note.size, stride)
+      } else {
+        is_good_line(text, note.start + lane * stride, stride)
+      }
+    }
+}
+
+// The first `count` notes account for every line before `end`.
+pub spec fn are_true_notes(text: [u8], notes: Notes, count: Int, end: Int, stride: Stride) -> Bool {
+  0 <= count <= most_notes
+    and 0 <= end <= text.size
+    and (every k in 0..count {
+      is_true_note(text, end_of(notes, k, stride), notes[k], stride)
+    })
+    and is_good_run(text, end_of(notes, count, stride), end, stride)
+}
+
 // Goes through some whole lines at the start of `text`, and notes the suspects among them in order.
 // All the rest are good labels of `stride` bytes. It stops near the end of `text`, when the notes
 // are full, or where the lines stop looking like labels.
 pub inline fn scan(text: [u8], stride: Stride, edit notes: Notes) -> Scanned {
   require text.size <= 0xffff_ffff
+  claim are_true_notes(text, notes, result.notes, result.size, stride)
 
   var at: Size = 0, count: Size = 0
   while at + reach <= text.size and count + 2 <= most_notes {
+    invariant are_true_notes(text, notes, count, at, stride)
+
     Verdicts { unended, failed } = judge(text[at..], stride)
+    proof lanes_are_lines(text, at, unended, failed, stride)
+    spec before = notes
 
     // Whether a lane failed is hard to predict, and takes long to find out. So a note is always
     // written, with no branch, and only counted if it has a suspect.
     if unended == 0 {
       notes[count] = Suspects { start: u32(at), lanes: failed, size: u16(stride) }
+      proof batch_is_noted(text, before, notes, count, at, lanes, stride)
       count += Int(failed != 0)
       at += lanes * stride
       continue
@@ -449,6 +527,8 @@ pub inline fn scan(text: [u8], stride: Stride, edit notes: Notes) -> Scanned {
 
     believed = failed & (unended - 1) & ~unended
     notes[count] = Suspects { start: u32(at), lanes: believed, size: u16(stride) }
+    proof believed_lanes(unended, failed)
+    proof batch_is_noted(text, before, notes, count, at, unended.trailing_zeros(), stride)
     count += Int(believed != 0)
 
     // This line has another length, so the next batch has to start after it.
@@ -457,7 +537,11 @@ pub inline fn scan(text: [u8], stride: Stride, edit notes: Notes) -> Scanned {
     if unended & 1 != 0 or line_feeds == 0 { break }
 
     size = line_feeds.trailing_zeros() + 1
+    spec earlier = notes
     notes[count] = Suspects { start: u32(at), lanes: 1, size: u16(size) }
+    proof lowest_bit(line_feeds)
+    prove is_suspect(text, at, size, stride)
+    proof line_is_noted(text, earlier, notes, count, at, stride)
     count += 1
     at += size
   }
