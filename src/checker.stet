@@ -1,8 +1,11 @@
 // Finds the failures in one part of a stocktake file. A part may start and end anywhere, and needs
 // nothing from the others, so the lines at its two edges are left for the report to join up.
+part proofs/findings
+
 import masks
-import ./batch { Notes, Stride }
+import ./batch { Notes, Stride, Suspects }
 import ./label
+import ./rules { Outcome, ended_outcomes, goods }
 
 // The report shows this many bytes of a line.
 const shown_size = 32
@@ -24,6 +27,12 @@ pub const too_short: u8 = label.size
 pub const mistyped: u8 = too_short + 1
 pub const too_long: u8 = too_short + 2
 
+pub spec fn problem_for(reason: Reason) -> label.Problem {
+  if reason == too_short { return :too_short }
+  if reason == mistyped { return :wrong_check_digits }
+  if reason == too_long { :too_long } else { :stray_character(reason + 1) }
+}
+
 pub data Failure {
   good_before: u16,  // The good labels between the last failure and this one
   quoted_size: u8,
@@ -35,6 +44,25 @@ pub type Findings {
   pub readonly failures: List<Failure> = [],
   pub readonly quoted: List<u8> = [],  // Each failure's line as it's shown, one after another
   pub readonly good_after: Size = 0,   // The good labels since the last failure
+}
+  claim @quoted.size == quoted_size(@failures)
+
+// The outcome of each of those lines, good or bad.
+pub spec fn Findings.outcomes(self) -> [Outcome] {
+  unpacked(@failures, @quoted) + goods(@good_after)
+}
+
+pub spec fn quoted_size(failures: [Failure]) -> Int { failures.sum(failure => failure.quoted_size) }
+
+// The outcomes as far as the last of these failures.
+pub spec fn unpacked(failures: [Failure], quoted: [u8]) -> [Outcome] {
+  opaque
+
+  last = failures.last() else return []
+  start = max(quoted.size - last.quoted_size, 0)
+  unpacked(failures[..failures.size - 1], quoted[..start])
+    + goods(last.good_before)
+    + [Outcome { problem: problem_for(last.reason), quoted: quoted[start..] }]
 }
 
 // As much as matters of a line that arrives in pieces.
@@ -101,10 +129,16 @@ fn stride_at(text: [u8]) -> Stride? {
   }
 }
 
-pub fn without_cr(line: [u8]) -> [u8] { line.strip_suffix("\r") else line }
+pub fn without_cr(line: [u8]) -> [u8] {
+  claim result == rules.without_cr(line)
+
+  line.strip_suffix("\r") else line
+}
 
 // Checks one line, which comes without its line ending.
 pub fn Findings.of_line(line: [u8]) -> Findings {
+  claim result.outcomes() == [rules.outcome(line)]
+
   var findings = Findings {}
   findings.check_line(line)
   findings
@@ -112,6 +146,9 @@ pub fn Findings.of_line(line: [u8]) -> Findings {
 
 // Checks some whole lines at the start of `text`, and returns their size.
 simd fn Findings.check_run(edit self, text: [u8], stride: Stride, edit notes: Notes) -> Size {
+  claim result <= text.size and rules.is_whole(text[..result])
+  claim @outcomes() == (old self).outcomes() + ended_outcomes(text[..result])
+
   // Each stride gets its own copy of the code, in which the shuffles are constants.
   if stride == batch.lf_stride {
     @check_run_of(text, batch.lf_stride, edit notes)
@@ -121,43 +158,129 @@ simd fn Findings.check_run(edit self, text: [u8], stride: Stride, edit notes: No
 }
 
 inline fn Findings.check_run_of(edit self, text: [u8], stride: Stride, edit notes: Notes) -> Size {
+  claim result <= text.size and rules.is_whole(text[..result])
+  claim @outcomes() == (old self).outcomes() + ended_outcomes(text[..result])
+
   scanned = batch.scan(text, stride, edit notes)
   var at: Size = 0
-  for suspects in notes[..scanned.notes] {
-    var lanes = u64(suspects.lanes)
-    while lanes != 0 {
-      start = suspects.start + masks.first_set_bit(lanes) * stride
-      @good_after += u32(start - at) / u32(stride)
-      @check_suspect(text[start..], suspects.size, stride)
-      at = start + suspects.size
-      lanes = masks.clear_first_set_bit(lanes)
-    }
+  proof rules.no_line(text[..0])
+  for done, suspects in notes[..scanned.notes] {
+    invariant at == batch.end_of(notes, done, stride) and is_line_start(text, at)
+    invariant @outcomes() == (old self).outcomes() + ended_outcomes(text[..at])
+
+    proof rules.no_line(text[..0])
+    spec from = at
+    at = @check_suspects(text, at, suspects, stride)
+    proof rules.lines_continue(text, from, at)
   }
 
-  @good_after += (scanned.size - at) / stride
+  proof run_is_counted(text, at, scanned.size, stride)
+  proof rules.lines_continue(text, at, scanned.size)
+  @add_good((scanned.size - at) / stride)
   scanned.size
+}
+
+// Checks the lines from `from` to the end of a note's last suspect, and returns where that is.
+inline fn Findings.check_suspects(
+  edit self,
+  text: [u8],
+  from: Size,
+  suspects: Suspects,
+  stride: Stride,
+) -> Size {
+  proved require batch.is_true_note(text, from, suspects, stride), is_line_start(text, from)
+  claim result == suspects.start + batch.last_lane(suspects.lanes) * stride + suspects.size
+  claim from <= result and is_line_start(text, result)
+  claim @outcomes() == (old self).outcomes() + ended_outcomes(text[from..result])
+
+  var at = from, lanes = u64(suspects.lanes)
+  spec var next = 0
+  proof unfold batch.is_true_note(text, from, suspects, stride)
+  proof rules.no_line(text[from..from])
+  while lanes != 0 {
+    invariant 0 <= next <= 16 and from <= at and is_line_start(text, at)
+    invariant every k in 0..64 {
+      has_bit(lanes, k) == (k >= next and has_bit(suspects.lanes, k))
+    }
+
+    invariant if next == 0 {
+      at == from
+    } else {
+      has_bit(suspects.lanes, next - 1)
+        and at == suspects.start + (next - 1) * stride + suspects.size
+    }
+
+    invariant @outcomes() == (old self).outcomes() + ended_outcomes(text[from..at])
+
+    start = suspects.start + masks.first_set_bit(lanes) * stride
+    spec lane = masks.first_set_bit(lanes)
+    proof next_suspect(text, from, suspects, next, lane, at, stride)
+    proof run_is_counted(text, at, start, stride)
+    proof suspect_follows(text, from, at, start, suspects.size, stride)
+    @add_good(u32(start - at) / u32(stride))
+    @check_suspect(text[start..], suspects.size, stride)
+    at = start + suspects.size
+    lanes = masks.clear_first_set_bit(lanes)
+    spec next = lane + 1
+  }
+
+  prove not has_bit(lanes, batch.last_lane(suspects.lanes))
+  prove next == batch.last_lane(suspects.lanes) + 1
+  at
 }
 
 // Checks the first `size` bytes of `text`. Nearly always they're one short line that has the run's
 // line ending and nothing to escape, and then its reason is found without a branch.
 inline fn Findings.check_suspect(edit self, text: [u8], size: Size, stride: Stride) {
+  proved require batch.is_suspect(text, 0, size, stride)
+  claim @outcomes() == (old self).outcomes() + ended_outcomes(text[..size])
+
   var start = [u8(0); 16]
   for at in 0..16 { start[at] = text[at] }
-  line_size = masks.bitmask_x16(at => needs_escape(start[at])).trailing_zeros()
+  line_size = printable_size(start)
+  prove text[..size] == text[..size - 1] + ['\n']
   if line_size + stride - label.size != size
       or (stride == batch.crlf_stride and text[line_size] != '\r') {
     return @check_lines(text[..size - 1])
   }
 
   // A line of twelve digits is only a suspect if its sums were wrong.
-  digits = masks.bitmask_x16(at => start[at] -% '0' > 9).trailing_zeros()
+  digits = digit_count(start)
   reason = simple_reasons[line_size][digits]
+  proof simple_suspect(text, size, line_size, digits, stride)
 
   end = @quoted.size + line_size
   @quoted.extend(start)
   @quoted[end] = '"'
   @quoted.truncate(end + 1)
-  @add_failure(line_size + 1, reason)
+  prove @quoted == old @quoted + (text[..line_size] + ['"'])
+  push_failure(edit @failures, edit @good_after, line_size + 1, reason)
+  proof failure_is_added(
+    old @failures,
+    old @quoted,
+    @failures[@failures.size - 1],
+    text[..line_size] + ['"'],
+  )
+}
+
+// Returns how many bytes there are before the first that needs an escape.
+inline fn printable_size(start: [u8; 16]) -> Int {
+  claim 0 <= result <= 16 and (result == 16 or not rules.is_printable(start[result]))
+  claim every at in 0..result { rules.is_printable(start[at]) }
+
+  escapes = masks.bitmask_x16(at => needs_escape(start[at]))
+  proof batch.lowest_bit(escapes)
+  escapes.trailing_zeros()
+}
+
+// Returns how many digits there are before the first byte that isn't one.
+inline fn digit_count(start: [u8; 16]) -> Int {
+  claim 0 <= result <= 16 and (result == 16 or not ('0' <= start[result] <= '9'))
+  claim every at in 0..result { '0' <= start[at] <= '9' }
+
+  others = masks.bitmask_x16(at => start[at] -% '0' > 9)
+  proof batch.lowest_bit(others)
+  others.trailing_zeros()
 }
 
 // The reason why a short line fails, by its size and the number of digits that it starts with.
@@ -178,18 +301,32 @@ fn make_simple_reasons() -> [[Reason; 17]; 17] {
 
 // Checks some lines, which come without the last one's LF.
 fn Findings.check_lines(edit self, lines: [u8]) {
-  for line in lines.split('\n') { @check_line(without_cr(line)) }
+  claim @outcomes() == (old self).outcomes() + ended_outcomes(lines + ['\n'])
+
+  proof rules.with_lf(lines)
+  for line in lines.split('\n') {
+    invariant @outcomes() + _rest.remaining().map(each => rules.outcome(rules.without_cr(each)))
+      == (old self).outcomes() + ended_outcomes(lines + ['\n'])
+
+    @check_line(without_cr(line))
+  }
 }
 
 fn Findings.check_line(edit self, line: [u8]) {
-  some(problem) = label.problem(line) else {
-    @good_after += 1
-    return
-  }
+  claim @outcomes() == (old self).outcomes() + [rules.outcome(line)]
+
+  some(problem) = label.problem(line) else return @add_good(1)
 
   size_before = @quoted.size
   quote(line, edit @quoted)
-  @add_failure(@quoted.size - size_before, reason_for(problem))
+  proof label_problem_fits(line)
+  push_failure(edit @failures, edit @good_after, @quoted.size - size_before, reason_for(problem))
+  proof failure_is_added(
+    old @failures,
+    old @quoted,
+    @failures[@failures.size - 1],
+    rules.quoted(line),
+  )
 }
 
 fn reason_for(problem: label.Problem) -> Reason {
@@ -201,16 +338,35 @@ fn reason_for(problem: label.Problem) -> Reason {
   }
 }
 
-inline fn Findings.add_failure(edit self, quoted_size: Int, reason: Reason) {
-  @failures.push(Failure { good_before: u16(@good_after), quoted_size: u8(quoted_size), reason })
-  @good_after = 0
+inline fn Findings.add_good(edit self, count: Size) {
+  claim @outcomes() == (old self).outcomes() + goods(count)
+
+  proof rules.goods_add(@good_after, count)
+  @good_after += count
 }
+
+// This can't take the Findings whole, since their claim is broken once the line has been quoted.
+inline fn push_failure(edit failures: List<Failure>, edit good: Size, size: Int, reason: Reason) {
+  failures.push(Failure { good_before: u16(good), quoted_size: u8(size), reason })
+  good = 0
+}
+
+const hex_digits = "0123456789abcdef"
 
 // Escapes all but printable ASCII, so that a stray byte can be seen, and can't control a terminal.
 // The opening quote is left to the report.
 fn quote(line: [u8], edit quoted: List<u8>) {
-  for byte in line.first_items(shown_size) {
-    if needs_escape(byte) { quoted.extend("\\x{Int(byte).hex(2)}") } else { quoted.push(byte) }
+  claim quoted == old quoted + rules.quoted(line)
+
+  proof unfold rules.quoted(line)
+  for done, byte in line.first_items(shown_size) {
+    invariant quoted == old quoted + line.first_items(shown_size)[..done].flat_map(rules.shown)
+
+    if needs_escape(byte) {
+      quoted.extend(['\\', 'x', hex_digits[byte / 16], hex_digits[byte % 16]])
+    } else {
+      quoted.push(byte)
+    }
   }
 
   quoted.push('"')

@@ -60,6 +60,28 @@ pub spec fn is_label(line: [u8]) -> Bool {
     and value(line, 11) == second_sum(line) % 11
 }
 
+// A malformed line gets one reason: the first stray character among its first 12 bytes, or else its
+// length.
+pub spec fn problem_of(line: [u8]) -> Problem? {
+  opaque
+
+  claim (result is none) == is_label(line)
+
+  digits = leading_digits(line)
+  if digits < min(line.size, 12) { return :stray_character(digits + 1) }
+  if line.size < 12 { return :too_short }
+  if line.size > 12 { return :too_long }
+  if is_label(line) { none } else { :wrong_check_digits }
+}
+
+pub spec fn leading_digits(line: [u8]) -> Int {
+  claim 0 <= result <= line.size
+  claim every at in 0..result { '0' <= line[at] <= '9' }
+  claim result == line.size or not ('0' <= line[result] <= '9')
+
+  line.find_where(character => not ('0' <= character <= '9')) else line.size
+}
+
 fn digit(character: u8) -> Int { Int(character) - '0' }
 
 // Returns the check digit for the serial number that `digits` starts with. It may be 10.
@@ -73,6 +95,7 @@ fn check_digit(digits: [u8], weights: Weights) -> Int {
 
 // Returns what's wrong with a line, which comes without its line ending, or none if it's a label.
 pub fn problem(line: [u8]) -> Problem? {
+  claim result == problem_of(line)
   claim (result is none) == is_label(line)
   claim (result is none or result is some(:wrong_check_digits)) == is_well_formed(line)
 

@@ -1,0 +1,68 @@
+// What the report has to say about a file, if it's checked one line at a time. Only claims use
+// this, and it shares nothing with the code that it judges.
+part proofs/lines
+
+import ./label { Problem }
+
+// What's found in one line. `quoted` is how the report shows it, after the opening quote.
+pub spec data Outcome { problem: Problem?, quoted: List<u8> }
+
+pub spec fn good() -> Outcome { Outcome { problem: none, quoted: [] } }
+
+// The line comes without its line ending.
+pub spec fn outcome(line: [u8]) -> Outcome {
+  opaque
+
+  claim result.problem == label.problem_of(line)
+  claim result.quoted == if label.is_label(line) { [] } else { quoted(line) }
+
+  if label.is_label(line) { return good() }
+  Outcome { problem: label.problem_of(line), quoted: quoted(line) }
+}
+
+pub spec fn quoted(line: [u8]) -> [u8] {
+  opaque
+
+  line.first_items(32).flat_map(shown) + "\"" + if line.size > 32 { "..." } else { "" }
+}
+
+pub spec fn is_printable(byte: u8) -> Bool { 32 <= byte <= 126 and byte != '"' and byte != '\\' }
+
+pub spec fn shown(byte: u8) -> List<u8> {
+  if is_printable(byte) { [byte] } else { ['\\', 'x', hex_digit(byte / 16), hex_digit(byte % 16)] }
+}
+
+spec fn hex_digit(value: u8) -> u8 {
+  require value < 16
+
+  if value < 10 { '0' + value } else { 'a' + value - 10 }
+}
+
+pub spec fn without_cr(line: [u8]) -> [u8] {
+  if line.last() == '\r' { line[..line.size - 1] } else { line }
+}
+
+// The outcome of each line that ends in LF or CR LF, in order.
+pub spec fn ended_outcomes(text: [u8]) -> [Outcome] {
+  opaque
+
+  lines = text.parts('\n')
+  lines[..lines.size - 1].map(line => outcome(without_cr(line)))
+}
+
+// What comes after the last LF.
+pub spec fn unended(text: [u8]) -> [u8] {
+  opaque
+
+  lines = text.parts('\n')
+  lines[lines.size - 1]
+}
+
+pub spec fn goods(count: Int) -> [Outcome] {
+  opaque
+
+  claim result.size == max(count, 0)
+  claim every each in result { each == good() }
+
+  if count <= 0 { [] } else { goods(count - 1) + [good()] }
+}
