@@ -1,11 +1,11 @@
 // Finds the failures in one part of a stocktake file. A part may start and end anywhere, and needs
 // nothing from the others, so the lines at its two edges are left for the report to join up.
-part proofs/findings
+part proofs/findings, proofs/parts
 
 import masks
 import ./batch { Notes, Stride, Suspects }
 import ./label
-import ./rules { Outcome, ended_outcomes, goods }
+import ./rules { Outcome, ended_outcomes, goods, unended }
 
 // The report shows this many bytes of a line.
 const shown_size = 32
@@ -68,56 +68,102 @@ pub spec fn unpacked(failures: [Failure], quoted: [u8]) -> [Outcome] {
 // As much as matters of a line that arrives in pieces.
 pub type Fragment { pub readonly bytes: List<u8> = [] } where bytes.size <= kept_size
 
+pub spec fn kept(line: [u8]) -> [u8] { line.first_items(kept_size) }
+
 pub fn Fragment.new() -> Fragment { Fragment {} }
 
 pub fn Fragment.add(edit self, more: [u8]) {
+  claim @bytes == kept(old @bytes + more)
+
   @bytes.extend(more.first_items(kept_size - @bytes.size))
 }
 
 pub type Part {
   pub readonly head: Fragment? = none,  // What comes before the first LF, if there's an LF
   pub readonly findings: Findings = Findings {},
-  pub readonly tail: Fragment = Fragment {},  // What comes after the last LF
+  pub readonly tail: Fragment = Fragment {},                // What comes after the last LF
+  pub readonly text: ProofOnly<List<u8>> = proof_only([]),  // All of the part so far
 }
+  claim @head?.bytes == if @text.has('\n') { some(kept(@text.cut('\n').0)) } else { none }
+  claim @findings.outcomes() == ended_outcomes(after_first_line(@text))
+  claim @tail.bytes == kept(unended(@text))
+
+pub spec fn after_first_line(text: [u8]) -> [u8] { text.cut('\n').1 else [] }
 
 // Parts that start with room of one size can reuse each other's memory. Lists that grow from
 // nothing leave blocks of every size behind on each core.
 pub fn Part.new() -> Part {
+  claim result.text == []
+
+  proof rules.no_line([])
   var part = Part {}
   part.findings.failures.reserve(usual_failures)
   part.findings.quoted.reserve(usual_failures * (label.size + 2))
   part
 }
 
-// Checks the lines that end in the part's next piece. Runs of lines that look like labels go
-// through the vector code, and the line that ends a run is checked by itself.
+// Checks the lines that end in the part's next piece.
 pub fn Part.add(edit self, piece: [u8]) {
-  (first, after) = piece.cut('\n')
-  @tail.add(first)
-  if after is none { return }
+  claim @text == old @text + piece
 
+  (first, after) = piece.cut('\n')
+  proof piece_is_added(@text, piece)
+  @tail.add(first)
+  proof kept_grows(unended(@text), first)
+  @text = proof_only(@text + piece)
+  some(rest) = after else return
+
+  proof kept_is_enough(unended(old @text) + first)
   if @head is none { @head = @tail } else { @findings.check_line(without_cr(@tail.bytes)) }
   @tail.bytes.clear()
+  @tail.add(rest[@findings.check_ended(rest)..])
+}
 
-  var at: Size = first.size + 1, notes = batch.blank_notes()
+// Checks all the lines that end in `text`, and returns their size. Runs of lines that look like
+// labels go through the vector code, and the line that ends a run is checked by itself.
+fn Findings.check_ended(edit self, text: [u8]) -> Size {
+  claim result <= text.size and text[result..] == unended(text)
+  claim @outcomes() == (old self).outcomes() + ended_outcomes(text)
+
+  var at: Size = 0, notes = batch.blank_notes()
+  proof rules.no_line(text[..0])
   loop {
-    if stride_at(piece[at..]) is some(stride) {
-      rest = piece[at..]
-      at += if rest.size >= batch.reach {
-        @findings.check_run(rest, stride, edit notes)
-      } else {
-        var padded = [u8(0); 2 * batch.reach]  // This has no LF, so no line reaches into it.
-        padded[..rest.size].copy_from(rest)
-        @findings.check_run(padded, stride, edit notes)
-      }
+    invariant is_line_start(text, at)
+    invariant @outcomes() == (old self).outcomes() + ended_outcomes(text[..at])
+
+    if stride_at(text[at..]) is some(stride) {
+      size = @check_padded_run(text[at..], stride, edit notes)
+      prove text[at..][..size] == text[at..at + size]
+      proof rules.lines_continue(text, at, at + size)
+      at += size
     }
 
-    (line, next) = piece[at..].cut('\n')
-    if next is none { return @tail.add(line) }
+    (line, next) = text[at..].cut('\n')
+    proof next_line(text, at)
+    if next is none { return at }
 
-    @findings.check_line(without_cr(line))
+    @check_line(without_cr(line))
     at += line.size + 1
   }
+}
+
+// Pads `text` if it's too short for a batch.
+inline fn Findings.check_padded_run(
+  edit self,
+  text: [u8],
+  stride: Stride,
+  edit notes: Notes,
+) -> Size {
+  claim is_line_start(text, result)
+  claim @outcomes() == (old self).outcomes() + ended_outcomes(text[..result])
+
+  if text.size >= batch.reach { return @check_run(text, stride, edit notes) }
+
+  var padded = [u8(0); 2 * batch.reach]  // This has no LF, so no line reaches into it.
+  padded[..text.size].copy_from(text)
+  size = @check_run(padded, stride, edit notes)
+  prove size <= text.size and padded[..size] == text[..size]
+  size
 }
 
 // Returns none unless a line ending starts where a label's would, so that no batch is wasted.

@@ -80,3 +80,23 @@ pub proof fn plainly_quoted(line: [u8]) {
 
   unfold quoted(line)
 }
+
+// A text may be cut anywhere, as long as the line that's cut is carried over.
+pub proof fn lines_carry(text: [u8], more: [u8]) {
+  decreases text.size
+  claim not unended(text).has('\n') and (text.has('\n') or unended(text) == text)
+  claim ended_outcomes(text + more) == ended_outcomes(text) + ended_outcomes(unended(text) + more)
+  claim unended(text + more) == unended(unended(text) + more)
+
+  cut_is(text, '\n')
+  (first, after) = text.cut('\n')
+  if after is some(rest) {
+    line = first + ['\n']
+    lines_carry(rest, more)
+    prove text + more == line + (rest + more)
+    lines_join(line, rest)
+    lines_join(line, rest + more)
+  } else {
+    no_line(text)
+  }
+}

@@ -1,0 +1,122 @@
+// Why a file may be cut into parts and pieces anywhere.
+part of checker
+
+pub proof fn kept_grows(line: [u8], more: [u8]) {
+  claim kept(kept(line) + more) == kept(line + more)
+  claim kept(kept(line) + kept(more)) == kept(line + more)
+}
+
+// What's kept of a line has the whole line's outcome.
+pub proof fn kept_is_enough(line: [u8]) {
+  claim rules.outcome(kept(line)) == rules.outcome(line)
+  claim rules.outcome(rules.without_cr(kept(line))) == rules.outcome(rules.without_cr(line))
+
+  if line.size > kept_size {
+    long_lines_agree(kept(line), line)
+    long_lines_agree(rules.without_cr(kept(line)), rules.without_cr(line))
+  } else {
+    prove kept(line) == line
+  }
+}
+
+proof fn long_lines_agree(a: [u8], b: [u8]) {
+  require a.size > 32, b.size > 32, every at in 0..32 { a[at] == b[at] }
+  claim rules.outcome(a) == rules.outcome(b)
+
+  prove a.first_items(32) == b.first_items(32)
+  prove rules.quoted(a) == rules.quoted(b) by {
+    unfold rules.quoted(a)
+    unfold rules.quoted(b)
+  }
+
+  prove min(label.leading_digits(a), 12) == min(label.leading_digits(b), 12)
+
+  unfold label.problem_of(a)
+  unfold label.problem_of(b)
+}
+
+// The line that starts at `at` is the next one to end, if any does.
+proof fn next_line(text: [u8], at: Int) {
+  require is_line_start(text, at)
+
+  spec line = text[at..].cut('\n').0
+  claim if text[at..].has('\n') {
+    is_line_start(text, at + line.size + 1)
+      and ended_outcomes(text[..at + line.size + 1])
+        == ended_outcomes(text[..at]) + [rules.outcome(rules.without_cr(line))]
+  } else {
+    ended_outcomes(text) == ended_outcomes(text[..at]) and unended(text) == text[at..]
+  }
+
+  cut_is(text[at..], '\n')
+  if text[at..].has('\n') {
+    prove text[at..at + line.size + 1] == line + ['\n']
+    rules.one_line(line)
+    rules.lines_continue(text, at, at + line.size + 1)
+  } else {
+    prove text == text[..at] + text[at..]
+    rules.no_line(text[at..])
+    rules.lines_join(text[..at], text[at..])
+  }
+}
+
+// What follows `text` first finishes the line that `text` left unended.
+pub proof fn texts_join(text: [u8], more: [u8]) {
+  spec line = unended(text) + more.cut('\n').0
+  spec rest = after_first_line(more)
+  claim if more.has('\n') {
+    ended_outcomes(text + more)
+        == ended_outcomes(text) + [rules.outcome(rules.without_cr(line))] + ended_outcomes(rest)
+      and unended(text + more) == unended(rest)
+      and unended(more) == unended(rest)
+  } else {
+    ended_outcomes(text + more) == ended_outcomes(text)
+      and unended(text + more) == unended(text) + more
+      and unended(more) == more
+      and ended_outcomes(rest) == []
+  }
+
+  cut_is(more, '\n')
+  rules.lines_carry(text, more)
+  prove not line.has('\n')
+  if more.has('\n') {
+    prove unended(text) + more == line + ['\n'] + rest
+    rules.one_line(line)
+    rules.lines_join(line + ['\n'], rest)
+    rules.lines_join(more.cut('\n').0 + ['\n'], rest)
+  } else {
+    rules.no_line(line)
+    rules.no_line(more)
+    rules.no_line(rest)
+  }
+}
+
+proof fn piece_is_added(text: [u8], piece: [u8]) {
+  spec whole = text + piece
+  spec line = unended(text) + piece.cut('\n').0
+  spec rest = after_first_line(piece)
+  claim whole.has('\n') == (text.has('\n') or piece.has('\n'))
+  claim whole.cut('\n').0 == if text.has('\n') { text.cut('\n').0 } else { line }
+  claim unended(whole) == if piece.has('\n') { unended(rest) } else { line }
+  claim ended_outcomes(after_first_line(whole))
+    == ended_outcomes(after_first_line(text))
+      + (if text.has('\n') and piece.has('\n') {
+        [rules.outcome(rules.without_cr(line))]
+      } else {
+        []
+      })
+      + (if piece.has('\n') { ended_outcomes(rest) } else { [] })
+
+  texts_join(text, piece)
+  rules.no_line([])
+  if text.has('\n') {
+    prove whole.find('\n') == text.find('\n')
+    prove after_first_line(whole) == after_first_line(text) + piece
+    texts_join([], text)
+    texts_join(after_first_line(text), piece)
+  } else {
+    rules.no_line(text)
+    prove whole.find_or_end('\n') == text.size + piece.find_or_end('\n')
+    prove after_first_line(whole) == rest
+  }
+}
