@@ -1,5 +1,8 @@
 // Joins the parts of a file in order, numbers their failures, and writes a line for each.
+part proofs/numbers
+
 import ./checker { Findings, Fragment, Part, Reason }
+import ./rules
 
 pub data Counts { good: Size = 0, mistyped: Size = 0, malformed: Size = 0 }
 
@@ -100,12 +103,30 @@ type Numbering {
   lead: List<u8> = [],  // "line 12" for the lines from 12,000 to 12,999, and then padding
   lead_size: Size = 0,
 }
+  claim @thousand >= 0 and @thousand % 1000 == 0 and @lead_size <= @lead.size
+  claim @thousand == 0 or @lead[..@lead_size] == "line " + signed_decimal(@thousand / 1000)
 
 // Each has three digits, a colon, a space and the opening quote, and then two bytes of padding.
-const last_digits = List.filled_by(1000, n => "{n.zero_pad(3)}: \"  ".bytes.load_le64(0).le_bytes())
+type LastDigits { of: [[u8; 8]; 1000] }
+  claim every n in 0..1000 { @of[n][..6] == three_digits(n) + ": \"" }
+
+const last_digits = make_last_digits()
+
+fn make_last_digits() -> LastDigits {
+  var of = [[u8(0); 8]; 1000]
+  for n in 0..1000 {
+    of[n] = [u8('0' + n / 100), u8('0' + n / 10 % 10), u8('0' + n % 10), ':', ' ', '"', ' ', ' ']
+  }
+
+  LastDigits { of }
+}
 
 // Writes a line of the report up to its opening quote. The numbers have to come in order.
 inline fn Numbering.start_line(edit self, number: Int, edit text: List<u8>) {
+  proved require number >= @thousand
+  claim text == old text + rules.line_start(number)
+  claim @thousand <= number
+
   if number < 1000 { return text.extend("line {number}: \"") }
 
   if number - @thousand >= 1000 {
@@ -117,12 +138,16 @@ inline fn Numbering.start_line(edit self, number: Int, edit text: List<u8>) {
     @lead.extend([0; 16])
   }
 
+  proof last_three_digits(number)
   extend_short(edit text, @lead, @lead_size, 16)
-  extend_short(edit text, last_digits[number - @thousand], 6, 8)
+  extend_short(edit text, last_digits.of[number - @thousand], 6, 8)
 }
 
 // Appends the first `size` bytes of `from`. It's quicker to copy a fixed `width` and drop the rest.
 inline fn extend_short(edit text: List<u8>, from: [u8], size: Size, width: Size) {
+  require size <= from.size
+  claim text == old text + from[..size]
+
   if size <= width <= from.size {
     end = text.size + size
     text.extend(from[..width])

@@ -66,3 +66,6 @@ pub spec fn goods(count: Int) -> [Outcome] {
 
   if count <= 0 { [] } else { goods(count - 1) + [good()] }
 }
+
+// A line of the report, up to its opening quote.
+pub spec fn line_start(number: Int) -> [u8] { "line " + signed_decimal(number) + ": \"" }
