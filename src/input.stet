@@ -3,7 +3,7 @@
 import cores
 import io
 import ./checker { Part }
-import ./report { Counts, Report }
+import ./report { Finished, Report }
 
 // A core reads a part in pieces, each of which stays in its cache while it's checked.
 data Sizes { part: Size = 512 * 1024, piece: Size = 64 * 1024 }
@@ -19,7 +19,7 @@ const byte_order_mark: [u8; 3] = [0xef, 0xbb, 0xbf]
 pub data Unreadable { cause: io.Error }
 
 // Reads standard input if there's no path.
-pub fn print_report(path: Path?, sizes: Sizes = Sizes {}) -> Counts {
+pub fn print_report(path: Path?, sizes: Sizes = Sizes {}) -> Finished {
   opened = open(path) catch cause { fail Unreadable { cause } }
   some(file) = take opened else return check_in_order(io.stdin(), print)
 
@@ -40,7 +40,7 @@ fn print(text: [u8]) {
   if not text.is_empty() { io.write_stdout(text) }
 }
 
-fn check_in_order(take reader: io.Reader, write: fn([u8]) fails io.Error) -> Counts {
+fn check_in_order(take reader: io.Reader, write: fn([u8]) fails io.Error) -> Finished {
   _ = reader.fill(byte_order_mark.size) catch cause { fail Unreadable { cause } }
   if reader.buffered().starts_with(byte_order_mark) { reader.skip(byte_order_mark.size) }
 
@@ -58,7 +58,7 @@ fn check_in_order(take reader: io.Reader, write: fn([u8]) fails io.Error) -> Cou
 }
 
 // Like a Reader, this stops at the size that the file had at first, and fails if it gets shorter.
-fn check_on_cores(file: io.File, size: Size, sizes: Sizes) -> Counts {
+fn check_on_cores(file: io.File, size: Size, sizes: Sizes) -> Finished {
   cores.at_most(most_cores)
   (labels, _) = cores.fold_stream(
     0,

@@ -1,5 +1,6 @@
 import system { FakeDisk, FakeStdin, FakeStdout }
 import ./plain { Outcome, Stretch }
+import ./report { Counts }
 
 with Fs, Disk, FileInfo, FileControl = FakeDisk.new(),
   Stdout, Console = FakeStdout.new(),
@@ -7,7 +8,7 @@ with Fs, Disk, FileInfo, FileControl = FakeDisk.new(),
 
 fn outcome_of(file: [u8], sizes: Sizes) -> Outcome {
   Fs.files["labels"] = file
-  Counts { good, mistyped, malformed } = print_report("labels", sizes)
+  Counts { good, mistyped, malformed } = print_report("labels", sizes).counts
   Outcome { report: Stdout.out, good, mistyped, malformed }
 }
 
@@ -63,5 +64,6 @@ test "nor does one that's cut short under the cores, and the failures so far sta
 
 test "a file that grows is read to the size that it had" {
   Fs.files["labels"] = copy "400638133334\n".repeat(100).bytes
-  expect check_on_cores(io.open("labels"), 65, Sizes { part: 26, piece: 20 }) == Counts { good: 5 }
+  expect check_on_cores(io.open("labels"), 65, Sizes { part: 26, piece: 20 }).counts
+    == Counts { good: 5 }
 }

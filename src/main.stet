@@ -29,7 +29,7 @@ const exit_output_lost = 3
 const exit_output_closed = 141  // What a shell shows for a program that SIGPIPE ended
 
 fn check(options: Check) -> u8 {
-  counts = input.print_report(options.file?.path())
+  counts = input.print_report(options.file?.path()).counts
   io.print_error(counts.summary())
   if counts.good == counts.lines() { 0 } else { exit_found_failures }
 }

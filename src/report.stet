@@ -1,10 +1,16 @@
 // Joins the parts of a file in order, numbers their failures, and writes a line for each.
-part proofs/numbers
+part proofs/listing, proofs/numbers
 
 import ./checker { Findings, Fragment, Part, Reason }
-import ./rules
+import ./rules { Outcome, ended_outcomes, goods }
 
 pub data Counts { good: Size = 0, mistyped: Size = 0, malformed: Size = 0 }
+
+pub spec fn Counts.are_of(self, outcomes: [Outcome]) -> Bool {
+  @good == rules.good_count(outcomes)
+    and @mistyped == rules.mistyped_count(outcomes)
+    and @malformed == rules.malformed_count(outcomes)
+}
 
 pub fn Counts.lines(self) -> Int { @good + @mistyped + @malformed }
 
@@ -42,58 +48,153 @@ fn verdict_for(reason: Reason) -> Verdict {
 pub type Report {
   counts: Counts = Counts {},
   unfinished: Fragment = Fragment.new(),  // The start of a line whose end hasn't arrived
+  pub readonly text: ProofOnly<List<u8>> = proof_only([]),  // All the parts so far
+  written: ProofOnly<List<u8>> = proof_only([]),
 }
+  claim @written == rules.entries(0, ended_outcomes(@text))
+  claim @counts.are_of(ended_outcomes(@text))
+  claim @unfinished.bytes == checker.kept(rules.unended(@text))
 
-pub fn Report.new() -> Report { Report {} }
+// A report that has been written to its end.
+pub type Finished {
+  pub readonly counts: Counts,
+  pub readonly text: ProofOnly<List<u8>>,     // All the parts that were added
+  pub readonly written: ProofOnly<List<u8>>,  // All that was passed to `write`
+}
+  // The report and the counts are those of checking one line at a time.
+  claim @written == rules.report_on(@text)
+  claim @counts.are_of(rules.outcomes(@text))
+
+pub fn Report.new() -> Report {
+  claim result.text == []
+
+  proof rules.no_line([])
+  proof unfold rules.entries(0, [])
+  Report {}
+}
 
 // Writes the failures among the lines that end in the file's next part.
 pub fn Report.add<E>(edit self, part: Part, write: fn([u8]) fails E) {
-  var text = List<u8>()
-  text.reserve(buffer_size)
+  claim if succeeds { @text == old @text + part.text }
+
+  var listing = Listing { counts: @counts, written: @written }, line = copy @unfinished
+  var buffer = List<u8>()
+  buffer.reserve(buffer_size)
+  spec var done = ended_outcomes(@text)
+  proof checker.texts_join(@text, part.text)
+  proof checker.kept_grows(rules.unended(@text), part.text.cut('\n').0)
   if part.head is some(head) {
-    @unfinished.add(head.bytes)
-    @list(Findings.of_line(checker.without_cr(@unfinished.bytes)), edit text, write)
-    @unfinished = Fragment.new()
+    line.add(head.bytes)
+    proof checker.kept_is_enough(rules.unended(@text) + part.text.cut('\n').0)
+    joined = Findings.of_line(checker.without_cr(line.bytes))
+    listing.add(joined, proof_only(done), edit buffer, write)
+    spec done = done + joined.outcomes()
+    line = Fragment.new()
   }
 
-  @list(part.findings, edit text, write)
-  @unfinished.add(part.tail.bytes)
-  write(text)
+  listing.add(part.findings, proof_only(done), edit buffer, write)
+  prove done + part.findings.outcomes() == ended_outcomes(@text + part.text)
+  listing.flush(edit buffer, write)
+  line.add(part.tail.bytes)
+  self = Report {
+    counts: listing.counts,
+    unfinished: line,
+    text: proof_only(@text + part.text),
+    written: listing.written,
+  }
 }
 
 // Checks the last line, if it had no line ending.
-pub fn Report.finish<E>(take self, write: fn([u8]) fails E) -> Counts {
-  var text = List<u8>()
+pub fn Report.finish<E>(take self, write: fn([u8]) fails E) -> Finished {
+  claim if succeeds { result.text == @text }
+
+  var listing = Listing { counts: @counts, written: @written }, buffer = List<u8>()
   if not @unfinished.bytes.is_empty() {
-    @list(Findings.of_line(@unfinished.bytes), edit text, write)
+    proof checker.kept_is_enough(rules.unended(@text))
+    listing.add(
+      Findings.of_line(@unfinished.bytes),
+      proof_only(ended_outcomes(@text)),
+      edit buffer,
+      write,
+    )
   }
 
-  write(text)
-  @counts
+  listing.flush(edit buffer, write)
+  Finished { counts: listing.counts, text: @text, written: listing.written }
 }
 
-fn Report.list<E>(edit self, findings: Findings, edit text: List<u8>, write: fn([u8]) fails E) {
+// How far a report has got. A Report only takes this up once its lines have all been written.
+type Listing { counts: Counts, written: ProofOnly<List<u8>> }
+
+spec fn Listing.lists(self, buffer: [u8], outcomes: [Outcome]) -> Bool {
+  @counts.are_of(outcomes) and @written + buffer == rules.entries(0, outcomes)
+}
+
+// This is the only call of `write`, so `written` is all that it's given.
+fn Listing.flush<E>(edit self, edit buffer: List<u8>, write: fn([u8]) fails E) {
+  write(buffer)
+  @written = proof_only(@written + buffer)
+  buffer.clear()
+}
+
+fn Listing.add<E>(
+  edit self,
+  findings: Findings,
+  earlier: ProofOnly<List<Outcome>>,
+  edit buffer: List<u8>,
+  write: fn([u8]) fails E,
+) {
+  proved require @lists(buffer, earlier)
+  claim if succeeds { @lists(buffer, earlier + findings.outcomes()) }
+
   first_number = @counts.lines()
   var number = first_number, mistyped = 0, at: Size = 0, numbering = Numbering {}
-  for failure in findings.failures {
+  spec var done = earlier
+  proof counts_add_up(earlier)
+  proof unfold checker.unpacked(findings.failures[..0], findings.quoted[..0])
+  for index, failure in findings.failures {
+    invariant at == checker.quoted_size(findings.failures[..index]) and at <= findings.quoted.size
+    invariant done == earlier + checker.unpacked(findings.failures[..index], findings.quoted[..at])
+    invariant number == done.size and numbering.thousand <= number and @counts == old @counts
+    invariant rules.mistyped_count(done) == @counts.mistyped + mistyped
+    invariant rules.malformed_count(done) == @counts.malformed + index - mistyped
+    invariant @written + buffer == rules.entries(0, done)
+
+    proof next_failure(findings, index, at)
+    spec found = Outcome {
+      problem: checker.problem_for(failure.reason),
+      quoted: findings.quoted[at..at + failure.quoted_size],
+    }
+
+    proof failure_is_entered(done, failure.good_before, found)
+    spec done = done + goods(failure.good_before) + [found]
+
     number += Int(failure.good_before) + 1
     mistyped += Int(failure.reason == checker.mistyped)
-
-    numbering.start_line(number, edit text)
-    extend_short(edit text, findings.quoted[at..], failure.quoted_size, 16)
+    numbering.start_line(number, edit buffer)
+    extend_short(edit buffer, findings.quoted[at..], failure.quoted_size, 16)
     at += failure.quoted_size
-    verdict = verdicts[failure.reason]
-    extend_short(edit text, verdict.padded, verdict.size, 48)
-
-    if text.size > buffer_size - longest_line {
-      write(text)
-      text.clear()
-    }
+    extend_verdict(edit buffer, failure.reason)
+    prove @written + buffer == rules.entries(0, done)
+    if buffer.size > buffer_size - longest_line { @flush(edit buffer, write) }
   }
 
+  prove findings.failures[..findings.failures.size] == findings.failures
+    and findings.quoted[..at] == findings.quoted
+  prove earlier + findings.outcomes() == done + goods(findings.good_after)
+  proof goods_are_not_entered(done, findings.good_after)
+  proof counts_add_up(done)
   @counts.good += number - first_number - findings.failures.size + findings.good_after
   @counts.mistyped += mistyped
   @counts.malformed += findings.failures.size - mistyped
+}
+
+inline fn extend_verdict(edit text: List<u8>, reason: Reason) {
+  claim text == old text + rules.verdict(checker.problem_for(reason))
+
+  verdict = verdicts[reason]
+  proof verdicts_are_right(reason)
+  extend_short(edit text, verdict.padded, verdict.size, 48)
 }
 
 // Failures that are near each other share all but the last three digits of their line numbers, so
@@ -145,7 +246,7 @@ inline fn Numbering.start_line(edit self, number: Int, edit text: List<u8>) {
 
 // Appends the first `size` bytes of `from`. It's quicker to copy a fixed `width` and drop the rest.
 inline fn extend_short(edit text: List<u8>, from: [u8], size: Size, width: Size) {
-  require size <= from.size
+  proved require size <= from.size
   claim text == old text + from[..size]
 
   if size <= width <= from.size {

@@ -1,8 +1,8 @@
-import ./plain { Ending, Outcome, Stretch }
+import ./plain { Ending, Stretch }
 
 // Cuts the file into pieces of these sizes, and one more for the rest. Each part gets
 // `pieces_per_part` of them.
-fn check_in_pieces(file: [u8], sizes: [Size], pieces_per_part: Size = 1) -> Outcome {
+fn check_in_pieces(file: [u8], sizes: [Size], pieces_per_part: Size = 1) -> plain.Outcome {
   var report = Report.new(), text = List<u8>(), at = 0
   for group in (sizes.list() + [file.size]).chunks(pieces_per_part) {
     var part = Part.new()
@@ -15,8 +15,8 @@ fn check_in_pieces(file: [u8], sizes: [Size], pieces_per_part: Size = 1) -> Outc
     report.add(part, more => text.extend(more))
   }
 
-  Counts { good, mistyped, malformed } = report.finish(more => text.extend(more))
-  Outcome { report: text, good, mistyped, malformed }
+  Counts { good, mistyped, malformed } = report.finish(more => text.extend(more)).counts
+  plain.Outcome { report: text, good, mistyped, malformed }
 }
 
 fn report_on(file: [u8]) -> Text { check_in_pieces(file, []).report.utf8_lossy() }

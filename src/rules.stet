@@ -69,3 +69,44 @@ pub spec fn goods(count: Int) -> [Outcome] {
 
 // A line of the report, up to its opening quote.
 pub spec fn line_start(number: Int) -> [u8] { "line " + signed_decimal(number) + ": \"" }
+
+pub spec fn verdict(problem: Problem) -> [u8] {
+  match problem {
+    :stray_character(column) =>
+      " malformed: stray character in column " + signed_decimal(column) + "\n"
+    :too_short => " malformed: too short\n"
+    :too_long => " malformed: too long\n"
+    :wrong_check_digits => " mistyped: the check digits don't match\n"
+  }
+}
+
+// What the report says about one line of the file.
+pub spec fn entry(number: Int, found: Outcome) -> [u8] {
+  problem = found.problem else return []
+  line_start(number) + found.quoted + verdict(problem)
+}
+
+// What it says about some lines, if they come after this many others.
+pub spec fn entries(earlier: Int, all: [Outcome]) -> [u8] {
+  opaque
+
+  last = all.last() else return []
+  entries(earlier, all[..all.size - 1]) + entry(earlier + all.size, last)
+}
+
+// The outcome of each of a file's lines. The last needs no line ending.
+pub spec fn outcomes(file: [u8]) -> [Outcome] {
+  ended_outcomes(file) + if unended(file).size == 0 { [] } else { [outcome(unended(file))] }
+}
+
+pub spec fn report_on(file: [u8]) -> [u8] { entries(0, outcomes(file)) }
+
+pub spec fn good_count(all: [Outcome]) -> Int { all.count(each => each.problem is none) }
+
+pub spec fn mistyped_count(all: [Outcome]) -> Int {
+  all.count(each => each.problem is some(:wrong_check_digits))
+}
+
+pub spec fn malformed_count(all: [Outcome]) -> Int {
+  all.count(each => each.problem is some(:stray_character(_) | :too_short | :too_long))
+}

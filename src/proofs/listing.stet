@@ -1,0 +1,71 @@
+// Why the report's loop numbers and counts each line once.
+part of report
+
+pub proof fn counts_add_up(all: [Outcome]) {
+  claim rules.good_count(all) + rules.mistyped_count(all) + rules.malformed_count(all) == all.size
+}
+
+proof fn verdicts_are_right(reason: Reason) {
+  claim verdicts[reason].padded[..verdicts[reason].size]
+      == rules.verdict(checker.problem_for(reason)) by {
+    cases reason
+  }
+}
+
+proof fn next_failure(findings: Findings, index: Int, at: Int) {
+  require 0 <= index < findings.failures.size, at == checker.quoted_size(findings.failures[..index])
+
+  spec failure = findings.failures[index]
+  spec end = at + failure.quoted_size
+  claim 0 <= at
+    and end <= findings.quoted.size
+    and end == checker.quoted_size(findings.failures[..index + 1])
+  claim checker.unpacked(findings.failures[..index + 1], findings.quoted[..end])
+    == checker.unpacked(findings.failures[..index], findings.quoted[..at])
+      + goods(failure.good_before)
+      + [Outcome { problem: checker.problem_for(failure.reason), quoted: findings.quoted[at..end] }]
+
+  prove 0 <= at and end <= findings.quoted.size
+  prove findings.failures[..index + 1] == findings.failures[..index] + [failure]
+  prove findings.quoted[..end] == findings.quoted[..at] + findings.quoted[at..end]
+  checker.failure_is_added(
+    findings.failures[..index],
+    findings.quoted[..at],
+    failure,
+    findings.quoted[at..end],
+  )
+}
+
+proof fn goods_are_not_entered(done: [Outcome], count: Int) {
+  require count >= 0
+  decreases count
+
+  spec all = done + goods(count)
+  claim rules.entries(0, all) == rules.entries(0, done)
+  claim rules.good_count(all) == rules.good_count(done) + count
+  claim rules.mistyped_count(all) == rules.mistyped_count(done)
+  claim rules.malformed_count(all) == rules.malformed_count(done)
+
+  unfold goods(count)
+  if count > 0 {
+    goods_are_not_entered(done, count - 1)
+    prove all[..all.size - 1] == done + goods(count - 1)
+    unfold rules.entries(0, all)
+  } else {
+    prove all == done
+  }
+}
+
+proof fn failure_is_entered(done: [Outcome], good: Int, found: Outcome) {
+  require good >= 0, found.problem is not none
+
+  spec all = done + goods(good) + [found]
+  spec is_mistyped = found.problem is some(:wrong_check_digits)
+  claim rules.entries(0, all) == rules.entries(0, done) + rules.entry(done.size + good + 1, found)
+  claim rules.mistyped_count(all) == rules.mistyped_count(done) + Int(is_mistyped)
+  claim rules.malformed_count(all) == rules.malformed_count(done) + Int(not is_mistyped)
+
+  goods_are_not_entered(done, good)
+  prove all[..all.size - 1] == done + goods(good)
+  unfold rules.entries(0, all)
+}
