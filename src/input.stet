@@ -2,6 +2,7 @@
 // cores read and check at once. A small one, or a pipe, is checked as it arrives.
 import cores
 import io
+import system
 import ./checker { Part }
 import ./report { Finished, Report }
 
@@ -15,19 +16,35 @@ const most_cores = 8
 // Spreadsheets and some editors start a file with this, and don't show it.
 const byte_order_mark: [u8; 3] = [0xef, 0xbb, 0xbf]
 
+spec fn without_mark(contents: [u8]) -> [u8] {
+  if contents.starts_with([0xef, 0xbb, 0xbf]) { contents[3..] } else { contents }
+}
+
+// What's checked of the bytes from `start` to `end`.
+spec fn text_between(contents: [u8], start: Int, end: Int) -> [u8] {
+  require 0 <= start <= end <= contents.size
+
+  if start == 0 { without_mark(contents[..end]) } else { contents[start..end] }
+}
+
 // Tells a failure to read from a failure to write, which stays an io.Error.
 pub data Unreadable { cause: io.Error }
 
 // Reads standard input if there's no path.
 pub fn print_report(path: Path?, sizes: Sizes = Sizes {}) -> Finished {
+  claim never uses files except [files.read]
+  claim if succeeds { check_in_order never failed and check_on_cores never failed }
+  claim if succeeds { io.write_stdout never failed }
+  claim if succeeds { check_in_order returned _ or check_on_cores returned _ }
+
   opened = open(path) catch cause { fail Unreadable { cause } }
-  some(file) = take opened else return check_in_order(io.stdin(), print)
+  some(file) = take opened else return check_in_order(io.stdin())
 
   stat = file.stat() catch cause { fail Unreadable { cause } }
   if stat.kind is :file and stat.size > sizes.part {
     check_on_cores(file, stat.size, sizes)
   } else {
-    check_in_order(file.into_reader(), print)
+    check_in_order(file.into_reader())
   }
 }
 
@@ -40,25 +57,46 @@ fn print(text: [u8]) {
   if not text.is_empty() { io.write_stdout(text) }
 }
 
-fn check_in_order(take reader: io.Reader, write: fn([u8]) fails io.Error) -> Finished {
+fn check_in_order(take reader: io.Reader) -> Finished {
+  proved require reader.position() == 0 and reader.end == system.no_limit
+  claim if succeeds { io.Reader.fill never failed and io.write_stdout never failed }
+  claim every contents: List<u8> {
+    if succeeds and io.holds(reader.name, contents) { result.text == without_mark(contents) }
+  }
+
+  spec name = reader.name
   _ = reader.fill(byte_order_mark.size) catch cause { fail Unreadable { cause } }
   if reader.buffered().starts_with(byte_order_mark) { reader.skip(byte_order_mark.size) }
 
   var labels = Report.new()
   loop {
+    invariant reader.name == name and reader.end == system.no_limit
+    invariant every contents: List<u8> {
+      if io.holds(name, contents) {
+        reader.position() <= contents.size
+          and labels.text + contents[reader.position()..] == without_mark(contents)
+      }
+    }
+
     size = reader.fill(1) catch cause { fail Unreadable { cause } }
-    if size == 0 { return labels.finish(write) }
+    if size == 0 { return labels.finish(print) }
 
     piece = reader.buffered().first_items(checker.max_part_size)
     var part = Part.new()
     part.add(piece)
     reader.skip(piece.size)
-    labels.add(part, write)
+    print_part(edit labels, part)
   }
 }
 
 // Like a Reader, this stops at the size that the file had at first, and fails if it gets shorter.
+// It's only tested that the parts cover the file and come in order, since a proof can't follow what
+// a fold has gathered so far.
 fn check_on_cores(file: io.File, size: Size, sizes: Sizes) -> Finished {
+  claim if succeeds {
+    read_part never failed and print_part never failed and io.write_stdout never failed
+  }
+
   cores.at_most(most_cores)
   (labels, _) = cores.fold_stream(
     0,
@@ -66,22 +104,57 @@ fn check_on_cores(file: io.File, size: Size, sizes: Sizes) -> Finished {
     :in_order,
     Report.new(),
     (take start) => read_part(file, start, min(start + sizes.part, size), sizes.piece),
-    (edit so_far, take part) => so_far.add(part, print),
+    (edit so_far, take part) => print_part(edit so_far, part),
   )
 
   labels.finish(print)
 }
 
-fn read_part(file: io.File, start: Size, end: Size, piece_size: Size) -> Part {
-  require piece_size > 0
+fn print_part(edit so_far: Report, part: Part) {
+  claim if succeeds { so_far.text == old so_far.text + part.text }
+  claim if succeeds { io.write_stdout never failed }
 
-  var part = Part.new(), buffer = List.filled(piece_size, u8(0))
-  for at in start..end by piece_size {
+  so_far.add(part, print)
+}
+
+fn read_part(file: io.File, start: Size, end: Size, piece_size: Size) -> Part {
+  require piece_size >= byte_order_mark.size, start < end
+  claim if succeeds { io.File.read_at never failed }
+  claim every contents: List<u8> {
+    if succeeds and io.holds(file.name, contents) {
+      end <= contents.size and result.text == text_between(contents, start, end)
+    }
+  }
+
+  var part = Part.new(), buffer = List.filled(piece_size, u8(0)), at = start
+  while at < end {
+    invariant buffer.size == piece_size and start <= at <= end
+    invariant if at == start { part.text == [] } else { at == end or at >= 3 }
+    invariant every contents: List<u8> {
+      if at > start and io.holds(file.name, contents) {
+        at <= contents.size and part.text == text_between(contents, start, at)
+      }
+    }
+
     edit piece = buffer.first_items(end - at)
     size = file.read_at(at, edit piece) catch cause { fail Unreadable { cause } }
     if size < piece.size { fail Unreadable { cause: file.error(:busy) } }
 
+    prove every contents: List<u8> {
+      if io.holds(file.name, contents) {
+        at + size <= contents.size and piece == contents[at..at + size]
+      }
+    }
+
+    prove every contents: List<u8> {
+      if at > start and at + size <= contents.size {
+        text_between(contents, start, at + size)
+          == text_between(contents, start, at) + contents[at..at + size]
+      }
+    }
+
     part.add(if at == 0 { piece.strip_prefix(byte_order_mark) else piece } else { piece })
+    at += size
   }
 
   part

@@ -40,6 +40,17 @@ test "whatever goes wrong, the report is either whole, or a true start of it and
   expect outcome == expected
 }
 
+test "the same goes for a file that's small enough to read in order" {
+  file = mixed + "400638133334\n".repeat(400) + mixed  // This takes more than one read.
+  expected = plain.check(file)
+  outcome = simulate(() => outcome_of(file, Sizes {})) catch _ {
+    expect expected.report.starts_with(Stdout.out)
+    return
+  }
+
+  expect outcome == expected
+}
+
 test "a byte-order mark isn't skipped at the start of a later part or piece" {
   line = concat([byte_order_mark, "400638133334\n"])
   file = line.repeat(4)
@@ -48,9 +59,10 @@ test "a byte-order mark isn't skipped at the start of a later part or piece" {
 
 test "a file that's emptied while it's read doesn't pass as clean" {
   Fs.files["labels"] = copy "400638133334\n".repeat(10_000).bytes
-  expect check_in_order(io.reader("labels"), _ => { Fs.files["labels"] = [] }) fails Unreadable {
-    ..,
-  }
+  var reader = io.reader("labels")
+  expect reader.fill(1) > 0
+  Fs.files["labels"] = []
+  expect check_in_order(reader) fails Unreadable { .. }
 }
 
 test "nor does one that's cut short under the cores, and the failures so far stay printed" {

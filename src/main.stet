@@ -3,6 +3,7 @@ import cli
 import io
 import system
 import ./input { Unreadable }
+import ./rules
 import ./sample
 
 // Finds the mistyped labels in a stocktake.
@@ -28,7 +29,19 @@ const exit_unreadable = 2
 const exit_output_lost = 3
 const exit_output_closed = 141  // What a shell shows for a program that SIGPIPE ended
 
+spec fn exit_code_for(file: [u8]) -> Int {
+  if rules.outcomes(file).all(line => line.problem is none) { 0 } else { 1 }
+}
+
 fn check(options: Check) -> u8 {
+  claim if succeeds {
+    input.print_report returned _
+      and every input.print_report(_, _) returned report { result == exit_code_for(report.text) }
+  }
+
+  // There's no summary unless the whole report was written.
+  claim before io.print_error(_) { input.print_report returned _ }
+
   counts = input.print_report(options.file?.path()).counts
   io.print_error(counts.summary())
   if counts.good == counts.lines() { 0 } else { exit_found_failures }
@@ -59,6 +72,10 @@ fn report_error(exit_code: u8, message: Str) -> u8 {
 }
 
 fn main() -> u8 {
+  // A file that wasn't read to its end, or a report that was lost, never looks like a result.
+  claim if result <= 1 { input.print_report never failed }
+  claim every input.print_report(_, _) returned report { result == exit_code_for(report.text) }
+
   command = cli.read<Command>("stocktake") catch e { return cli.report(e) }
   match command {
     :check(options) => check(options)
