@@ -1,6 +1,6 @@
 // What the report has to say about a file, if it's checked one line at a time. Only claims use
 // this, and it shares nothing with the code that it judges.
-part proofs/lines
+part proofs/lines, proofs/promises
 
 import ./label { Problem }
 
