@@ -46,10 +46,16 @@ pub type Findings {
   pub readonly good_after: Size = 0,   // The good labels since the last failure
 }
   claim @quoted.size == quoted_size(@failures)
+  claim @good_after <= 0xffff
 
 // The outcome of each of those lines, good or bad.
 pub spec fn Findings.outcomes(self) -> [Outcome] {
   unpacked(@failures, @quoted) + goods(@good_after)
+}
+
+// After these lines too, any count of good labels would fit in a Failure.
+spec fn Findings.has_room_for(self, more: [Outcome]) -> Bool {
+  rules.good_count(@outcomes()) + rules.good_count(more) <= 0xffff
 }
 
 pub spec fn quoted_size(failures: [Failure]) -> Int { failures.sum(failure => failure.quoted_size) }
@@ -104,12 +110,16 @@ pub fn Part.new() -> Part {
 
 // Checks the lines that end in the part's next piece.
 pub fn Part.add(edit self, piece: [u8]) {
+  proved require @text.size + piece.size <= max_part_size
   claim @text == old @text + piece
+  claim never panics
+  claim terminates
 
   (first, after) = piece.cut('\n')
   proof piece_is_added(@text, piece)
   @tail.add(first)
   proof kept_grows(unended(@text), first)
+  proof labels_take_room(after_first_line(@text + piece))
   @text = proof_only(@text + piece)
   some(rest) = after else return
 
@@ -122,8 +132,11 @@ pub fn Part.add(edit self, piece: [u8]) {
 // Checks all the lines that end in `text`, and returns their size. Runs of lines that look like
 // labels go through the vector code, and the line that ends a run is checked by itself.
 fn Findings.check_ended(edit self, text: [u8]) -> Size {
+  proved require text.size <= max_part_size
+  proved require @has_room_for(ended_outcomes(text))
   claim result <= text.size and text[result..] == unended(text)
   claim @outcomes() == (old self).outcomes() + ended_outcomes(text)
+  claim never panics
 
   var at: Size = 0, notes = batch.blank_notes()
   proof rules.no_line(text[..0])
@@ -131,6 +144,7 @@ fn Findings.check_ended(edit self, text: [u8]) -> Size {
     invariant is_line_start(text, at)
     invariant @outcomes() == (old self).outcomes() + ended_outcomes(text[..at])
 
+    proof lines_split(text, at)
     if stride_at(text[at..]) is some(stride) {
       size = @check_padded_run(text[at..], stride, edit notes)
       prove text[at..][..size] == text[at..at + size]
@@ -140,6 +154,7 @@ fn Findings.check_ended(edit self, text: [u8]) -> Size {
 
     (line, next) = text[at..].cut('\n')
     proof next_line(text, at)
+    proof if next is not none { lines_split(text, at + line.size + 1) }
     if next is none { return at }
 
     @check_line(without_cr(line))
@@ -154,13 +169,18 @@ inline fn Findings.check_padded_run(
   stride: Stride,
   edit notes: Notes,
 ) -> Size {
+  proved require text.size <= max_part_size
+  proved require @has_room_for(ended_outcomes(text))
   claim is_line_start(text, result)
   claim @outcomes() == (old self).outcomes() + ended_outcomes(text[..result])
+  claim never panics
 
   if text.size >= batch.reach { return @check_run(text, stride, edit notes) }
 
   var padded = [u8(0); 2 * batch.reach]  // This has no LF, so no line reaches into it.
   padded[..text.size].copy_from(text)
+  prove padded == text + padded[text.size..] and not padded[text.size..].has('\n')
+  proof texts_join(text, padded[text.size..])
   size = @check_run(padded, stride, edit notes)
   prove size <= text.size and padded[..size] == text[..size]
   size
@@ -192,8 +212,11 @@ pub fn Findings.of_line(line: [u8]) -> Findings {
 
 // Checks some whole lines at the start of `text`, and returns their size.
 simd fn Findings.check_run(edit self, text: [u8], stride: Stride, edit notes: Notes) -> Size {
+  proved require text.size <= max_part_size
+  proved require @has_room_for(ended_outcomes(text))
   claim result <= text.size and rules.is_whole(text[..result])
   claim @outcomes() == (old self).outcomes() + ended_outcomes(text[..result])
+  claim never panics
 
   // Each stride gets its own copy of the code, in which the shuffles are constants.
   if stride == batch.lf_stride {
@@ -204,8 +227,11 @@ simd fn Findings.check_run(edit self, text: [u8], stride: Stride, edit notes: No
 }
 
 inline fn Findings.check_run_of(edit self, text: [u8], stride: Stride, edit notes: Notes) -> Size {
+  proved require text.size <= max_part_size
+  proved require @has_room_for(ended_outcomes(text))
   claim result <= text.size and rules.is_whole(text[..result])
   claim @outcomes() == (old self).outcomes() + ended_outcomes(text[..result])
+  claim never panics
 
   scanned = batch.scan(text, stride, edit notes)
   var at: Size = 0
@@ -216,12 +242,14 @@ inline fn Findings.check_run_of(edit self, text: [u8], stride: Stride, edit note
 
     proof rules.no_line(text[..0])
     spec from = at
+    proof lines_split(text, at)
     at = @check_suspects(text, at, suspects, stride)
     proof rules.lines_continue(text, from, at)
   }
 
   proof run_is_counted(text, at, scanned.size, stride)
   proof rules.lines_continue(text, at, scanned.size)
+  proof lines_split(text, scanned.size)
   @add_good((scanned.size - at) / stride)
   scanned.size
 }
@@ -235,9 +263,11 @@ inline fn Findings.check_suspects(
   stride: Stride,
 ) -> Size {
   proved require batch.is_true_note(text, from, suspects, stride), is_line_start(text, from)
+  proved require text.size <= max_part_size, @has_room_for(ended_outcomes(text[from..]))
   claim result == suspects.start + batch.last_lane(suspects.lanes) * stride + suspects.size
   claim from <= result and is_line_start(text, result)
   claim @outcomes() == (old self).outcomes() + ended_outcomes(text[from..result])
+  claim never panics
 
   var at = from, lanes = u64(suspects.lanes)
   spec var next = 0
@@ -263,6 +293,8 @@ inline fn Findings.check_suspects(
     proof next_suspect(text, from, suspects, next, lane, at, stride)
     proof run_is_counted(text, at, start, stride)
     proof suspect_follows(text, from, at, start, suspects.size, stride)
+    prove text[from..][..start + suspects.size - from] == text[from..start + suspects.size]
+    proof lines_split(text[from..], start + suspects.size - from)
     @add_good(u32(start - at) / u32(stride))
     @check_suspect(text[start..], suspects.size, stride)
     at = start + suspects.size
@@ -279,7 +311,9 @@ inline fn Findings.check_suspects(
 // line ending and nothing to escape, and then its reason is found without a branch.
 inline fn Findings.check_suspect(edit self, text: [u8], size: Size, stride: Stride) {
   proved require batch.is_suspect(text, 0, size, stride)
+  proved require @has_room_for(ended_outcomes(text[..size]))
   claim @outcomes() == (old self).outcomes() + ended_outcomes(text[..size])
+  claim never panics
 
   var start = [u8(0); 16]
   for at in 0..16 { start[at] = text[at] }
@@ -347,25 +381,34 @@ fn make_simple_reasons() -> [[Reason; 17]; 17] {
 
 // Checks some lines, which come without the last one's LF.
 fn Findings.check_lines(edit self, lines: [u8]) {
+  proved require @has_room_for(ended_outcomes(lines + ['\n']))
   claim @outcomes() == (old self).outcomes() + ended_outcomes(lines + ['\n'])
+  claim never panics
 
+  spec all = ended_outcomes(lines + ['\n'])
+  spec var done = 0
   proof rules.with_lf(lines)
   for line in lines.split('\n') {
-    invariant @outcomes() + _rest.remaining().map(each => rules.outcome(rules.without_cr(each)))
-      == (old self).outcomes() + ended_outcomes(lines + ['\n'])
+    invariant 0 <= done <= all.size and _rest.remaining() == lines.parts('\n')[done..]
+    invariant @outcomes() == (old self).outcomes() + all[..done]
 
+    prove all[done] == rules.outcome(rules.without_cr(line))
+    prove all == all[..done] + [all[done]] + all[done + 1..]
+    spec done += 1
     @check_line(without_cr(line))
   }
 }
 
 fn Findings.check_line(edit self, line: [u8]) {
+  proved require @has_room_for([rules.outcome(line)])
   claim @outcomes() == (old self).outcomes() + [rules.outcome(line)]
+  claim never panics
 
   some(problem) = label.problem(line) else return @add_good(1)
 
   size_before = @quoted.size
   quote(line, edit @quoted)
-  proof label_problem_fits(line)
+  proof rules.quoted_is_short(line)
   push_failure(edit @failures, edit @good_after, @quoted.size - size_before, reason_for(problem))
   proof failure_is_added(
     old @failures,
@@ -385,9 +428,13 @@ fn reason_for(problem: label.Problem) -> Reason {
 }
 
 inline fn Findings.add_good(edit self, count: Size) {
+  proved require @has_room_for(goods(count))
   claim @outcomes() == (old self).outcomes() + goods(count)
+  claim never panics
 
   proof rules.goods_add(@good_after, count)
+  prove rules.good_count(goods(count)) == count
+    and rules.good_count(goods(@good_after)) == @good_after
   @good_after += count
 }
 

@@ -118,7 +118,7 @@ fn print_part(edit so_far: Report, part: Part) {
 }
 
 fn read_part(file: io.File, start: Size, end: Size, piece_size: Size) -> Part {
-  require piece_size >= byte_order_mark.size, start < end
+  require piece_size >= byte_order_mark.size, start < end <= start + checker.max_part_size
   claim if succeeds { io.File.read_at never failed }
   claim every contents: List<u8> {
     if succeeds and io.holds(file.name, contents) {
@@ -128,7 +128,7 @@ fn read_part(file: io.File, start: Size, end: Size, piece_size: Size) -> Part {
 
   var part = Part.new(), buffer = List.filled(piece_size, u8(0)), at = start
   while at < end {
-    invariant buffer.size == piece_size and start <= at <= end
+    invariant buffer.size == piece_size and start <= at <= end and part.text.size <= at - start
     invariant if at == start { part.text == [] } else { at == end or at >= 3 }
     invariant every contents: List<u8> {
       if at > start and io.holds(file.name, contents) {

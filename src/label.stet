@@ -66,6 +66,7 @@ pub spec fn problem_of(line: [u8]) -> Problem? {
   opaque
 
   claim (result is none) == is_label(line)
+  claim if result is some(:stray_character(column)) { 1 <= column <= 12 }
 
   digits = leading_digits(line)
   if digits < min(line.size, 12) { return :stray_character(digits + 1) }

@@ -17,12 +17,6 @@ pub proof fn failure_is_added(failures: [Failure], quoted: [u8], failure: Failur
   prove (quoted + more)[..quoted.size] == quoted and (quoted + more)[quoted.size..] == more
 }
 
-proof fn label_problem_fits(line: [u8]) {
-  claim if label.problem_of(line) is some(:stray_character(column)) { 1 <= column <= 12 }
-
-  unfold label.problem_of(line)
-}
-
 proof fn good_line_is_good(text: [u8], start: Int, stride: Stride) {
   require batch.is_good_line(text, start, stride)
   claim 0 <= start and is_line_start(text, start + stride)

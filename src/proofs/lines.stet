@@ -100,3 +100,11 @@ pub proof fn lines_carry(text: [u8], more: [u8]) {
     no_line(text)
   }
 }
+
+pub proof fn quoted_is_short(line: [u8]) {
+  claim quoted(line).size <= 4 * 32 + 4
+
+  prove every n in 0..min(line.size, 32) + 1 { line[..n].flat_map(shown).size <= 4 * n }
+
+  unfold quoted(line)
+}

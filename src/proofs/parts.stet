@@ -120,3 +120,28 @@ proof fn piece_is_added(text: [u8], piece: [u8]) {
     prove after_first_line(whole) == rest
   }
 }
+
+proof fn lines_split(text: [u8], at: Int) {
+  require is_line_start(text, at)
+  claim ended_outcomes(text) == ended_outcomes(text[..at]) + ended_outcomes(text[at..])
+
+  prove text == text[..at] + text[at..]
+
+  rules.lines_join(text[..at], text[at..])
+}
+
+// A good label takes at least 13 bytes, which limits how many a part can have.
+proof fn labels_take_room(text: [u8]) {
+  decreases text.size
+  claim 13 * rules.good_count(ended_outcomes(text)) <= text.size
+
+  cut_is(text, '\n')
+  (first, after) = text.cut('\n')
+  if after is some(rest) {
+    labels_take_room(rest)
+    rules.one_line(first)
+    rules.lines_join(first + ['\n'], rest)
+  } else {
+    rules.no_line(text)
+  }
+}
