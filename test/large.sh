@@ -1,6 +1,5 @@
 #!/bin/sh
-# Runs the built program, $PROGRAM, at full size. The other tests run vector code a lane at a time,
-# so this is what tries the processor's own instructions.
+# Runs the built program, $PROGRAM, at full size.
 set -eu
 
 # Checks a file or standard input, which has failures, and saves the report and the summary.
