@@ -61,20 +61,7 @@ pub inline fn judge(text: [u8], stride: Stride) -> Verdicts {
     lane_holds_its_line(columns, text, stride, lane)
   }
 
-  verdicts = Verdicts { unended: unended_lanes(columns[3], stride), failed: failed_lanes(columns) }
-  prove every lane in 0..lanes {
-    has_bit(verdicts.unended, lane) != is_ended(text, lane * stride, stride)
-  } by {
-    prove holds_line(columns, lane, text, lane * stride, stride)
-  }
-
-  prove every lane in 0..lanes {
-    has_bit(verdicts.failed, lane) != has_label(text, lane * stride)
-  } by {
-    prove holds_line(columns, lane, text, lane * stride, stride)
-  }
-
-  verdicts
+  Verdicts { unended: unended_lanes(columns[3], stride), failed: failed_lanes(columns) }
 }
 
 inline fn unended_lanes(endings: Row, stride: Stride) -> u16 {
@@ -139,8 +126,6 @@ fn plain_judge(text: [u8], stride: Stride) -> Verdicts {
     }
 
     line = text[lane * stride..(lane + 1) * stride]
-    prove line.ends_with(ending) == is_ended(text, lane * stride, stride)
-    prove line[..label.size] == text[lane * stride..lane * stride + label.size]
     if not line.ends_with(ending) { verdicts.unended |= u16(1) << lane }
     if label.problem(line[..label.size]) is not none { verdicts.failed |= u16(1) << lane }
   }
@@ -372,12 +357,6 @@ inline fn missed_sums(digits: [Row; 3]) -> [u32; lanes] {
 
   // A total is at most 255 * 65, so the two fit in the halves of a lane.
   totals = totals_of(digits)
-  prove every lane in 0..lanes {
-    0 <= totals[0][lane] <= 255 * 65 and 0 <= totals[1][lane] <= 255 * 65
-  } by {
-    totals_are(digits, lane)
-  }
-
   var halves = [u16(0); 2 * lanes], misses = [u32(0); lanes]
   for lane in 0..lanes {
     both = totals[0][lane] | (totals[1][lane] <<% 16)
@@ -396,10 +375,6 @@ inline fn missed_sums(digits: [Row; 3]) -> [u32; lanes] {
     misses[lane] = u32(halves[2 * lane]) | (u32(halves[2 * lane + 1]) << 16)
   }
 
-  prove every lane in 0..lanes {
-    (misses[lane] == 0) == (halves[2 * lane] == 0 and halves[2 * lane + 1] == 0)
-  }
-
   misses
 }
 
@@ -411,6 +386,8 @@ inline fn zero_if_multiple(total: u16) -> u16 {
   // The product wraps around to the quotient, plus a term that's too large unless the rest is 0.
   spec quotient = Int(total) / 11
   spec rest = Int(total) % 11
+
+  // This is why: 35,747 * 11 is 65,536 * 6 + 1.
   prove Int(total) * 35_747 == 65_536 * 6 * quotient + quotient + 35_747 * rest
   prove Int(total *% 35_747) == (quotient + 35_747 * rest) % 65_536
   (total *% 35_747).saturating_sub(0xffff / label.modulus)
@@ -527,7 +504,6 @@ pub inline fn scan(text: [u8], stride: Stride, edit notes: Notes) -> Scanned {
 
     believed = failed & (unended - 1) & ~unended
     notes[count] = Suspects { start: u32(at), lanes: believed, size: u16(stride) }
-    proof believed_lanes(unended, failed)
     proof batch_is_noted(text, before, notes, count, at, unended.trailing_zeros(), stride)
     count += Int(believed != 0)
 
@@ -539,8 +515,6 @@ pub inline fn scan(text: [u8], stride: Stride, edit notes: Notes) -> Scanned {
     size = line_feeds.trailing_zeros() + 1
     spec earlier = notes
     notes[count] = Suspects { start: u32(at), lanes: 1, size: u16(size) }
-    proof lowest_bit(line_feeds)
-    prove is_suspect(text, at, size, stride)
     proof line_is_noted(text, earlier, notes, count, at, stride)
     count += 1
     at += size

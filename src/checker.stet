@@ -101,7 +101,6 @@ pub spec fn after_first_line(text: [u8]) -> [u8] { text.cut('\n').1 else [] }
 pub fn Part.new() -> Part {
   claim result.text == []
 
-  proof rules.no_line([])
   var part = Part {}
   part.findings.failures.reserve(usual_failures)
   part.findings.quoted.reserve(usual_failures * (label.size + 2))
@@ -179,11 +178,8 @@ inline fn Findings.check_padded_run(
 
   var padded = [u8(0); 2 * batch.reach]  // This has no LF, so no line reaches into it.
   padded[..text.size].copy_from(text)
-  prove padded == text + padded[text.size..] and not padded[text.size..].has('\n')
   proof texts_join(text, padded[text.size..])
-  size = @check_run(padded, stride, edit notes)
-  prove size <= text.size and padded[..size] == text[..size]
-  size
+  @check_run(padded, stride, edit notes)
 }
 
 // Returns none unless a line ending starts where a label's would, so that no batch is wasted.
@@ -240,7 +236,6 @@ inline fn Findings.check_run_of(edit self, text: [u8], stride: Stride, edit note
     invariant at == batch.end_of(notes, done, stride) and is_line_start(text, at)
     invariant @outcomes() == (old self).outcomes() + ended_outcomes(text[..at])
 
-    proof rules.no_line(text[..0])
     spec from = at
     proof lines_split(text, at)
     at = @check_suspects(text, at, suspects, stride)
@@ -318,7 +313,6 @@ inline fn Findings.check_suspect(edit self, text: [u8], size: Size, stride: Stri
   var start = [u8(0); 16]
   for at in 0..16 { start[at] = text[at] }
   line_size = printable_size(start)
-  prove text[..size] == text[..size - 1] + ['\n']
   if line_size + stride - label.size != size
       or (stride == batch.crlf_stride and text[line_size] != '\r') {
     return @check_lines(text[..size - 1])
@@ -333,7 +327,6 @@ inline fn Findings.check_suspect(edit self, text: [u8], size: Size, stride: Stri
   @quoted.extend(start)
   @quoted[end] = '"'
   @quoted.truncate(end + 1)
-  prove @quoted == old @quoted + (text[..line_size] + ['"'])
   push_failure(edit @failures, edit @good_after, line_size + 1, reason)
   proof failure_is_added(
     old @failures,
@@ -349,7 +342,6 @@ inline fn printable_size(start: [u8; 16]) -> Int {
   claim every at in 0..result { rules.is_printable(start[at]) }
 
   escapes = masks.bitmask_x16(at => needs_escape(start[at]))
-  proof batch.lowest_bit(escapes)
   escapes.trailing_zeros()
 }
 
@@ -359,7 +351,6 @@ inline fn digit_count(start: [u8; 16]) -> Int {
   claim every at in 0..result { '0' <= start[at] <= '9' }
 
   others = masks.bitmask_x16(at => start[at] -% '0' > 9)
-  proof batch.lowest_bit(others)
   others.trailing_zeros()
 }
 
@@ -432,9 +423,6 @@ inline fn Findings.add_good(edit self, count: Size) {
   claim @outcomes() == (old self).outcomes() + goods(count)
   claim never panics
 
-  proof rules.goods_add(@good_after, count)
-  prove rules.good_count(goods(count)) == count
-    and rules.good_count(goods(@good_after)) == @good_after
   @good_after += count
 }
 
@@ -451,7 +439,6 @@ const hex_digits = "0123456789abcdef"
 fn quote(line: [u8], edit quoted: List<u8>) {
   claim quoted == old quoted + rules.quoted(line)
 
-  proof unfold rules.quoted(line)
   for done, byte in line.first_items(shown_size) {
     invariant quoted == old quoted + line.first_items(shown_size)[..done].flat_map(rules.shown)
 

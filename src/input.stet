@@ -140,19 +140,6 @@ fn read_part(file: io.File, start: Size, end: Size, piece_size: Size) -> Part {
     size = file.read_at(at, edit piece) catch cause { fail Unreadable { cause } }
     if size < piece.size { fail Unreadable { cause: file.error(:busy) } }
 
-    prove every contents: List<u8> {
-      if io.holds(file.name, contents) {
-        at + size <= contents.size and piece == contents[at..at + size]
-      }
-    }
-
-    prove every contents: List<u8> {
-      if at > start and at + size <= contents.size {
-        text_between(contents, start, at + size)
-          == text_between(contents, start, at) + contents[at..at + size]
-      }
-    }
-
     part.add(if at == 0 { piece.strip_prefix(byte_order_mark) else piece } else { piece })
     at += size
   }

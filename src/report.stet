@@ -68,8 +68,6 @@ pub type Finished {
 pub fn Report.new() -> Report {
   claim result.text == []
 
-  proof rules.no_line([])
-  proof unfold rules.entries(0, [])
   Report {}
 }
 

@@ -51,17 +51,6 @@ spec fn holds_line(columns: [Row; 4], lane: Int, text: [u8], start: Int, stride:
 proof fn lane_holds_its_line(columns: [Row; 4], text: [u8], stride: Stride, lane: Int) {
   require text.size >= reach, are_columns(columns, text, stride), 0 <= lane < lanes
   claim holds_line(columns, lane, text, lane * stride, stride)
-
-  prove every c in 0..3 {
-    every k in 0..4 { columns[c][4 * lane + k] == text[lane * stride + 4 * c + k] }
-  } by {
-    cases stride == lf_stride
-  }
-
-  prove characters(columns, lane) == text[lane * stride..lane * stride + label.size]
-  prove has_ending(columns[3], lane, stride) == is_ended(text, lane * stride, stride) by {
-    cases stride == lf_stride
-  }
 }
 
 spec fn are_digits(digits: [Row; 3], columns: [Row; 4]) -> Bool {
@@ -93,34 +82,30 @@ proof fn totals_are(digits: [Row; 3], lane: Int) {
   spec c = digits[2]
   spec at = 4 * lane
   claim total(digits, 0, lane)
-      == a[at]
-        + 2 * a[at + 1]
-        + 3 * a[at + 2]
-        + 4 * a[at + 3]
-        + 5 * b[at]
-        + 6 * b[at + 1]
-        + 7 * b[at + 2]
-        + 8 * b[at + 3]
-        + 9 * c[at]
-        + 10 * c[at + 1]
-        + 10 * c[at + 2] by {
-    cases lane
-  }
+    == a[at]
+      + 2 * a[at + 1]
+      + 3 * a[at + 2]
+      + 4 * a[at + 3]
+      + 5 * b[at]
+      + 6 * b[at + 1]
+      + 7 * b[at + 2]
+      + 8 * b[at + 3]
+      + 9 * c[at]
+      + 10 * c[at + 1]
+      + 10 * c[at + 2]
 
   claim total(digits, 1, lane)
-      == a[at]
-        + 4 * a[at + 1]
-        + 9 * a[at + 2]
-        + 5 * a[at + 3]
-        + 3 * b[at]
-        + 3 * b[at + 1]
-        + 5 * b[at + 2]
-        + 9 * b[at + 3]
-        + 4 * c[at]
-        + c[at + 1]
-        + 10 * c[at + 3] by {
-    cases lane
-  }
+    == a[at]
+      + 4 * a[at + 1]
+      + 9 * a[at + 2]
+      + 5 * a[at + 3]
+      + 3 * b[at]
+      + 3 * b[at + 1]
+      + 5 * b[at + 2]
+      + 9 * b[at + 3]
+      + 4 * c[at]
+      + c[at + 1]
+      + 10 * c[at + 3]
 }
 
 proof fn lane_passes(columns: [Row; 4], digits: [Row; 3], lane: Int) {

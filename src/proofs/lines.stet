@@ -7,29 +7,17 @@ pub spec fn is_whole(text: [u8]) -> Bool { text.size == 0 or text[text.size - 1]
 pub proof fn no_line(text: [u8]) {
   require not text.has('\n')
   claim ended_outcomes(text) == [] and unended(text) == text
-
-  parts_one(text, '\n')
-  unfold ended_outcomes(text)
-  unfold unended(text)
 }
 
 // The lines of `text`, given the LF that it lacks.
 pub proof fn with_lf(text: [u8]) {
   claim ended_outcomes(text + ['\n']) == text.parts('\n').map(line => outcome(without_cr(line)))
   claim unended(text + ['\n']) == []
-
-  parts_join(text, '\n', [])
-  prove (text + ['\n']).parts('\n') == text.parts('\n') + [[]]
-  unfold ended_outcomes(text + ['\n'])
-  unfold unended(text + ['\n'])
 }
 
 pub proof fn one_line(line: [u8]) {
   require not line.has('\n')
   claim ended_outcomes(line + ['\n']) == [outcome(without_cr(line))]
-
-  with_lf(line)
-  parts_one(line, '\n')
 }
 
 pub proof fn lines_join(whole: [u8], more: [u8]) {
@@ -37,22 +25,9 @@ pub proof fn lines_join(whole: [u8], more: [u8]) {
   claim ended_outcomes(whole + more) == ended_outcomes(whole) + ended_outcomes(more)
   claim unended(whole + more) == unended(more)
 
-  if whole.size == 0 {
-    no_line(whole)
-    prove whole + more == more
-  } else {
+  if whole.size > 0 {
     body = whole[..whole.size - 1]
     prove whole == body + ['\n']
-    with_lf(body)
-    parts_join(body, '\n', more)
-    first = body.parts('\n')
-    second = more.parts('\n')
-    prove (whole + more).parts('\n') == first + second
-    prove (first + second)[..first.size + second.size - 1] == first + second[..second.size - 1]
-    unfold ended_outcomes(whole + more)
-    unfold ended_outcomes(more)
-    unfold unended(whole + more)
-    unfold unended(more)
   }
 }
 
@@ -61,24 +36,13 @@ pub proof fn lines_continue(text: [u8], at: Int, end: Int) {
   require 0 <= at <= end <= text.size, at == 0 or text[at - 1] == '\n'
   claim ended_outcomes(text[..end]) == ended_outcomes(text[..at]) + ended_outcomes(text[at..end])
 
-  prove text[..end] == text[..at] + text[at..end]
-
   lines_join(text[..at], text[at..end])
-}
-
-pub proof fn goods_add(a: Int, b: Int) {
-  require a >= 0, b >= 0
-  claim goods(a + b) == goods(a) + goods(b)
 }
 
 // A line with nothing to escape is shown as it is.
 pub proof fn plainly_quoted(line: [u8]) {
   require line.size <= 32, every byte in line { is_printable(byte) }
   claim quoted(line) == line + ['"']
-
-  prove every n in 0..line.size + 1 { line[..n].flat_map(shown) == line[..n] }
-
-  unfold quoted(line)
 }
 
 // A text may be cut anywhere, as long as the line that's cut is carried over.
@@ -94,10 +58,7 @@ pub proof fn lines_carry(text: [u8], more: [u8]) {
     line = first + ['\n']
     lines_carry(rest, more)
     prove text + more == line + (rest + more)
-    lines_join(line, rest)
     lines_join(line, rest + more)
-  } else {
-    no_line(text)
   }
 }
 
@@ -105,6 +66,4 @@ pub proof fn quoted_is_short(line: [u8]) {
   claim quoted(line).size <= 4 * 32 + 4
 
   prove every n in 0..min(line.size, 32) + 1 { line[..n].flat_map(shown).size <= 4 * n }
-
-  unfold quoted(line)
 }

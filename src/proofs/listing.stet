@@ -24,16 +24,6 @@ proof fn next_failure(findings: Findings, index: Int, at: Int) {
     == checker.unpacked(findings.failures[..index], findings.quoted[..at])
       + goods(failure.good_before)
       + [Outcome { problem: checker.problem_for(failure.reason), quoted: findings.quoted[at..end] }]
-
-  prove 0 <= at and end <= findings.quoted.size
-  prove findings.failures[..index + 1] == findings.failures[..index] + [failure]
-  prove findings.quoted[..end] == findings.quoted[..at] + findings.quoted[at..end]
-  checker.failure_is_added(
-    findings.failures[..index],
-    findings.quoted[..at],
-    failure,
-    findings.quoted[at..end],
-  )
 }
 
 proof fn goods_are_not_entered(done: [Outcome], count: Int) {
@@ -46,13 +36,9 @@ proof fn goods_are_not_entered(done: [Outcome], count: Int) {
   claim rules.mistyped_count(all) == rules.mistyped_count(done)
   claim rules.malformed_count(all) == rules.malformed_count(done)
 
-  unfold goods(count)
   if count > 0 {
     goods_are_not_entered(done, count - 1)
     prove all[..all.size - 1] == done + goods(count - 1)
-    unfold rules.entries(0, all)
-  } else {
-    prove all == done
   }
 }
 
@@ -66,6 +52,4 @@ proof fn failure_is_entered(done: [Outcome], good: Int, found: Outcome) {
   claim rules.malformed_count(all) == rules.malformed_count(done) + Int(not is_mistyped)
 
   goods_are_not_entered(done, good)
-  prove all[..all.size - 1] == done + goods(good)
-  unfold rules.entries(0, all)
 }

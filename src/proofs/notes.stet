@@ -19,31 +19,7 @@ proof fn lanes_are_lines(text: [u8], at: Int, unended: u16, failed: u16, stride:
     } else {
       is_as_noted(text, at, failed, lane, stride)
     }
-  } by {
-    start = lane * stride
-    prove 0 <= start <= 15 * 14
-    prove text[at..][start..start + label.size] == text[at + start..at + start + label.size]
-    unfold is_good_line(text, at + start, stride)
   }
-}
-
-pub proof fn lowest_bit(mask: u16) {
-  claim 0 <= mask.trailing_zeros() <= 16
-  claim mask == 0 or has_bit(mask, mask.trailing_zeros())
-  claim (mask == 0) == (mask.trailing_zeros() == 16)
-  claim every k in 0..16 { k >= mask.trailing_zeros() or not has_bit(mask, k) }
-}
-
-// These are the failed lanes before the first that has no line ending.
-proof fn believed_lanes(unended: u16, failed: u16) {
-  require unended != 0
-  claim every lane in 0..16 {
-    has_bit(failed & (unended - 1) & ~unended, lane)
-      == (lane < unended.trailing_zeros() and has_bit(failed, lane))
-  }
-
-  claim 0 <= unended.trailing_zeros() < 16 and has_bit(unended, unended.trailing_zeros())
-  claim every k in 0..16 { k >= unended.trailing_zeros() or not has_bit(unended, k) }
 }
 
 // Good lanes make a run longer.
@@ -53,10 +29,7 @@ pub proof fn run_grows(text: [u8], from: Int, at: Int, first: Int, end: Int, str
   decreases end - first
   claim is_good_run(text, from, at + end * stride, stride)
 
-  if first < end {
-    run_grows(text, from, at, first, end - 1, stride)
-    prove is_good_line(text, at + (end - 1) * stride, stride)
-  }
+  if first < end { run_grows(text, from, at, first, end - 1, stride) }
 }
 
 // Writing a note leaves the earlier ones true.
@@ -64,8 +37,6 @@ proof fn notes_stay(text: [u8], before: Notes, notes: Notes, count: Int, at: Int
   require are_true_notes(text, before, count, at, stride)
   require every k in 0..count { notes[k] == before[k] }
   claim are_true_notes(text, notes, count, at, stride)
-
-  prove every k in 0..count + 1 { end_of(notes, k, stride) == end_of(before, k, stride) }
 }
 
 proof fn batch_is_noted(
@@ -94,18 +65,11 @@ proof fn batch_is_noted(
 
   claim are_true_notes(text, notes, count + Int(note.lanes != 0), at + width * stride, stride)
 
-  notes_stay(text, before, notes, count, at, stride)
   from = end_of(notes, count, stride)
   if note.lanes == 0 {
     run_grows(text, from, at, 0, width, stride)
   } else {
     next = last_lane(note.lanes) + 1
-    prove next <= width
-    prove is_true_note(text, from, note, stride) by {
-      unfold is_true_note(text, from, note, stride)
-    }
-
-    prove end_of(notes, count + 1, stride) == at + next * stride
     run_grows(text, at + next * stride, at, next, width, stride)
   }
 }

@@ -10,9 +10,4 @@ spec fn three_digits(n: Int) -> [u8] {
 proof fn last_three_digits(number: Int) {
   require number >= 1000
   claim signed_decimal(number) == signed_decimal(number / 1000) + three_digits(number % 1000)
-
-  prove number / 10 / 10 / 10 == number / 1000
-  prove decimal(number) == decimal(number / 10) + [u8('0' + number % 10)]
-  prove decimal(number / 10) == decimal(number / 10 / 10) + [u8('0' + number / 10 % 10)]
-  prove decimal(number / 10 / 10) == decimal(number / 1000) + [u8('0' + number / 10 / 10 % 10)]
 }

@@ -14,8 +14,6 @@ pub proof fn kept_is_enough(line: [u8]) {
   if line.size > kept_size {
     long_lines_agree(kept(line), line)
     long_lines_agree(rules.without_cr(kept(line)), rules.without_cr(line))
-  } else {
-    prove kept(line) == line
   }
 }
 
@@ -24,15 +22,6 @@ proof fn long_lines_agree(a: [u8], b: [u8]) {
   claim rules.outcome(a) == rules.outcome(b)
 
   prove a.first_items(32) == b.first_items(32)
-  prove rules.quoted(a) == rules.quoted(b) by {
-    unfold rules.quoted(a)
-    unfold rules.quoted(b)
-  }
-
-  prove min(label.leading_digits(a), 12) == min(label.leading_digits(b), 12)
-
-  unfold label.problem_of(a)
-  unfold label.problem_of(b)
 }
 
 // The line that starts at `at` is the next one to end, if any does.
@@ -48,14 +37,9 @@ proof fn next_line(text: [u8], at: Int) {
     ended_outcomes(text) == ended_outcomes(text[..at]) and unended(text) == text[at..]
   }
 
-  cut_is(text[at..], '\n')
   if text[at..].has('\n') {
-    prove text[at..at + line.size + 1] == line + ['\n']
-    rules.one_line(line)
     rules.lines_continue(text, at, at + line.size + 1)
   } else {
-    prove text == text[..at] + text[at..]
-    rules.no_line(text[at..])
     rules.lines_join(text[..at], text[at..])
   }
 }
@@ -78,17 +62,7 @@ pub proof fn texts_join(text: [u8], more: [u8]) {
 
   cut_is(more, '\n')
   rules.lines_carry(text, more)
-  prove not line.has('\n')
-  if more.has('\n') {
-    prove unended(text) + more == line + ['\n'] + rest
-    rules.one_line(line)
-    rules.lines_join(line + ['\n'], rest)
-    rules.lines_join(more.cut('\n').0 + ['\n'], rest)
-  } else {
-    rules.no_line(line)
-    rules.no_line(more)
-    rules.no_line(rest)
-  }
+  if more.has('\n') { rules.lines_join(line + ['\n'], rest) }
 }
 
 proof fn piece_is_added(text: [u8], piece: [u8]) {
@@ -108,24 +82,15 @@ proof fn piece_is_added(text: [u8], piece: [u8]) {
       + (if piece.has('\n') { ended_outcomes(rest) } else { [] })
 
   texts_join(text, piece)
-  rules.no_line([])
   if text.has('\n') {
     prove whole.find('\n') == text.find('\n')
-    prove after_first_line(whole) == after_first_line(text) + piece
-    texts_join([], text)
     texts_join(after_first_line(text), piece)
-  } else {
-    rules.no_line(text)
-    prove whole.find_or_end('\n') == text.size + piece.find_or_end('\n')
-    prove after_first_line(whole) == rest
   }
 }
 
 proof fn lines_split(text: [u8], at: Int) {
   require is_line_start(text, at)
   claim ended_outcomes(text) == ended_outcomes(text[..at]) + ended_outcomes(text[at..])
-
-  prove text == text[..at] + text[at..]
 
   rules.lines_join(text[..at], text[at..])
 }
@@ -135,13 +100,10 @@ proof fn labels_take_room(text: [u8]) {
   decreases text.size
   claim 13 * rules.good_count(ended_outcomes(text)) <= text.size
 
-  cut_is(text, '\n')
   (first, after) = text.cut('\n')
   if after is some(rest) {
     labels_take_room(rest)
     rules.one_line(first)
     rules.lines_join(first + ['\n'], rest)
-  } else {
-    rules.no_line(text)
   }
 }

@@ -20,20 +20,14 @@ pub proof fn each_line_has_its_place(before: [u8], line: [u8], after: [u8]) {
 
   found = outcome(without_cr(line))
   ended = line + ['\n']
-  prove before + line + "\n" + after == before + (ended + after)
   lines_join(before, ended + after)
   lines_join(ended, after)
-  one_line(line)
   lines_join(before, [])
-  no_line([])
-  prove before + [] == before
   prove outcomes(before) == ended_outcomes(before)
   lines_are_counted(before)
   first = outcomes(before) + [found]
   prove outcomes(before + line + "\n" + after) == first + outcomes(after)
   entries_join(first, outcomes(after))
-  prove first[..first.size - 1] == outcomes(before)
-  unfold entries(0, first)
 }
 
 // A label that was typed correctly adds nothing to the report.
@@ -48,7 +42,6 @@ pub proof fn a_good_label_is_never_listed(
     == report_on(before) + entries(number_after(before), outcomes(after))
 
   line = good_label + ending[..ending.size - 1]
-  prove before + good_label + ending + after == before + line + "\n" + after
   prove without_cr(line) == good_label
   each_line_has_its_place(before, line, after)
 }
@@ -99,35 +92,19 @@ pub proof fn a_malformed_line_is_called_so(number: Int, line: [u8]) {
 // report or control a terminal.
 pub proof fn a_quoted_line_is_printable(line: [u8]) {
   claim every byte in quoted(line) { 32 <= byte <= 126 }
-
-  unfold quoted(line)
 }
 
 proof fn lines_are_counted(text: [u8]) {
   decreases text.size
   claim ended_outcomes(text).size == text.count(byte => byte == '\n')
 
-  cut_is(text, '\n')
   (first, after) = text.cut('\n')
-  if after is some(rest) {
-    lines_are_counted(rest)
-    one_line(first)
-    lines_join(first + ['\n'], rest)
-  } else {
-    no_line(text)
-  }
+  if after is some(rest) { lines_are_counted(rest) }
 }
 
 proof fn entries_join(first: [Outcome], second: [Outcome]) {
   decreases second.size
   claim entries(0, first + second) == entries(0, first) + entries(first.size, second)
 
-  unfold entries(first.size, second)
-  if second.size > 0 {
-    entries_join(first, second[..second.size - 1])
-    prove (first + second)[..first.size + second.size - 1] == first + second[..second.size - 1]
-    unfold entries(0, first + second)
-  } else {
-    prove first + second == first
-  }
+  if second.size > 0 { entries_join(first, second[..second.size - 1]) }
 }
