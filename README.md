@@ -45,17 +45,21 @@ Memory doesn't grow with the file or with a line's length, but it does with the 
 
 ## What's proved, and what's tested
 
-Proved, of the check of one line by itself (src/label.stet):
-- It passes a line exactly when that's twelve digits that follow the rule above.
-- It calls a line malformed exactly when that isn't twelve digits.
-- It never passes a label that has one or two of its characters wrong, which covers any swapped pair.
+src/rules.stet says what the report on a text has to be, if it's checked one line at a time.
 
-It's also proved that filling in a sample's check digits succeeds exactly when it leaves a good label.
+Proved:
+- **The report is that one, byte for byte,** for the text that was read: the same lines, in order, with the same numbers, quoted text and reasons. The summary's three counts are right too, so every line is counted exactly once. That holds however the text is cut into parts and pieces, and covers the vector code with and without AVX-512, its table of weights, the table of reasons and the cached line numbers.
+- **A line passes exactly when it's twelve digits that follow the rule above,** and is called malformed exactly when it isn't twelve digits.
+- **A label with one or two wrong characters never passes,** which covers any swapped pair. Wherever it is in a file, one with wrong digits is listed under its own line's number, a good label never is, and no line hides those after it (src/proofs/promises.stet).
+- A quoted line has only printable ASCII.
+- If the input doesn't change while it's read, a pipe or a file of up to 512 KB is checked to its end, less its byte-order mark. Each part of a larger file has just the bytes that it was asked for.
+- Once the report is written, `check` exits with 0 if every line is good, and otherwise with 1. If a read or a write of the report failed, it exits with neither, and prints no summary.
+- No text can make the check of a part crash or hang, or overflow its 16-bit counts.
+- Filling in a sample's check digits succeeds exactly when it leaves a good label.
 
-Three steps of the vector code are proved, with and without AVX-512: each byte goes to the right lane, the totals are the exact sums of the digits times the weights in its table, and its test for a multiple of 11 is right. That table, and putting the steps together, are only tested.
+These proofs stop in three places, which are only tested:
+- **That a large file's parts cover all of it, and are reported in order** (`check_on_cores` in src/input.stet, and the size that it's given). Generated files are cut at generated places and compared with a plain version (src/plain.tests), and simulations reorder the cores and fail the disk.
+- **That the proved bytes are the ones that reach standard output.** The proof ends at `Listing.flush` in src/report.stet, which hands them to `print` in src/input.stet.
+- **The machine code.** test/vectors.sh makes an optimized build, and compares its AVX-512, AVX2 and SSE copies with a build that has no vector instructions. It can only run those that the processor has, and needs gdb on x86-64 Linux for any but the newest. No other kind of processor has been tried.
 
-Only tested:
-- That the vector code gives the same verdicts as the check of one line. Most lines are passed or failed by the vector code alone, so the command's promises to catch a wrong digit, and never to report a good label, rest on these tests too. They try a change in every lane and column, every stray byte, and generated files.
-- Splitting the file into lines, and the report's order, line numbers and reasons. They're compared with a plain version (src/plain.tests), with the file cut into parts and pieces at generated places.
-- That the cores' parts are reported in order, and that a failed read or write, or a file that gets shorter, never passes as a whole report.
-- That a sample has just the errors in its key, the exit codes, and the time for five million labels.
+Also only tested: that a file which gets shorter counts as a failed read, the summary's wording, the command line and the other exit codes, that a sample has just the errors in its key, and the time for five million labels. Outside the check of a part, overflows and indexes are checked at run time, so a slip there would stop the program.
