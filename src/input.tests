@@ -1,4 +1,5 @@
 import system { FakeDisk, FakeStdin, FakeStdout }
+import tasks
 import ./plain { Outcome, Stretch }
 import ./report { Counts }
 
@@ -78,4 +79,45 @@ test "a file that grows is read to the size that it had" {
   Fs.files["labels"] = copy "400638133334\n".repeat(100).bytes
   expect check_on_cores(io.open("labels"), 65, Sizes { part: 26, piece: 20 }).counts
     == Counts { good: 5 }
+}
+
+// Another program saves the file, after the check has had this many turns.
+fn save_after(turns: Int, contents: [u8]) {
+  for _ in 0..turns { _ = tasks.sleep(0s) }
+  Fs.write_file("labels", contents)
+}
+
+type Edit = replaced(u8) | inserted(u8) | removed | cut_short | appended(List<u8>)
+
+fn Edit.made_to(self, file: [u8], at: Int) -> List<u8> {
+  match self {
+    :replaced(byte) => concat([file[..at], [byte], file[at + 1..]])
+    :inserted(byte) => concat([file[..at], [byte], file[at..]])
+    :removed => concat([file[..at], file[at + 1..]])
+    :cut_short => copy file[..at]
+    :appended(more) => concat([file, more])
+  }
+}
+
+test "however and whenever a file is changed, what's printed is true of one version of it" (
+  change: Edit,
+  place: u16,
+  turns: u8,
+) {
+  before = mixed.bytes.repeat(30)  // This takes more than one read.
+  after = change.made_to(before, Int(place) % before.size)
+  sizes = each(Sizes {}, Sizes { part: 500, piece: 200 })
+  Fs.write_file("labels", before)
+  _ = tasks.sleep(1s)
+  (finished, _) = simulate(
+    only: [],
+    () => tasks.all(() => print_report("labels", sizes), () => save_after(Int(turns) % 64, after)),
+  ) catch Unreadable(_) {
+    expect [before, after].any(version => plain.check(version).report.starts_with(Stdout.out))
+    return
+  }
+
+  Counts { good, mistyped, malformed } = finished.counts
+  outcome = Outcome { report: Stdout.out, good, mistyped, malformed }
+  expect outcome == plain.check(before) or outcome == plain.check(after)
 }
