@@ -10,7 +10,7 @@ Build it with `stet build -o tmp/stocktake`, and then:
     line 4: "40O638133334" malformed: stray character in column 3
     4 lines: 1 good, 1 mistyped, 2 malformed
 
-`check` reads a file, or standard input, with one label on each line. The failures go to standard output, and the summary to standard error. It exits with 0 if every line is good, 1 if any isn't, 2 if the input can't be read or the command line is wrong, and 3 if the report can't be written.
+`check` reads a file, or standard input, with one label on each line. The failures go to standard output, and the summary to standard error. It exits with 0 if every line is good, 1 if any isn't, 2 if the input can't be read, the file changes during the check or the command line is wrong, and 3 if the report can't be written.
 
 `sample` makes up a file with errors planted in it. With `--key`, it lists those errors instead. `--seed N` gives another file.
 
@@ -62,4 +62,4 @@ These proofs stop in three places, which are only tested:
 - **That the proved bytes are the ones that reach standard output.** The proof ends at `Listing.flush` in src/report.stet, which hands them to `print` in src/input.stet.
 - **The machine code.** test/vectors.sh makes an optimized build, and compares its AVX-512, AVX2 and SSE copies with a build that has no vector instructions. It can only run those that the processor has, and needs gdb on x86-64 Linux for any but the newest. No other kind of processor has been tried.
 
-Also only tested: that a file which gets shorter counts as a failed read, the summary's wording, the command line and the other exit codes, that a sample has just the errors in its key, and the time for five million labels. Outside the check of a part, overflows and indexes are checked at run time, so a slip there would stop the program.
+Also only tested: that a change to the file is noticed (by its size and modification time, so one that keeps both isn't), the summary's wording, the command line and the other exit codes, that a sample has just the errors in its key, and the time for five million labels. Outside the check of a part, overflows and indexes are checked at run time, so a slip there would stop the program.

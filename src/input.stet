@@ -34,17 +34,20 @@ pub data Unreadable { cause: io.Error }
 pub fn print_report(path: Path?, sizes: Sizes = Sizes {}) -> Finished {
   claim never uses files except [files.read]
   claim if succeeds { check_in_order never failed and check_on_cores never failed }
-  claim if succeeds { io.write_stdout never failed }
+  claim if succeeds {
+    io.write_stdout never failed and Watch.fail_if_changed never failed
+  }
+
   claim if succeeds { check_in_order returned _ or check_on_cores returned _ }
 
   opened = open(path) catch cause { fail Unreadable { cause } }
-  some(file) = take opened else return check_in_order(io.stdin())
+  watch = Watch.new(opened)
+  some(file) = opened else return check_in_order(io.stdin(), watch)
 
-  stat = file.stat() catch cause { fail Unreadable { cause } }
-  if stat.kind is :file and stat.size > sizes.part {
-    check_on_cores(file, stat.size, sizes)
+  if watch.at_start is some(version) and version.size > sizes.part {
+    check_on_cores(file, version.size, watch, sizes)
   } else {
-    check_in_order(file.into_reader())
+    check_in_order(file.reader(), watch)
   }
 }
 
@@ -53,13 +56,36 @@ fn open(path: Path?) -> io.File? {
   if path is some(named) { io.open(named) } else { io.open_stdin() }
 }
 
+// Notices if the input is saved while it's being read. Bytes from before and after that would join
+// up into lines that nobody typed, so ask this after each read, before reporting what was read.
+type Watch { file: read io.File?, at_start: Version? }
+
+data Version { size: Size, modified: system.FileTime }
+
+fn Watch.new(file: read io.File?) -> Watch { Watch { file, at_start: version_of(file) } }
+
+fn Watch.fail_if_changed(self) {
+  if version_of(@file) != @at_start {
+    fail Unreadable {
+      cause: io.Error { path: @file?.name else "standard input", reason: :changed },
+    }
+  }
+}
+
+// A pipe or a terminal has none.
+fn version_of(file: read io.File?) -> Version? {
+  stat = (try file).stat() catch cause { fail Unreadable { cause } }
+  if stat.kind is :file { Version { size: stat.size, modified: stat.modified } } else { none }
+}
+
 fn print(text: [u8]) {
   if not text.is_empty() { io.write_stdout(text) }
 }
 
-fn check_in_order(take reader: io.Reader) -> Finished {
+fn check_in_order(take reader: io.Reader, watch: Watch) -> Finished {
   proved require reader.position() == 0 and reader.end == system.no_limit
   claim if succeeds { io.Reader.fill never failed and io.write_stdout never failed }
+  claim if succeeds { Watch.fail_if_changed never failed }
   claim every contents: List<u8> {
     if succeeds and io.holds(reader.name, contents) { result.text == without_mark(contents) }
   }
@@ -79,6 +105,7 @@ fn check_in_order(take reader: io.Reader) -> Finished {
     }
 
     size = reader.fill(1) catch cause { fail Unreadable { cause } }
+    watch.fail_if_changed()
     if size == 0 { return labels.finish(print) }
 
     piece = reader.buffered().first_items(checker.max_part_size)
@@ -89,13 +116,14 @@ fn check_in_order(take reader: io.Reader) -> Finished {
   }
 }
 
-// Like a Reader, this stops at the size that the file had at first, and fails if it gets shorter.
 // It's only tested that the parts cover the file and come in order, since a proof can't follow what
 // a fold has gathered so far.
-fn check_on_cores(file: io.File, size: Size, sizes: Sizes) -> Finished {
+fn check_on_cores(file: io.File, size: Size, watch: Watch, sizes: Sizes) -> Finished {
   claim if succeeds {
     read_part never failed and print_part never failed and io.write_stdout never failed
   }
+
+  claim if succeeds { Watch.fail_if_changed never failed }
 
   cores.at_most(most_cores)
   (labels, _) = cores.fold_stream(
@@ -103,7 +131,11 @@ fn check_on_cores(file: io.File, size: Size, sizes: Sizes) -> Finished {
     (edit next) => if next < size { replace(edit next, next + sizes.part) } else { none },
     :in_order,
     Report.new(),
-    (take start) => read_part(file, start, min(start + sizes.part, size), sizes.piece),
+    (take start) => {
+      part = read_part(file, start, min(start + sizes.part, size), sizes.piece)
+      watch.fail_if_changed()
+      part
+    },
     (edit so_far, take part) => print_part(edit so_far, part),
   )
 

@@ -60,25 +60,33 @@ test "a byte-order mark isn't skipped at the start of a later part or piece" {
 
 test "a file that's emptied while it's read doesn't pass as clean" {
   Fs.files["labels"] = copy "400638133334\n".repeat(10_000).bytes
-  var reader = io.reader("labels")
+  file = io.open("labels")
+  watch = Watch.new(file)
+  var reader = file.reader()
   expect reader.fill(1) > 0
   Fs.files["labels"] = []
-  expect check_in_order(reader) fails Unreadable { .. }
+  expect check_in_order(reader, watch) fails Unreadable { .. }
 }
 
 test "nor does one that's cut short under the cores, and the failures so far stay printed" {
   Fs.files["labels"] = copy "400683133334\n".repeat(5).bytes
-  expect check_on_cores(io.open("labels"), 1300, Sizes { part: 26, piece: 13 }) fails Unreadable {
-    cause: io.Error { reason: :busy, .. },
-  }
+  file = io.open("labels")
+  expect check_on_cores(file, 1300, Watch.new(file), Sizes {
+    part: 26,
+    piece: 13,
+  }) fails Unreadable { cause: io.Error { reason: :busy, .. } }
 
   expect Stdout.out == plain.check("400683133334\n".repeat(4)).report
 }
 
-test "a file that grows is read to the size that it had" {
+test "nor does one that grows, since it isn't read to its end" {
+  Fs.files["labels"] = copy "400638133334\n".repeat(5).bytes
+  file = io.open("labels")
+  watch = Watch.new(file)
   Fs.files["labels"] = copy "400638133334\n".repeat(100).bytes
-  expect check_on_cores(io.open("labels"), 65, Sizes { part: 26, piece: 20 }).counts
-    == Counts { good: 5 }
+  expect check_on_cores(file, 65, watch, Sizes { part: 26, piece: 20 }) fails Unreadable {
+    cause: io.Error { reason: :changed, .. },
+  }
 }
 
 // Another program saves the file, after the check has had this many turns.
@@ -87,13 +95,14 @@ fn save_after(turns: Int, contents: [u8]) {
   Fs.write_file("labels", contents)
 }
 
-type Edit = replaced(u8) | inserted(u8) | removed | cut_short | appended(List<u8>)
+type Edit = replaced(u8) | inserted(u8) | removed | moved_to_end | cut_short | appended(List<u8>)
 
 fn Edit.made_to(self, file: [u8], at: Int) -> List<u8> {
   match self {
     :replaced(byte) => concat([file[..at], [byte], file[at + 1..]])
     :inserted(byte) => concat([file[..at], [byte], file[at..]])
     :removed => concat([file[..at], file[at + 1..]])
+    :moved_to_end => concat([file[..at], file[at + 1..], [file[at]]])  // The size stays the same.
     :cut_short => copy file[..at]
     :appended(more) => concat([file, more])
   }
