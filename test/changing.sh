@@ -14,7 +14,7 @@ labels() {
 # Runs the command $2 while the report of the command $1 is waiting to be read, as it would in a
 # pager. What's printed has to be true of the file as it was, and mustn't look like a result.
 expect_noticed() {
-  "$PROGRAM" check labels > expected 2> summary || [ $? = 1 ]
+  eval "$1" > expected 2> summary || [ $? = 1 ]
   { code=0; eval "$1" 2> summary || code=$?; echo $code > code; } |
     { IFS= read -r first; eval "$2"; printf '%s\n' "$first"; cat; } > report
   if [ "$(cat code)" != 2 ] || grep -q good summary; then
@@ -34,4 +34,13 @@ for good in 5000 2000000; do
   expect_noticed '"$PROGRAM" check labels' 'cat mended > labels'
   labels $good > labels
   expect_noticed '"$PROGRAM" check < labels' 'cat mended > labels'
+done
+
+# Standard input is still a file after a script has read a heading from it, or if it's open for
+# writing too.
+for command in '{ read -r heading; "$PROGRAM" check; } < labels' '"$PROGRAM" check <> labels'; do
+  for change in ': > labels' 'echo 400683133334 >> labels'; do
+    labels 5000 > labels
+    expect_noticed "$command" "$change"
+  done
 done
