@@ -26,21 +26,29 @@ expect_noticed() {
   head -c "$(wc -c < report)" expected | cmp - report
 }
 
-# The clerk mends the short line and saves, which moves all the others. The first file is read in
-# order, and the second is longer than the cores can read ahead.
-for good in 5000 2000000; do
-  labels $good > labels
-  sed '1s/$/34/' labels > mended
-  expect_noticed '"$PROGRAM" check labels' 'cat mended > labels'
-  labels $good > labels
-  expect_noticed '"$PROGRAM" check < labels' 'cat mended > labels'
-done
-
-# Standard input is still a file after a script has read a heading from it, or if it's open for
-# writing too.
-for command in '{ read -r heading; "$PROGRAM" check; } < labels' '"$PROGRAM" check <> labels'; do
-  for change in ': > labels' 'echo 400683133334 >> labels'; do
-    labels 5000 > labels
-    expect_noticed "$command" "$change"
+# Tries each kind of change on the file `original`. Mending the short line moves all the others.
+expect_all_noticed() {
+  for change in \
+    "sed '1s/\$/34/' original > labels" \
+    'tr 48 84 < original > labels' \
+    ': > labels' \
+    'echo 400683133334 >> labels'
+  do
+    cp original labels
+    touch -t 202001010000 labels  # The disk's clock may not tick before the change.
+    expect_noticed "$1" "$change"
   done
+}
+
+# However the file is given. The first is small enough to read in order, and the second is longer
+# than the cores can read ahead.
+ln -sf labels link
+for good in 5000 2000000; do
+  labels $good > original
+  expect_all_noticed '"$PROGRAM" check labels'
+  expect_all_noticed '"$PROGRAM" check link'
+  expect_all_noticed '"$PROGRAM" check < labels'
+  expect_all_noticed '"$PROGRAM" check /dev/stdin < labels'
+  expect_all_noticed '"$PROGRAM" check <> labels'
+  expect_all_noticed '{ read -r heading; "$PROGRAM" check; } < labels'
 done
