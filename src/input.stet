@@ -51,21 +51,25 @@ pub fn print_report(path: Path?, sizes: Sizes = Sizes {}) -> Finished {
   }
 }
 
-// Returns none if standard input isn't a file.
+// Returns none if standard input has to be read in order. It may still be a file, if some of it has
+// been read already or it's open for writing too.
 fn open(path: Path?) -> io.File? {
   if path is some(named) { io.open(named) } else { io.open_stdin() }
 }
 
 // Notices if the input is saved while it's being read. Bytes from before and after that would join
 // up into lines that nobody typed, so ask this after each read, before reporting what was read.
-type Watch { file: read io.File?, at_start: Version? }
+type Watch {
+  file: read io.File?,  // What `open` returned
+  at_start: Version?,
+}
 
 data Version { size: Size, modified: system.FileTime }
 
 fn Watch.new(file: read io.File?) -> Watch { Watch { file, at_start: version_of(file) } }
 
 fn Watch.fail_if_changed(self) {
-  if version_of(@file) != @at_start {
+  if @at_start is not none and version_of(@file) != @at_start {
     fail Unreadable {
       cause: io.Error { path: @file?.name else "standard input", reason: :changed },
     }
@@ -74,8 +78,12 @@ fn Watch.fail_if_changed(self) {
 
 // A pipe or a terminal has none.
 fn version_of(file: read io.File?) -> Version? {
-  stat = (try file).stat() catch cause { fail Unreadable { cause } }
+  stat = try (stat_of(file) catch cause { fail Unreadable { cause } })
   if stat.kind is :file { Version { size: stat.size, modified: stat.modified } } else { none }
+}
+
+fn stat_of(file: read io.File?) -> io.Stat? {
+  if file is some(opened) { opened.stat() } else { io.stat("/dev/stdin") }
 }
 
 fn print(text: [u8]) {
