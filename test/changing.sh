@@ -11,32 +11,43 @@ labels() {
   repeated "$1" 400638133334
 }
 
-# Runs the command $2 while the report of the command $1 is waiting to be read, as it would in a
-# pager. What's printed has to be true of the file as it was, and mustn't look like a result.
-expect_noticed() {
-  eval "$1" > expected 2> summary || [ $? = 1 ]
+# Runs the command $1 on a fresh copy of `original`, and then again, with the command $2 run while
+# its report is waiting to be read, as it would in a pager.
+check_during() {
+  cp original labels
+  touch -t 202001010000 labels  # The disk's clock may not tick before the change.
+  eval "$1" > expected 2> expected_summary || [ $? = 1 ]
   { code=0; eval "$1" 2> summary || code=$?; echo $code > code; } |
     { IFS= read -r first; eval "$2"; printf '%s\n' "$first"; cat; } > report
-  if [ "$(cat code)" != 2 ] || grep -q good summary; then
-    echo "$1, during $2: exit code $(cat code), $(cat summary), and the report ends with:"
-    tail -n 2 report
-    exit 1
-  fi
-
-  head -c "$(wc -c < report)" expected | cmp - report
 }
 
-# Tries each kind of change on the file `original`. Mending the short line moves all the others.
-expect_all_noticed() {
+give_up() {
+  echo "$1, during $2: exit code $(cat code), $(cat summary), and the report ends with:"
+  tail -n 2 report
+  exit 1
+}
+
+# What's printed has to be true of the file as it was, and mustn't look like a result. Mending the
+# short line moves all the others.
+expect_changes_noticed() {
   for change in \
     "sed '1s/\$/34/' original > labels" \
     'tr 48 84 < original > labels' \
     ': > labels' \
     'echo 400683133334 >> labels'
   do
-    cp original labels
-    touch -t 202001010000 labels  # The disk's clock may not tick before the change.
-    expect_noticed "$1" "$change"
+    check_during "$1" "$change"
+    if [ "$(cat code)" != 2 ] || grep -q good summary; then give_up "$1" "$change"; fi
+    head -c "$(wc -c < report)" expected | cmp - report
+  done
+}
+
+# These only change what the name leads to, so the file is still checked as it was.
+expect_renames_ignored() {
+  for change in 'mv labels moved' 'rm labels' 'echo 4006 > saved; mv saved labels'; do
+    check_during "$1" "$change"
+    if [ "$(cat code)" != 1 ] || ! cmp -s summary expected_summary; then give_up "$1" "$change"; fi
+    cmp expected report
   done
 }
 
@@ -45,10 +56,15 @@ expect_all_noticed() {
 ln -sf labels link
 for good in 5000 2000000; do
   labels $good > original
-  expect_all_noticed '"$PROGRAM" check labels'
-  expect_all_noticed '"$PROGRAM" check link'
-  expect_all_noticed '"$PROGRAM" check < labels'
-  expect_all_noticed '"$PROGRAM" check /dev/stdin < labels'
-  expect_all_noticed '"$PROGRAM" check <> labels'
-  expect_all_noticed '{ read -r heading; "$PROGRAM" check; } < labels'
+  for command in \
+    '"$PROGRAM" check labels' \
+    '"$PROGRAM" check link' \
+    '"$PROGRAM" check < labels' \
+    '"$PROGRAM" check /dev/stdin < labels' \
+    '"$PROGRAM" check <> labels' \
+    '{ read -r heading; "$PROGRAM" check; } < labels'
+  do
+    expect_changes_noticed "$command"
+    expect_renames_ignored "$command"
+  done
 done
