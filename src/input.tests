@@ -26,6 +26,12 @@ test "the cores print what the plain check finds, with parts and pieces of any s
 
 const mixed = "400638133334\n400683133334\n4006381333\n".repeat(4)
 
+test "no byte is left out or read twice, wherever the last part and piece end" {
+  file = mixed.bytes[..each(0..=40)]
+  sizes = Sizes { part: each(5..=14), piece: each(3..=5) }
+  expect outcome_of(file, sizes) == plain.check(file)
+}
+
 test "the report is in order, whichever core finishes first" {
   outcome = simulate(only: [], () => outcome_of(mixed, Sizes { part: 20, piece: 8 }))
   expect outcome == plain.check(mixed)
