@@ -48,11 +48,11 @@ Memory doesn't grow with the file or with a line's length, but it does with the 
 src/rules.stet says what the report on a text has to be, if it's checked one line at a time.
 
 Proved:
-- **The report is that one, byte for byte,** for the text that was read: the same lines, in order, with the same numbers, quoted text and reasons. The summary's three counts are right too, so every line is counted exactly once. That holds however the text is cut into parts and pieces, and covers the vector code with and without AVX-512, its table of weights, the table of reasons and the cached line numbers.
+- **The report is that one, byte for byte,** for the text that was read: the same lines, in order, with the same numbers, quoted text and reasons. The three counts that go into the summary are right too, so every line is counted exactly once. That holds however the text is cut into parts and pieces, and covers the vector code with and without AVX-512, its table of weights, the table of reasons and the cached line numbers.
 - **A line passes exactly when it's twelve digits that follow the rule above,** and is called malformed exactly when it isn't twelve digits.
-- **A label with one or two wrong characters never passes,** which covers any swapped pair. Wherever it is in a file, one with wrong digits is listed under its own line's number, a good label never is, and no line hides those after it (src/proofs/promises.stet).
+- **A label with one or two wrong characters never passes,** which covers any swapped pair. Wherever it is in a file, a label with one or two wrong digits is listed under its own line's number, a good label never is, and no line hides those after it (src/proofs/promises.stet).
 - A quoted line has only printable ASCII.
-- If the input doesn't change while it's read, a pipe or a file of up to 512 KB is checked to its end, less its byte-order mark. Each part of a larger file has just the bytes that it was asked for.
+- If the check of a pipe, or of a file of up to 512 KB, gets as far as its summary, it has covered every byte but a byte-order mark. For a larger file, that's proved of each part by itself. Both suppose that the input doesn't change.
 - Once the report is written, `check` exits with 0 if every line is good, and otherwise with 1. If a read or a write of the report failed, it exits with neither, and prints no summary.
 - No text can make the check of a part crash or hang, or overflow its 16-bit counts.
 - Filling in a sample's check digits succeeds exactly when it leaves a good label.
@@ -62,4 +62,11 @@ These proofs stop in three places, which are only tested:
 - **That the proved bytes are the ones that reach standard output.** The proof ends at `Listing.flush` in src/report.stet, which hands them to `print` in src/input.stet.
 - **The machine code.** test/vectors.sh makes an optimized build, and compares its AVX-512, AVX2 and SSE copies with a build that has no vector instructions. It can only run those that the processor has, and needs gdb on x86-64 Linux for any but the newest. No other kind of processor has been tried.
 
-Also only tested: that a change to the file is noticed (by its size and modification time, so one that keeps both isn't), the summary's wording, the command line and the other exit codes, that a sample has just the errors in its key, and the time for five million labels. Outside the check of a part, overflows and indexes are checked at run time, so a slip there would stop the program.
+These are only tested too:
+- That the right file is opened, that a missing one is refused, and that a readable one isn't.
+- That a change to the file is noticed. That goes by its size and modification time, so a change that keeps both is missed.
+- That the summary shows each count in its place, the command line, and the other exit codes.
+- That a sample has just the errors in its key.
+- That runs of labels go through the vector code, and the time for five million.
+
+Outside the check of a part, overflows and indexes are checked at run time, so a slip there would stop the program.
