@@ -2,6 +2,10 @@
 
 ## Open questions
 - SPEC.md leaves the modulus to the builder. It's 11, which catches any two wrong digits as well as any one. The price is that about 17% of serial numbers would need a check digit of 10, so they have no label. If the shop has to label every serial number, it needs a weaker scheme.
+- Should an empty input pass? It exits with 0, so a failed export looks clean, apart from "0 lines" in the summary. So does `check labels > labels`, where the shell empties the file first. It could be refused instead.
+- Should the clerk be able to give the number of lines to expect? Without that, a file that was already cut short at the end of a line looks complete, and so does a pipe whose writer died there.
+- Should a repeated label, or `000000000000`, be listed? Both pass, so a line that's typed twice or filled with zeros goes unnoticed.
+- Is it enough to notice a change by the file's size and modification time? A program that rewrites the file in place during a check, keeps its size and puts its time back gets a report on a mix of both versions. Ruling that out would take a second read, or a copy.
 
 ## Rules that must always hold
 1. A label with one wrong digit is always caught. So is one with two, which covers a swapped pair.
