@@ -31,10 +31,40 @@ test "check lists the failures of a file or of standard input" with scenarios {
 
 test "a file with no failures exits with 0" with scenarios {
   with_tool(() => {
-    expect run_command("check", input: "")
-      == CommandResult { stderr: "0 lines: 0 good, 0 mistyped, 0 malformed\n" }
     expect run_command("check", input: "400638133334")
       == CommandResult { stderr: "1 line: 1 good, 0 mistyped, 0 malformed\n" }
+  })
+}
+
+test "a repeated label passes, and so does one of zeros" with scenarios {
+  with_tool(() => {
+    write_file("labels", "\u{feff}400638133334\n400638133334\n000000000000")
+    expect run_command("check labels")
+      == CommandResult { stderr: "3 lines: 3 good, 0 mistyped, 0 malformed\n" }
+  })
+}
+
+test "an input with no lines is refused" with scenarios {
+  nothing = each("", "\u{feff}")
+  with_tool(() => {
+    refusal = CommandResult { exit_code: 2, stderr: "stocktake: the input is empty\n" }
+    write_file("labels", nothing)
+    expect run_command("check labels", input: "400638133334\n") == refusal
+    expect run_command("check", input: nothing) == refusal
+    expect run_command("check -", input: nothing) == refusal
+  })
+}
+
+test "a blank line is still a line, and so is a second byte-order mark" with scenarios {
+  with_tool(() => {
+    stderr = "1 line: 0 good, 0 mistyped, 1 malformed\n"
+    expect run_command("check", input: "\u{feff}\r\n")
+      == CommandResult { exit_code: 1, stdout: "line 1: \"\" malformed: too short\n", stderr }
+    expect run_command("check", input: "\u{feff}\u{feff}") == CommandResult {
+      exit_code: 1,
+      stdout: `line 1: "\xef\xbb\xbf" malformed: stray character in column 1` + "\n",
+      stderr,
+    }
   })
 }
 
