@@ -33,6 +33,11 @@ spec fn exit_code_for(file: [u8]) -> Int {
   if rules.outcomes(file).all(line => line.problem is none) { 0 } else { 1 }
 }
 
+spec fn is_clean(file: [u8]) -> Bool {
+  lines = rules.outcomes(file)
+  lines.size >= 1 and rules.good_count(lines) == lines.size
+}
+
 fn check(options: Check) -> u8 {
   claim if succeeds {
     input.print_report returned _
@@ -75,6 +80,9 @@ fn main() -> u8 {
   // A file that wasn't read to its end, or a report that was lost, never looks like a result.
   claim if result <= 1 { input.print_report never failed }
   claim every input.print_report(_, _) returned report { result == exit_code_for(report.text) }
+
+  // A script is only told to carry on if some label was checked, and every line was good.
+  claim every input.print_report(_, _) returned report { result != 0 or is_clean(report.text) }
 
   command = cli.read<Command>("stocktake") catch e { return cli.report(e) }
   match command {
