@@ -2,7 +2,6 @@
 
 ## Open questions
 - SPEC.md leaves the modulus to the builder. It's 11, which catches any two wrong digits as well as any one. The price is that about 17% of serial numbers would need a check digit of 10, so they have no label. If the shop has to label every serial number, it needs a weaker scheme.
-- Should an empty input pass? It exits with 0, so a failed export looks clean, apart from "0 lines" in the summary. So does `check labels > labels`, where the shell empties the file first. It could be refused instead.
 - Should the clerk be able to give the number of lines to expect? Without that, a file that was already cut short at the end of a line looks complete, and so does a pipe whose writer died there.
 - Should a repeated label, or `000000000000`, be listed? Both pass, so a line that's typed twice or filled with zeros goes unnoticed.
 - Is it enough to notice a change by the file's size and modification time? A program that rewrites the file in place during a check, keeps its size and puts its time back gets a report on a mix of both versions. Ruling that out would take a second read, or a copy.
@@ -14,11 +13,12 @@
 4. A line of the wrong length, or with a stray character, is reported as malformed, and the lines after it are still checked.
 5. A file that wasn't read to its end, or a report that was lost, never looks like a clean stocktake.
 6. Five million labels take seconds at most.
+7. `check` exits with 0 only if it checked at least one label, and every line was good.
 
 ## Other rules
 - Lines end in LF or CR LF, and the last needs no ending. A CR anywhere else is part of the line.
 - Nothing is trimmed or skipped: a blank line is malformed, and so is a label with a space beside it. A UTF-8 byte-order mark at the start of the file is the one exception.
-- An empty file has no failures, and exits with 0. A label that appears twice isn't a failure.
+- A label that appears twice isn't a failure.
 - A malformed line gets one reason. That's the first stray character among its first 12 bytes if there is one, and otherwise its length.
 - The report shows a line's first 32 bytes, followed by `...` if there are more. Quotes, backslashes and bytes that aren't printable ASCII are shown as `\xNN`.
 - The report doesn't give the check digits that would match, since the mistake may be anywhere in the label, and copying them in would hide it.

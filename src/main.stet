@@ -25,11 +25,12 @@ Check is cli.Cli { file as "FILE" }
 Sample is cli.Cli { count as "COUNT" }
 
 const exit_found_failures = 1
-const exit_unreadable = 2
+const exit_bad_input = 2
 const exit_output_lost = 3
 const exit_output_closed = 141  // What a shell shows for a program that SIGPIPE ended
 
 spec fn exit_code_for(file: [u8]) -> Int {
+  if rules.outcomes(file).size == 0 { return 2 }
   if rules.outcomes(file).all(line => line.problem is none) { 0 } else { 1 }
 }
 
@@ -48,6 +49,8 @@ fn check(options: Check) -> u8 {
   claim before io.print_error(_) { input.print_report returned _ }
 
   counts = input.print_report(options.file?.path()).counts
+  if counts.lines() == 0 { return report_error(exit_bad_input, "the input is empty") }
+
   io.print_error(counts.summary())
   if counts.good == counts.lines() { 0 } else { exit_found_failures }
 }
@@ -90,7 +93,7 @@ fn main() -> u8 {
     :sample(options) => print_sample(options)
   } catch failure {
     match failure {
-      Unreadable(unreadable) => report_error(exit_unreadable, "{unreadable.cause}")
+      Unreadable(unreadable) => report_error(exit_bad_input, "{unreadable.cause}")
       io.Error { reason: :closed, .. } => exit_output_closed
       io.Error(cause) => report_error(exit_output_lost, "the output is incomplete: {cause}")
     }

@@ -37,6 +37,22 @@ diff expected out
 expect_exit 2 "$PROGRAM" check missing
 expect_text err 'no such file or folder'
 
+for nothing in '' '\357\273\277'; do
+  printf "$nothing" > empty
+  for command in \
+    '"$PROGRAM" check empty' \
+    '"$PROGRAM" check < empty' \
+    '"$PROGRAM" check <> empty' \
+    'cat empty | "$PROGRAM" check' \
+    '"$PROGRAM" check < /dev/null' \
+    '{ read -r heading; "$PROGRAM" check; } < good'
+  do
+    expect_exit 2 sh -c "$command"
+    test ! -s out
+    echo 'stocktake: the input is empty' | diff - err
+  done
+done
+
 if [ -w /dev/full ]; then
   expect_exit 3 sh -c '"$PROGRAM" check bad > /dev/full'
   expect_text err 'the output is incomplete'
