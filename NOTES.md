@@ -14,6 +14,7 @@
 5. A file that wasn't read to its end, or a report that was lost, never looks like a clean stocktake.
 6. Five million labels take seconds at most.
 7. `check` exits with 0 only if it checked at least one label, and every line was good.
+8. The report is never written into the file that I'm checking.
 
 ## Other rules
 - Lines end in LF or CR LF, and the last needs no ending. A CR anywhere else is part of the line.

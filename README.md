@@ -13,6 +13,7 @@ Build it with `stet build -o tmp/stocktake`, and then:
 `check` reads a file, or standard input, with one label on each line. The failures go to standard output, and the summary to standard error. It exits with 0 if every line is good, 1 if any isn't, and 3 if the report can't be written. It exits with 2, and prints no summary, if:
 - the command line is wrong, or the input can't be read
 - the input is empty: it has no bytes, or only a byte-order mark
+- standard output is the file that's being checked, by any name or link. The file keeps its bytes, though after `check f > f` the shell has already emptied it
 - the file changes during the check
 
 `sample` makes up a file with errors planted in it. With `--key`, it lists those errors instead. `--seed N` gives another file.

@@ -30,9 +30,13 @@ spec fn text_between(contents: [u8], start: Int, end: Int) -> [u8] {
 // Tells a failure to read from a failure to write, which stays an io.Error.
 pub data Unreadable { cause: io.Error }
 
+// Standard output is the file that was to be checked.
+pub data InputIsOutput {}
+
 // Reads standard input if there's no path.
 pub fn print_report(path: Path?, sizes: Sizes = Sizes {}) -> Finished {
   claim never uses files except [files.read]
+  claim before io.write_stdout(_) { is_standard_output returned false }
   claim if succeeds { check_in_order never failed and check_on_cores never failed }
   claim if succeeds {
     io.write_stdout never failed and Watch.fail_if_changed never failed
@@ -41,6 +45,8 @@ pub fn print_report(path: Path?, sizes: Sizes = Sizes {}) -> Finished {
   claim if succeeds { check_in_order returned _ or check_on_cores returned _ }
 
   opened = open(path) catch cause { fail Unreadable { cause } }
+  if is_standard_output(opened) { fail InputIsOutput {} }
+
   watch = Watch.new(opened)
   some(file) = opened else return check_in_order(io.stdin(), watch)
 
@@ -55,6 +61,16 @@ pub fn print_report(path: Path?, sizes: Sizes = Sizes {}) -> Finished {
 // been read already or it's open for writing too.
 fn open(path: Path?) -> io.File? {
   if path is some(named) { io.open(named) } else { io.open_stdin() }
+}
+
+// Only a regular file counts, since a terminal is often both. It's false if the system can't say
+// where the output goes.
+fn is_standard_output(file: read io.File?) -> Bool {
+  input = stat_of(file) else return false
+  if input.kind is not :file { return false }
+
+  output = (io.stat("/dev/stdout") catch _ { none }) else return false
+  input.is_same_file(output)
 }
 
 // Notices if the input is saved while it's being read. Bytes from before and after that would join
@@ -78,12 +94,14 @@ fn Watch.fail_if_changed(self) {
 
 // A pipe or a terminal has none.
 fn version_of(file: read io.File?) -> Version? {
-  stat = try (stat_of(file) catch cause { fail Unreadable { cause } })
+  stat = try stat_of(file)
   if stat.kind is :file { Version { size: stat.size, modified: stat.modified } } else { none }
 }
 
 fn stat_of(file: read io.File?) -> io.Stat? {
-  if file is some(opened) { opened.stat() } else { io.stat("/dev/stdin") }
+  (if file is some(opened) { opened.stat() } else { io.stat("/dev/stdin") }) catch cause {
+    fail Unreadable { cause }
+  }
 }
 
 fn print(text: [u8]) {

@@ -64,6 +64,12 @@ test "a byte-order mark isn't skipped at the start of a later part or piece" {
   expect outcome_of(file, Sizes { part: 2 * line.size, piece: line.size }) == plain.check(file[3..])
 }
 
+test "a file is still checked if the system won't say where the output goes" {
+  Fs.denied = ["/dev/stdout"]
+  expect io.stat("/dev/stdout") fails io.Error { reason: :denied, .. }
+  expect outcome_of(mixed, Sizes {}) == plain.check(mixed)
+}
+
 test "a file that's emptied while it's read doesn't pass as clean" {
   Fs.files["labels"] = copy "400638133334\n".repeat(10_000).bytes
   file = io.open("labels")

@@ -2,7 +2,7 @@
 import cli
 import io
 import system
-import ./input { Unreadable }
+import ./input { InputIsOutput, Unreadable }
 import ./rules
 import ./sample
 
@@ -94,6 +94,7 @@ fn main() -> u8 {
   } catch failure {
     match failure {
       Unreadable(unreadable) => report_error(exit_bad_input, "{unreadable.cause}")
+      InputIsOutput(_) => report_error(exit_bad_input, "the input is also the output")
       io.Error { reason: :closed, .. } => exit_output_closed
       io.Error(cause) => report_error(exit_output_lost, "the output is incomplete: {cause}")
     }
