@@ -77,7 +77,7 @@ test "a file that's emptied while it's read doesn't pass as clean" {
   var reader = file.reader()
   expect reader.fill(1) > 0
   Fs.files["labels"] = []
-  expect check_in_order(reader, watch) fails Unreadable { .. }
+  expect check_in_order(reader, watch) fails Unreadable { cause: io.Error { reason: :changed, .. } }
 }
 
 test "nor does one that's cut short under the cores, and the failures so far stay printed" {
@@ -86,7 +86,7 @@ test "nor does one that's cut short under the cores, and the failures so far sta
   expect check_on_cores(file, 1300, Watch.new(file), Sizes {
     part: 26,
     piece: 13,
-  }) fails Unreadable { cause: io.Error { reason: :busy, .. } }
+  }) fails Unreadable { cause: io.Error { reason: :changed, .. } }
 
   expect Stdout.out == plain.check("400683133334\n".repeat(4)).report
 }
