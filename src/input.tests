@@ -133,7 +133,8 @@ test "however and whenever a file is changed, what's printed is true of one vers
   (finished, _) = simulate(
     only: [],
     () => tasks.all(() => print_report("labels", sizes), () => save_after(Int(turns) % 64, after)),
-  ) catch Unreadable(_) {
+  ) catch Unreadable(failure) {
+    expect "{failure.cause}" == `"labels": it has changed since it was read`
     expect [before, after].any(version => plain.check(version).report.starts_with(Stdout.out))
     return
   }

@@ -11,12 +11,11 @@ labels() {
   repeated "$1" 400638133334
 }
 
-# Runs the command $1 on a fresh copy of `original`, and then again, with the command $2 run while
-# its report is waiting to be read, as it would in a pager.
+# Runs the command $1 on a fresh copy of `original`, and the command $2 while its report is waiting
+# to be read, as it would in a pager.
 check_during() {
   cp original labels
   touch -t 202001010000 labels  # The disk's clock may not tick before the change.
-  eval "$1" > expected 2> expected_summary || [ $? = 1 ]
   { code=0; eval "$1" 2> summary || code=$?; echo $code > code; } |
     { IFS= read -r first; eval "$2"; printf '%s\n' "$first"; cat; } > report
 }
@@ -28,16 +27,18 @@ give_up() {
 }
 
 # What's printed has to be true of the file as it was, and mustn't look like a result. Mending the
-# short line moves all the others.
+# short line moves all the others. $2 is what the message calls the file.
 expect_changes_noticed() {
+  message="stocktake: \"$2\": it has changed since it was read"
   for change in \
     "sed '1s/\$/34/' original > labels" \
     'tr 48 84 < original > labels' \
     ': > labels' \
+    'head -n 20000 original > labels' \
     'echo 400683133334 >> labels'
   do
     check_during "$1" "$change"
-    if [ "$(cat code)" != 2 ] || grep -q good summary; then give_up "$1" "$change"; fi
+    if [ "$(cat code) $(cat summary)" != "2 $message" ]; then give_up "$1" "$change"; fi
     head -c "$(wc -c < report)" expected | cmp - report
   done
 }
@@ -51,20 +52,22 @@ expect_renames_ignored() {
   done
 }
 
-# However the file is given. The first is small enough to read in order, and the second is longer
-# than the cores can read ahead.
+try_changes() {
+  cp original labels
+  eval "$1" > expected 2> expected_summary || [ $? = 1 ]
+  expect_changes_noticed "$1" "$2"
+  expect_renames_ignored "$1"
+}
+
+# However the file is given. The first is small enough to read in order, the cores have read all of
+# the second by the time it changes, and the third is longer than they can read ahead.
 ln -sf labels link
-for good in 5000 2000000; do
+for good in 5000 20000 2000000; do
   labels $good > original
-  for command in \
-    '"$PROGRAM" check labels' \
-    '"$PROGRAM" check link' \
-    '"$PROGRAM" check < labels' \
-    '"$PROGRAM" check /dev/stdin < labels' \
-    '"$PROGRAM" check <> labels' \
-    '{ read -r heading; "$PROGRAM" check; } < labels'
-  do
-    expect_changes_noticed "$command"
-    expect_renames_ignored "$command"
-  done
+  try_changes '"$PROGRAM" check labels' labels
+  try_changes '"$PROGRAM" check link' link
+  try_changes '"$PROGRAM" check < labels' 'standard input'
+  try_changes '"$PROGRAM" check /dev/stdin < labels' /dev/stdin
+  try_changes '"$PROGRAM" check <> labels' 'standard input'
+  try_changes '{ read -r heading; "$PROGRAM" check; } < labels' 'standard input'
 done
