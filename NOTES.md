@@ -23,6 +23,6 @@
 - A malformed line gets one reason. That's the first stray character among its first 12 bytes if there is one, and otherwise its length.
 - The report shows a line's first 32 bytes, followed by `...` if there are more. Quotes, backslashes and bytes that aren't printable ASCII are shown as `\xNN`.
 - The report doesn't give the check digits that would match, since the mistake may be anywhere in the label, and copying them in would hide it.
-- If reading fails partway, the failures that have been printed stay, and there's no summary. A file that's saved, cut short or added to while it's being read counts as a failed read, and nothing that was read after the change is reported. One that's renamed, removed or replaced by a rename is still checked as it was.
+- If reading fails partway, the failures that have been printed stay, and there's no summary. A file that's saved, cut short or added to during the check, even while the report waits in a pager, counts as a failed read. The message is "it has changed since it was read", and nothing that was read after the change is reported. One that's renamed, removed or replaced by a rename is still checked as it was.
 - A closed output pipe, as with `| head`, ends the program quietly with 141.
 - A sample has exactly `--errors` bad lines, each with one mistake: a wrong, dropped or doubled digit, two neighbors swapped, or a stray character. Its true labels depend only on the seed, which is 1 by default.

@@ -84,12 +84,19 @@ data Version { size: Size, modified: system.FileTime }
 
 fn Watch.new(file: read io.File?) -> Watch { Watch { file, at_start: version_of(file) } }
 
+fn Watch.has_changed(self) -> Bool { @at_start is not none and version_of(@file) != @at_start }
+
 fn Watch.fail_if_changed(self) {
-  if @at_start is not none and version_of(@file) != @at_start {
+  if @has_changed() {
     fail Unreadable {
       cause: io.Error { path: @file?.name else "standard input", reason: :changed },
     }
   }
+}
+
+// A Reader that finds its file cut short only says that it's busy.
+fn Watch.explain(self, cause: io.Error) -> Unreadable {
+  Unreadable { cause: if @has_changed() { io.Error { ..cause, reason: :changed } } else { cause } }
 }
 
 // A pipe or a terminal has none.
@@ -117,7 +124,7 @@ fn check_in_order(take reader: io.Reader, watch: Watch) -> Finished {
   }
 
   spec name = reader.name
-  _ = reader.fill(byte_order_mark.size) catch cause { fail Unreadable { cause } }
+  _ = reader.fill(byte_order_mark.size) catch cause { fail watch.explain(cause) }
   if reader.buffered().starts_with(byte_order_mark) { reader.skip(byte_order_mark.size) }
 
   var labels = Report.new()
@@ -130,7 +137,7 @@ fn check_in_order(take reader: io.Reader, watch: Watch) -> Finished {
       }
     }
 
-    size = reader.fill(1) catch cause { fail Unreadable { cause } }
+    size = reader.fill(1) catch cause { fail watch.explain(cause) }
     watch.fail_if_changed()
     if size == 0 { return labels.finish(print) }
 
@@ -165,6 +172,7 @@ fn check_on_cores(file: io.File, size: Size, watch: Watch, sizes: Sizes) -> Fini
     (edit so_far, take part) => print_part(edit so_far, part),
   )
 
+  watch.fail_if_changed()  // The cores read ahead, so it may have changed while the report waited.
   labels.finish(print)
 }
 
@@ -196,7 +204,7 @@ fn read_part(file: io.File, start: Size, end: Size, piece_size: Size) -> Part {
 
     edit piece = buffer.first_items(end - at)
     size = file.read_at(at, edit piece) catch cause { fail Unreadable { cause } }
-    if size < piece.size { fail Unreadable { cause: file.error(:busy) } }
+    if size < piece.size { fail Unreadable { cause: file.error(:changed) } }
 
     part.add(if at == 0 { piece.strip_prefix(byte_order_mark) else piece } else { piece })
     at += size

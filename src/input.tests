@@ -101,6 +101,13 @@ test "nor does one that grows, since it isn't read to its end" {
   }
 }
 
+test "a read that fails keeps its own reason if the file hasn't changed" {
+  reason: system.FsError = each(:busy, :other)
+  sizes = each(Sizes {}, Sizes { part: 20, piece: 8 })
+  Disk.read_at_yielding.answer_next(:failed(reason))
+  expect outcome_of(mixed, sizes) fails Unreadable { cause: io.error("labels", reason) }
+}
+
 // Another program saves the file, after the check has had this many turns.
 fn save_after(turns: Int, contents: [u8]) {
   for _ in 0..turns { _ = tasks.sleep(0s) }
