@@ -1,10 +1,7 @@
 # Notes
 
 ## Open questions
-- SPEC.md leaves the modulus to the builder. It's 11, which catches any two wrong digits as well as any one. The price is that about 17% of serial numbers would need a check digit of 10, so they have no label. If the shop has to label every serial number, it needs a weaker scheme.
-- Should the clerk be able to give the number of lines to expect? Without that, a file that was already cut short at the end of a line looks complete, and so does a pipe whose writer died there.
-- Should a repeated label, or `000000000000`, be listed? Both pass, so a line that's typed twice or filled with zeros goes unnoticed.
-- Is it enough to notice a change by the file's size and modification time? A program that rewrites the file in place during a check, keeps its size and puts its time back gets a report on a mix of both versions. Ruling that out would take a second read, or a copy.
+None.
 
 ## Rules that must always hold
 1. A label with one wrong digit is always caught. So is one with two, which covers a swapped pair.
@@ -19,7 +16,6 @@
 ## Other rules
 - Lines end in LF or CR LF, and the last needs no ending. A CR anywhere else is part of the line.
 - Nothing is trimmed or skipped: a blank line is malformed, and so is a label with a space beside it. A UTF-8 byte-order mark at the start of the file is the one exception.
-- A label that appears twice isn't a failure.
 - A malformed line gets one reason. That's the first stray character among its first 12 bytes if there is one, and otherwise its length.
 - The report shows a line's first 32 bytes, followed by `...` if there are more. Quotes, backslashes and bytes that aren't printable ASCII are shown as `\xNN`.
 - The report doesn't give the check digits that would match, since the mistake may be anywhere in the label, and copying them in would hide it.

@@ -31,7 +31,15 @@ A label is a serial number of ten digits, and then two check digits. For each ch
 | Weight for the first check digit | 1 | 2 | 3 | 4 | 5 | 6 | 7 | 8 | 9 | 10 |
 | Weight for the second | 1 | 4 | 9 | 5 | 3 | 3 | 5 | 9 | 4 | 1 |
 
-The sums for 4006381333 are 179 and 114, which leave 3 and 4, so its label is 400638133334. If either remainder is 10, that serial number has no label. Three or more wrong digits can cancel out.
+The sums for 4006381333 are 179 and 114, which leave 3 and 4, so its label is 400638133334. If either remainder is 10, that serial number has no label, and the shop skips it. That's about 17% of them. Three or more wrong digits can cancel out.
+
+## Limits
+
+- There's no expected count. An input that was already cut at a line's end can't be told from a shorter one, so look at the number of lines in the summary.
+- A repeated label passes, and so does `000000000000`, since their check digits match.
+- A change during the check is noticed by the file's size and modification time. One that keeps both is missed, and may give a report on a mix of the two versions.
+- The program asks /dev/stdout which file its output is. Where the system can't say, the check goes ahead. Nor can it see the file behind a pipe, as in `cat f | stocktake check >> f`.
+- Where standard error goes isn't checked, so `check f 2>> f` adds the summary or a message to f.
 
 ## Speed
 
@@ -57,7 +65,8 @@ Proved:
 - **A label with one or two wrong characters never passes,** which covers any swapped pair. Wherever it is in a file, a label with one or two wrong digits is listed under its own line's number, a good label never is, and no line hides those after it (src/proofs/promises.stet).
 - A quoted line has only printable ASCII.
 - If the check of a pipe, or of a file of up to 512 KB, gets as far as its summary, it has covered every byte but a byte-order mark. For a larger file, that's proved of each part by itself. Both suppose that the input doesn't change.
-- Once the report is written, `check` exits with 0 if every line is good, and otherwise with 1. If a read or a write of the report failed, it exits with neither, and prints no summary.
+- Once the report is written, `check` exits with 0 if it checked at least one label and every line was good, with 2 if there were no lines, and otherwise with 1. If a read or a write of the report failed, it exits with neither 0 nor 1, and prints no summary.
+- None of the report is written until the input has been compared with standard output, and wasn't found to be the same file. The comparison itself is only tested, by test/own_output.sh.
 - No text can make the check of a part crash or hang, or overflow its 16-bit counts.
 - Filling in a sample's check digits succeeds exactly when it leaves a good label.
 
@@ -68,7 +77,7 @@ These proofs stop in three places, which are only tested:
 
 These are only tested too:
 - That the right file is opened, that a missing one is refused, and that a readable one isn't.
-- That a change to the file is noticed. That goes by its size and modification time, so a change that keeps both is missed.
+- That a change to the file is noticed, and that the message says so.
 - That the summary shows each count in its place, the command line, and the other exit codes.
 - That a sample has just the errors in its key.
 - That runs of labels go through the vector code, and the time for five million.
