@@ -9,9 +9,12 @@ None.
 3. The failures are exactly those that checking one label at a time would find, in file order and with the right line numbers.
 4. A line of the wrong length, or with a stray character, is reported as malformed, and the lines after it are still checked.
 5. A file that wasn't read to its end, or a report that was lost, never looks like a clean stocktake.
-6. Five million labels take seconds at most.
+6. Five million labels take seconds at most. So does reconciling them, in any order and with one in fifty wrong, with a list of five million. Memory may grow with the list, but not with the stocktake.
 7. `check` exits with 0 only if it checked at least one label, and every line was good.
-8. The report is never written into the file that I'm checking.
+8. The report is never written into the file that I'm checking, or into the stock list.
+9. Every listed label is either found on exactly one line or reported missing exactly once, never both. A hint never makes a label found.
+10. `reconcile` exits with 0 only if I typed every listed label exactly once, and nothing else.
+11. `reconcile` calls a line mistyped or malformed exactly when `check` does.
 
 ## Other rules
 - Lines end in LF or CR LF, and the last needs no ending. A CR anywhere else is part of the line.
@@ -22,3 +25,6 @@ None.
 - If reading fails partway, the failures that have been printed stay, and there's no summary. A file that's saved, cut short or added to during the check, even while the report waits in a pager, counts as a failed read. The message is "it has changed since it was read", and nothing that was read after the change is reported. One that's renamed, removed or replaced by a rename is still checked as it was.
 - A closed output pipe, as with `| head`, ends the program quietly with 141.
 - A sample has exactly `--errors` bad lines, each with one mistake: a wrong, dropped or doubled digit, two neighbors swapped, or a stray character. Its true labels depend only on the seed, which is 1 by default.
+- Nothing in a stock list is trimmed or skipped either. A blank line, a heading or a space before the comma is "not a good label", and a place of one space is a place.
+- If `reconcile` has several reasons to refuse, it gives the first of these: a file can't be opened (the list first), either is the output, they're the same file, the list is unreadable, bad or empty, and the stocktake is unreadable or empty.
+- `reconcile` watches both files for changes until the stocktake's last line has been reported, so a list that's saved after it was read still counts as a failed read. Once the `missing` lines have begun, a change is ignored, and the report is finished for the files as they were.
