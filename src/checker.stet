@@ -12,7 +12,7 @@ const shown_size = 32
 
 // A line's problem and its report only depend on its start: what's shown, one byte to tell that
 // there's more, and one that may turn out to be the CR of a line ending.
-const kept_size = shown_size + 2
+pub const kept_size = shown_size + 2
 
 // A part can't be larger, since a Failure counts good labels in 16 bits.
 pub const max_part_size = 0xffff * (label.size + 1)

@@ -14,7 +14,7 @@ data Sizes { part: Size = 512 * 1024, piece: Size = 64 * 1024 }
 const most_cores = 8
 
 // Spreadsheets and some editors start a file with this, and don't show it.
-const byte_order_mark: [u8; 3] = [0xef, 0xbb, 0xbf]
+pub const byte_order_mark: [u8; 3] = [0xef, 0xbb, 0xbf]
 
 spec fn without_mark(contents: [u8]) -> [u8] {
   if contents.starts_with([0xef, 0xbb, 0xbf]) { contents[3..] } else { contents }
@@ -75,18 +75,18 @@ fn is_standard_output(file: read io.File?) -> Bool {
 
 // Notices if the input is saved while it's being read. Bytes from before and after that would join
 // up into lines that nobody typed, so ask this after each read, before reporting what was read.
-type Watch {
+pub type Watch {
   file: read io.File?,  // What `open` returned
   at_start: Version?,
 }
 
 data Version { size: Size, modified: system.FileTime }
 
-fn Watch.new(file: read io.File?) -> Watch { Watch { file, at_start: version_of(file) } }
+pub fn Watch.new(file: read io.File?) -> Watch { Watch { file, at_start: version_of(file) } }
 
 fn Watch.has_changed(self) -> Bool { @at_start is not none and version_of(@file) != @at_start }
 
-fn Watch.fail_if_changed(self) {
+pub fn Watch.fail_if_changed(self) {
   if @has_changed() {
     fail Unreadable {
       cause: io.Error { path: @file?.name else "standard input", reason: :changed },
@@ -95,7 +95,7 @@ fn Watch.fail_if_changed(self) {
 }
 
 // A Reader that finds its file cut short only says that it's busy.
-fn Watch.explain(self, cause: io.Error) -> Unreadable {
+pub fn Watch.explain(self, cause: io.Error) -> Unreadable {
   Unreadable { cause: if @has_changed() { io.Error { ..cause, reason: :changed } } else { cause } }
 }
 

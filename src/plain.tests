@@ -37,14 +37,22 @@ fn quoted(line: [u8]) -> Text {
   if line.size > 32 { "\"{text}\"..." } else { "\"{text}\"" }
 }
 
-pub fn check(file: [u8]) -> Outcome {
-  var outcome = Outcome {}
+pub fn lines(file: [u8]) -> List<List<u8>> {
+  var all = List<List<u8>>()
   parts = file.split('\n').list()
   for at, part in parts {
     is_last = at == parts.size - 1
     if is_last and part.is_empty() { break }
 
-    line = if not is_last and part.last() == '\r' { part[..part.size - 1] } else { part }
+    all.push(if not is_last and part.last() == '\r' { part[..part.size - 1] } else { part })
+  }
+
+  all
+}
+
+pub fn check(file: [u8]) -> Outcome {
+  var outcome = Outcome {}
+  for at, line in lines(file) {
     if verdict(line) is some(words) {
       outcome.report.extend("line {at + 1}: {quoted(line)} {words}\n")
       if words.starts_with("mistyped") { outcome.mistyped += 1 } else { outcome.malformed += 1 }

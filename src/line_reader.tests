@@ -1,0 +1,49 @@
+import system { FakeDisk, FakeStdin }
+import ./input { Unreadable }
+import ./plain { Stretch }
+
+with Fs, Disk, FileInfo, FileControl = FakeDisk.new(), Stdin = FakeStdin.new("")
+
+fn all_lines(file: read io.File?) -> List<List<u8>> {
+  var lines = LineReader.new(file), all = List<List<u8>>()
+  while lines.advance() { all.push(lines.line) }
+  all
+}
+
+fn lines_of(text: [u8]) -> List<Text> {
+  Fs.files["labels"] = text
+  file = io.open("labels")
+  all_lines(file).map(line => line.utf8_lossy())
+}
+
+test "line endings and a byte-order mark are dropped" {
+  expect lines_of("\u{feff}a\r\n\n\u{feff}b\r\r\nc\r") == ["a", "", "\u{feff}b\r", "c\r"]
+  expect lines_of("a\n") == ["a"]
+  expect lines_of(each("", "\u{feff}")) == []
+}
+
+test "only the start of a long line is kept" {
+  expect lines_of("a".repeat(200_000) + "\nb") == ["a".repeat(47), "b"]
+}
+
+test "the lines start as the plain ones do, in whatever pieces a pipe gives them" (
+  stretches: List<Stretch>,
+  seed: Int,
+  piece: u8,
+) {
+  text = plain.file_of(stretches, seed)
+  for at, bytes in text.chunks(Int(piece) + 1).list() { Stdin.after(1ms * (at + 1), bytes) }
+
+  // A report depends on a label, a comma, 32 bytes of a place and whether there's another.
+  expect all_lines(none).map(line => copy line.first_items(46))
+    == plain.lines(text).map(line => copy line.first_items(46))
+}
+
+test "a file that's cut short or added to isn't read to an end" {
+  Fs.files["labels"] = copy "400638133334\n".repeat(1000).bytes
+  file = io.open("labels")
+  var lines = LineReader.new(file)
+  Fs.files["labels"] = copy "400638133334\n".repeat(each(0, 500, 1001)).bytes
+  while lines.has_line_ready() { expect lines.advance() }
+  expect lines.advance() fails Unreadable { cause: io.Error { reason: :changed, .. } }
+}
