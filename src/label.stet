@@ -9,6 +9,7 @@ pub const modulus = 11
 
 pub type Position = Int where 0 <= it < size
 pub type Weights = [u8; serial_size]
+pub type Digits = [u8; size]
 
 // These are the positions 1 to 10, and their squares modulo 11. No two positions have their weights
 // in the same ratio, so two mistakes can't cancel out in both sums.
@@ -110,6 +111,15 @@ pub fn problem(line: [u8]) -> Problem? {
   is_right = digit(line[serial_size]) == check_digit(line, first_weights)
     and digit(line[serial_size + 1]) == check_digit(line, second_weights)
   if is_right { none } else { :wrong_check_digits }
+}
+
+// Copies a label out of its line, so that it can be a key.
+pub fn digits_of(line: [u8]) -> Digits {
+  require line.size == size
+
+  var digits = [u8(0); size]
+  digits.copy_from(line)
+  digits
 }
 
 // Fills in the check digits after a serial number. Returns false if either would be 10, since such
