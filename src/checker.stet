@@ -409,7 +409,7 @@ fn Findings.check_line(edit self, line: [u8]) {
   )
 }
 
-fn reason_for(problem: label.Problem) -> Reason {
+pub fn reason_for(problem: label.Problem) -> Reason {
   match problem {
     :stray_character(column) => u8(column - 1)
     :too_short => too_short
@@ -436,7 +436,7 @@ const hex_digits = "0123456789abcdef"
 
 // Escapes all but printable ASCII, so that a stray byte can be seen, and can't control a terminal.
 // The opening quote is left to the report.
-fn quote(line: [u8], edit quoted: List<u8>) {
+pub fn quote(line: [u8], edit quoted: List<u8>) {
   claim quoted == old quoted + rules.quoted(line)
 
   for done, byte in line.first_items(shown_size) {

@@ -187,7 +187,7 @@ fn Listing.add<E>(
   @counts.malformed += findings.failures.size - mistyped
 }
 
-inline fn extend_verdict(edit text: List<u8>, reason: Reason) {
+pub inline fn extend_verdict(edit text: List<u8>, reason: Reason) {
   claim text == old text + rules.verdict(checker.problem_for(reason))
 
   verdict = verdicts[reason]
