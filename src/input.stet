@@ -59,18 +59,24 @@ pub fn print_report(path: Path?, sizes: Sizes = Sizes {}) -> Finished {
 
 // Returns none if standard input has to be read in order. It may still be a file, if some of it has
 // been read already or it's open for writing too.
-fn open(path: Path?) -> io.File? {
+pub fn open(path: Path?) -> io.File? {
   if path is some(named) { io.open(named) } else { io.open_stdin() }
 }
 
 // Only a regular file counts, since a terminal is often both. It's false if the system can't say
 // where the output goes.
-fn is_standard_output(file: read io.File?) -> Bool {
+pub fn is_standard_output(file: read io.File?) -> Bool {
   input = stat_of(file) else return false
   if input.kind is not :file { return false }
 
   output = (io.stat("/dev/stdout") catch _ { none }) else return false
   input.is_same_file(output)
+}
+
+pub fn is_same_regular_file(first: read io.File?, second: read io.File?) -> Bool {
+  one = stat_of(first) else return false
+  other = stat_of(second) else return false
+  one.kind is :file and one.is_same_file(other)
 }
 
 // Notices if the input is saved while it's being read. Bytes from before and after that would join
@@ -111,7 +117,7 @@ fn stat_of(file: read io.File?) -> io.Stat? {
   }
 }
 
-fn print(text: [u8]) {
+pub fn print(text: [u8]) {
   if not text.is_empty() { io.write_stdout(text) }
 }
 

@@ -3,15 +3,19 @@ import cli
 import io
 import system
 import ./input { InputIsOutput, Unreadable }
+import ./reconciler { InputIsList }
 import ./rules
 import ./sample
+import ./stock
 
 // Finds the mistyped labels in a stocktake.
 type Command =
-  | check(Check)    // list the lines to read again, from FILE or standard input
-  | sample(Sample)  // print COUNT made-up labels, with errors planted among them
+  | check(Check)          // list the lines to read again, from FILE or standard input
+  | reconcile(Reconcile)  // compare FILE or standard input with the stock list in LIST
+  | sample(Sample)        // print COUNT made-up labels, with errors planted among them
 
 data Check { file: cli.FileOrDash? }
+data Reconcile { list: cli.File, file: cli.FileOrDash? }
 
 data Sample {
   count: Size,
@@ -22,6 +26,7 @@ data Sample {
 
 Command is cli.Cli
 Check is cli.Cli { file as "FILE" }
+Reconcile is cli.Cli { list as "LIST", file as "FILE" }
 Sample is cli.Cli { count as "COUNT" }
 
 const exit_found_failures = 1
@@ -53,6 +58,14 @@ fn check(options: Check) -> u8 {
 
   io.print_error(counts.summary())
   if counts.good == counts.lines() { 0 } else { exit_found_failures }
+}
+
+fn reconcile(options: Reconcile) -> u8 {
+  tally = reconciler.print_report(options.list.path(), options.file?.path())
+  if tally.counts.lines() == 0 { return report_error(exit_bad_input, "the input is empty") }
+
+  io.print_error(tally.summary())
+  if tally.is_perfect() { 0 } else { exit_found_failures }
 }
 
 fn print_sample(options: Sample) -> u8 {
@@ -90,11 +103,14 @@ fn main() -> u8 {
   command = cli.read<Command>("stocktake") catch e { return cli.report(e) }
   match command {
     :check(options) => check(options)
+    :reconcile(options) => reconcile(options)
     :sample(options) => print_sample(options)
   } catch failure {
     match failure {
       Unreadable(unreadable) => report_error(exit_bad_input, "{unreadable.cause}")
       InputIsOutput(_) => report_error(exit_bad_input, "the input is also the output")
+      InputIsList(_) => report_error(exit_bad_input, "the input is also the stock list")
+      stock.Refusal(refusal) => report_error(exit_bad_input, refusal.message())
       io.Error { reason: :closed, .. } => exit_output_closed
       io.Error(cause) => report_error(exit_output_lost, "the output is incomplete: {cause}")
     }

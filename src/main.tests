@@ -126,3 +126,77 @@ test "sample refuses numbers that make no sense" with scenarios {
     }
   })
 }
+
+fn run_reconcile(list: [u8], typed: [u8]) -> CommandResult {
+  write_file("stock", list)
+  write_file("typed", typed)
+  run_command("reconcile stock typed")
+}
+
+fn refused(message: Str) -> CommandResult {
+  CommandResult { exit_code: 2, stderr: "stocktake: {message}\n" }
+}
+
+test "a perfect count exits with 0, from a file or standard input" with scenarios {
+  with_tool(() => {
+    list = "\u{feff}400638133334,A-12\r\n755361038567,\r\n999658040070"
+    typed = "999658040070\r\n400638133334\n755361038567"
+    findings = "3 found, 0 repeated, 0 unlisted, 0 mistyped, 0 malformed"
+    expected = CommandResult { stderr: "3 lines: {findings}; 3 listed, 0 missing\n" }
+    expect run_reconcile(list, typed) == expected
+    expect run_command("reconcile stock", input: typed) == expected
+    expect run_command("reconcile stock -", input: "\u{feff}{typed}") == expected
+  })
+}
+
+test "a list is refused at its first bad line, or if it has none at all" with scenarios {
+  typed = each("400638133334\nx\n", "")
+  with_tool(() => {
+    repeating = "400638133334,A-12\n755361038567,B-03\n400638133334,C-01\n400683133334\n"
+    expect run_reconcile(repeating, typed) == refused("stock list line 3: already on line 1")
+    for list in ["400638133334,A-12\n755361038568,B-03\n", "400638133334\n\n"] {
+      expect run_reconcile(list, typed) == refused("stock list line 2: not a good label")
+    }
+
+    for list in ["", "\u{feff}"] {
+      expect run_reconcile(list, typed) == refused("the stock list is empty")
+    }
+  })
+}
+
+test "an empty stocktake is refused, and nothing is called missing" with scenarios {
+  nothing = each("", "\u{feff}")
+  with_tool(() => {
+    expect run_reconcile("400638133334,A-12\n", nothing) == refused("the input is empty")
+    expect run_command("reconcile stock", input: nothing) == refused("the input is empty")
+  })
+}
+
+test "reconcile needs two different files, whatever they hold" with scenarios {
+  with_tool(() => {
+    expect run_command("reconcile in ./in") == refused("the input is also the stock list")
+    for files in ["x in", "in x", "x y"] {
+      expect run_command("reconcile {files}") == refused(`"x": no such file or folder`)
+    }
+
+    for files in ["", "- in"] {
+      result = run_command("reconcile {files}", input: "400638133334\n")
+      expect (result.exit_code, result.stdout) == (2, "")
+    }
+  })
+}
+
+test "a line is reconciled as it arrives, and a reader that goes away gives 141" with scenarios {
+  with_tool(() => {
+    write_file("stock", "400638133334\n")
+    process = start_command("reconcile stock")
+    process.type_text("000000000000\n4006")
+    entry = "line 1: \"000000000000\" unlisted: not on the stock list\n"
+    expect scenarios.becomes_true(1s, () => process.stdout() == entry)
+
+    process.close_output()
+    process.close_input()
+    expect process.wait_for_exit(1m) == 141
+    expect process.stderr() == ""
+  })
+}
