@@ -137,6 +137,26 @@ fn refused(message: Str) -> CommandResult {
   CommandResult { exit_code: 2, stderr: "stocktake: {message}\n" }
 }
 
+const differences = """
+  line 2: "400683133334" mistyped: the check digits don't match
+  line 3: "446342387940" unlisted: not on the stock list
+  line 4: "755361038567" repeated: first on line 1
+  line 5: "hello" malformed: stray character in column 1
+  missing: "400638133334" at "A-12", maybe line 2
+  missing: "999658040070"
+
+  """
+
+test "reconcile reports the stocktake's lines, and then what's missing" with scenarios {
+  with_tool(() => {
+    list = "400638133334,A-12\n755361038567,B-03\n999658040070\n"
+    typed = "755361038567\n400683133334\n446342387940\n755361038567\nhello\n"
+    findings = "1 found, 1 repeated, 1 unlisted, 1 mistyped, 1 malformed"
+    stderr = "5 lines: {findings}; 3 listed, 2 missing\n"
+    expect run_reconcile(list, typed) == CommandResult { exit_code: 1, stdout: differences, stderr }
+  })
+}
+
 test "a perfect count exits with 0, from a file or standard input" with scenarios {
   with_tool(() => {
     list = "\u{feff}400638133334,A-12\r\n755361038567,\r\n999658040070"

@@ -118,3 +118,18 @@ pub fn file_of(stretches: [Stretch], seed: Int) -> List<u8> {
 
   file
 }
+
+pub type Slip = changed(u8) | dropped | added(u8) | swapped
+
+// The line stays as it is if it's too short for a slip there.
+pub fn Slip.made_to(self, line: [u8], at: Int) -> List<u8> {
+  var typed = copy line
+  match self {
+    :changed(byte) => if at < line.size { typed[at] = byte }
+    :dropped => if at < line.size { _ = typed.remove(at) }
+    :added(byte) => if at <= line.size { typed.insert(at, byte) }
+    :swapped => if at + 1 < line.size { typed.swap(at, at + 1) }
+  }
+
+  typed
+}

@@ -1,7 +1,8 @@
 // Ticks a stocktake's lines off against the stock list, and words the report on what's left over.
 import ./checker
-import ./label
+import ./label { Digits }
 import ./report
+import ./slips
 import ./stock { StockList }
 
 pub data Counts {
@@ -29,7 +30,8 @@ fn Counts.add(edit self, finding: Finding) {
 
 pub type Tally {
   stock: StockList,
-  found_on: List<Int?>,  // The number of the first line that has each listed label
+  found_on: List<Int?>,             // The number of the first line that has each listed label
+  hints: Map<Digits, Int> = Map(),  // The first wrong line that's one slip from a listed label
   pub readonly counts: Counts = Counts {},
 }
 
@@ -42,6 +44,7 @@ pub fn Tally.new(take stock: StockList) -> Tally {
 pub fn Tally.add(edit self, line: [u8], edit text: List<u8>) {
   number = @counts.lines() + 1
   finding = @tick_off(number, line)
+  if finding is :wrong(_) { @add_hints(number, line) }
   extend_entry(edit text, number, line, finding)
 }
 
@@ -61,6 +64,13 @@ fn Tally.tick_off(edit self, number: Int, line: [u8]) -> Finding {
 
   @counts.add(finding)
   finding
+}
+
+// Only listed labels get a hint, so that memory doesn't grow with the stocktake.
+fn Tally.add_hints(edit self, number: Int, line: [u8]) {
+  for near in slips.labels_near(line) {
+    if @stock.places.has(near) and not @hints.has(near) { @hints[near] = number }
+  }
 }
 
 fn extend_entry(edit text: List<u8>, number: Int, line: [u8], finding: Finding) {
@@ -94,8 +104,9 @@ pub fn Tally.report_if_missing(self, at: Size, edit text: List<u8>) {
 
   if @found_on[at] is not none { return }
 
+  digits = @stock.places.key_at(at)
   text.extend("missing: \"")
-  text.extend(@stock.places.key_at(at))
+  text.extend(digits)
   text.push('"')
   place = @stock.places.value_at(at)
   if not place.is_empty() {
@@ -103,6 +114,7 @@ pub fn Tally.report_if_missing(self, at: Size, edit text: List<u8>) {
     checker.quote(place, edit text)
   }
 
+  if @hints.get(digits) is some(number) { text.extend(", maybe line {number}") }
   text.push('\n')
 }
 
