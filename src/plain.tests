@@ -1,5 +1,5 @@
-// A plain check of one label at a time, written from README.md, and files to try it on. It uses
-// nothing of the program's.
+// Plain versions of `check` and `reconcile`, written from their descriptions, and files to try them
+// on. They use nothing of the program's.
 import random
 
 pub data Outcome { report: List<u8> = [], good: Int = 0, mistyped: Int = 0, malformed: Int = 0 }
@@ -132,4 +132,53 @@ pub fn Slip.made_to(self, line: [u8], at: Int) -> List<u8> {
   }
 
   typed
+}
+
+fn is_one_slip(meant: [u8], line: [u8]) -> Bool {
+  for at in 0..=12 {
+    var slips: List<Slip> = [:dropped, :swapped]
+    if line.get(at) is some(byte) { slips.extend([:changed(byte), :added(byte)]) }
+    if slips.any(slip => slip.made_to(meant, at) == line) { return true }
+  }
+
+  false
+}
+
+// Returns the report and the summary, for a list that isn't refused.
+pub fn reconcile(list: [u8], file: [u8]) -> (Text, Text) {
+  listed = lines(list).map(line => copy line[..12])
+  typed = lines(file)
+  var report = "", counts = Map<Text, Int>()
+  for at, line in typed {
+    first = typed.find(line) else panic("a line is in its own file")
+    words: Text = if verdict(line) is some(problem) {
+      problem
+    } else if not listed.has(line) {
+      "unlisted: not on the stock list"
+    } else if first < at {
+      "repeated: first on line {first + 1}"
+    } else {
+      "found"
+    }
+
+    counts.increment(words.cut(':').0)
+    if words != "found" { report.add("line {at + 1}: {quoted(line)} {words}\n") }
+  }
+
+  for at, line in lines(list) {
+    if typed.has(listed[at]) { continue }
+
+    counts.increment("missing")
+    report.add("missing: {quoted(listed[at])}")
+    if line.size > 13 { report.add(" at {quoted(line[13..])}") }
+    hint = typed.find_where(other => verdict(other) is not none and is_one_slip(listed[at], other))
+    if hint is some(index) { report.add(", maybe line {index + 1}") }
+    report.add("\n")
+  }
+
+  findings = ["found", "repeated", "unlisted", "mistyped", "malformed", "missing"].map(
+    word => "{(counts.get(word) else 0).with_commas()} {word}"
+  )
+  start = "{typed.size.with_noun("line", "lines")}: {findings[..5].join(", ")}"
+  (report, "{start}; {listed.size.with_commas()} listed, {findings[5]}")
 }

@@ -1,0 +1,116 @@
+import random
+import system { FakeDisk, FakeStdin, FakeStdout }
+import tasks
+import ./plain { Ending, Slip, Stretch }
+
+with Fs, Disk, FileInfo, FileControl = FakeDisk.new(),
+  Stdout, Console = FakeStdout.new(),
+  Stdin = FakeStdin.new("")
+
+fn report_and_summary() -> (Text, Text) {
+  summary = print_report("stock", "typed").summary()
+  (Stdout.out.utf8_lossy(), summary)
+}
+
+fn outcome_of(list: [u8], typed: [u8]) -> (Text, Text) {
+  Fs.files["stock"] = list
+  Fs.files["typed"] = typed
+  report_and_summary()
+}
+
+// The files draw on a few labels, so that each is often listed, repeated and mistyped.
+type Choice = Int where 0 <= it < 6
+type Gap = Int where 0 <= it <= 12
+type Typed = label(Choice, Ending) | slips(Choice, Slip, Gap, Slip?, Ending) | other(Stretch)
+
+fn few_labels(seed: Int) -> List<List<u8>> {
+  var rng = random.new(seed)
+  near_each_other = ["400638133334", "406381133334"].map(text => copy text.bytes)
+  near_each_other + List.filled_by(4, _ => plain.any_label(edit rng))
+}
+
+fn Typed.text(self, seed: Int) -> List<u8> {
+  match self {
+    :label(choice, ending) => concat([few_labels(seed)[choice], ending.text])
+    :slips(choice, slip, at, another, ending) => {
+      var line = slip.made_to(few_labels(seed)[choice], at)
+      if another is some(second) { line = second.made_to(line, seed.floor_mod(13)) }
+      concat([line, ending.text])
+    }
+    :other(stretch) => plain.file_of([stretch], seed)
+  }
+}
+
+test "the report and the summary are the plain version's" (
+  entries: Map<Choice, (List<u8>?, Ending)>,
+  lines: List<Typed>,
+  seed: Int,
+) {
+  var list = copy "000000000000\n".bytes
+  for choice, (place, ending) in entries {
+    list.extend(few_labels(seed)[choice])
+    if place is some(text) {
+      list.extend(concat([",", text.filter(byte => byte != '\n')]))
+    }
+
+    list.extend(ending.text)
+  }
+
+  typed = lines.flat_map(line => line.text(seed))
+  (report, summary) = plain.reconcile(list, typed)
+  expect outcome_of(list, typed) == (if typed.is_empty() { "" } else { report }, summary)
+}
+
+test "a place or a line is cut at the same byte, whatever ends it" {
+  line = "400638133334," + "x".repeat(each(0..40)) + each("", "\r", "\n", "\r\n", "\r\r\n", "\ry\n")
+  expect outcome_of(line, line) == plain.reconcile(line, line)
+}
+
+// Each of these takes more than one read.
+const long_list = "400638133334,{"A".repeat(5000)}\n755361038567,B\n999658040070\n"
+const long_count = "400683133334\n755361038567\n{"x".repeat(5000)}\n755361038567\n"
+
+test "whatever goes wrong, the report is either whole, or a true start of it and a failure" {
+  expected = plain.reconcile(long_list, long_count)
+  outcome = simulate(() => outcome_of(long_list, long_count)) catch failure {
+    expect expected.0.bytes.starts_with(Stdout.out)
+    if failure is Unreadable(_) { expect not Stdout.out.contains("missing") }
+    return
+  }
+
+  expect outcome == expected
+}
+
+test "whenever either file is changed, the report is true of one version, or nothing is missing" {
+  (name, list, typed) = each(
+    ("stock", "{long_list}000000000000\n", "{long_count}"),
+    ("stock", "{long_list[..20]}", "{long_count}"),
+    ("stock", long_list.replace("A", "C"), "{long_count}"),
+    ("typed", "{long_list}", "{long_count}999658040070\n"),
+    ("typed", "{long_list}", "{long_count[..20]}"),
+    ("typed", "{long_list}", long_count.replace("683", "638")),
+  )
+
+  turns = each(0..8)
+  Fs.write_file("stock", long_list)
+  Fs.write_file("typed", long_count)
+  _ = tasks.sleep(1s)
+  versions = [plain.reconcile(long_list, long_count), plain.reconcile(list, typed)]
+  (outcome, _) = simulate(
+    only: [],
+    () => tasks.all(
+      () => report_and_summary(),
+      () => {
+        for _ in 0..turns { _ = tasks.sleep(0s) }
+        Fs.write_file(name, if name == "stock" { list } else { typed })
+      },
+    ),
+  ) catch Unreadable(failure) {
+    expect "{failure.cause}" == "\"{name}\": it has changed since it was read"
+    expect versions.any(version => version.0.bytes.starts_with(Stdout.out))
+    expect not Stdout.out.contains("missing")
+    return
+  }
+
+  expect versions.has(outcome)
+}
