@@ -1,0 +1,39 @@
+#!/bin/sh
+# Has the built program, $PROGRAM, reconcile five million lines with a list in another order.
+set -eu
+export LC_ALL=C
+
+# A sample has a few labels twice, so the list is a little shorter, and some lines are repeats.
+"$PROGRAM" sample 5000000 | sort -u | sed 's/$/,Aisle 1/' > stock
+"$PROGRAM" sample 5000000 --errors 100000 > typed
+"$PROGRAM" sample 5000000 --errors 100000 --key > planted
+
+started=$(date +%s)
+code=0
+"$PROGRAM" reconcile stock typed > report 2> summary || code=$?
+seconds=$(($(date +%s) - started))
+[ "$code" = 1 ] || { echo "expected exit code 1, but got $code: $(cat summary)"; exit 1; }
+
+# It takes about 4 seconds, but the other scripts are running too.
+[ "$seconds" -le 30 ] || { echo "five million labels took $seconds seconds"; exit 1; }
+
+findings='4,898,517 found, 1,483 repeated, 0 unlisted, 36,416 mistyped, 63,584 malformed'
+echo "5,000,000 lines: $findings; 4,998,460 listed, 99,943 missing" | diff - summary
+
+# The wrong lines are exactly as `check` prints them.
+"$PROGRAM" check typed > failures 2> summary || [ $? = 1 ]
+grep -E ' (mistyped|malformed): ' report | cmp - failures
+
+# The missing labels are those that no line has.
+sort typed > sorted
+cut -d , -f 1 stock | comm -23 - sorted > skipped
+grep '^missing' report | cut -d '"' -f 2 | cmp - skipped
+
+# Each was typed with one slip, so its hint is that line, or by chance an earlier one.
+awk -F '"' '
+  FILENAME == "planted" { split($3, words, " "); line[words[2]] = substr($1, 6) + 0; next }
+  /^missing/ {
+    hint = substr($5, length(", maybe line ") + 1) + 0
+    if (hint < 1 || hint > line[$2]) { print "a wrong hint: " $0; exit 1 }
+  }
+' planted report
