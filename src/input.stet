@@ -16,7 +16,7 @@ const most_cores = 8
 // Spreadsheets and some editors start a file with this, and don't show it.
 pub const byte_order_mark: [u8; 3] = [0xef, 0xbb, 0xbf]
 
-spec fn without_mark(contents: [u8]) -> [u8] {
+pub spec fn without_mark(contents: [u8]) -> [u8] {
   if contents.starts_with([0xef, 0xbb, 0xbf]) { contents[3..] } else { contents }
 }
 

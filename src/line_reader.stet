@@ -1,20 +1,48 @@
 // Reads a stocktake or a stock list one line at a time, in memory that doesn't grow with either.
 import io
+import system
 import ./checker
-import ./input { Watch, byte_order_mark }
+import ./input { Watch, byte_order_mark, without_mark }
 import ./label
+import ./rules { lines_of }
 
 // Only the start of a line matters. At most, that's a label, a comma and the start of a place.
 const kept_size = label.size + 1 + checker.kept_size
+
+// The last byte that's kept of a longer line is dropped if it's a CR.
+pub spec fn is_start_of(line: [u8], whole: [u8]) -> Bool {
+  line.is_prefix_of(whole) and line.size >= min(whole.size, kept_size - 1)
+}
 
 pub type LineReader {
   reader: io.Reader,
   watch: Watch,
   pub readonly line: List<u8> = [],  // The start of the current line, without its line ending
+  pub readonly whole: ProofOnly<List<u8>> = proof_only([]),  // All of that line
 }
+  claim @reader.end == system.no_limit
+
+pub spec fn LineReader.name(self) -> Str { @reader.name }
+
+// The lines that are still to come, if the file holds `contents`.
+pub spec fn LineReader.lines_left(self, contents: [u8]) -> [List<u8>] {
+  lines_of(unread(contents, @reader.position()))
+}
+
+spec fn unread(contents: [u8], at: Int) -> [u8] { contents[at.clamp(0, contents.size)..] }
 
 // Reads standard input if there's no file.
 pub fn LineReader.new(file: read io.File?) -> LineReader {
+  claim if succeeds {
+    io.Reader.fill never failed and Watch.fail_if_changed never failed
+  }
+
+  claim every contents: List<u8> {
+    if succeeds and io.holds(result.name(), contents) {
+      result.lines_left(contents) == lines_of(without_mark(contents))
+    }
+  }
+
   watch = Watch.new(file)
   var reader = if file is some(opened) { opened.reader() } else { io.stdin() }
   _ = reader.fill(byte_order_mark.size) catch cause { fail watch.explain(cause) }
@@ -26,20 +54,55 @@ pub fn LineReader.new(file: read io.File?) -> LineReader {
 
 // Moves on to the next line, or returns false if there is none.
 pub fn LineReader.advance(edit self) -> Bool {
+  claim @name() == (old self).name()
+  claim if succeeds {
+    io.Reader.fill never failed and Watch.fail_if_changed never failed
+  }
+
+  claim if succeeds and (old self).has_line_ready() { result }
+  claim if succeeds and result { is_start_of(@line, @whole) }
+  claim every contents: List<u8> {
+    if succeeds and io.holds(@name(), contents) {
+      (old self).lines_left(contents) == if result { [@whole] + @lines_left(contents) } else { [] }
+    }
+  }
+
+  spec start = @reader.position()
   @line.clear()
+  @whole = proof_only([])
   loop {
-    if @reader.buffered().is_empty() {
-      size = @reader.fill(1) catch cause { fail @watch.explain(cause) }
-      @watch.fail_if_changed()
-      if size == 0 { return not @line.is_empty() }
+    invariant @reader.name == old @reader.name and @reader.end == system.no_limit
+    invariant @line == @whole.first_items(kept_size) and not @whole.has('\n')
+    invariant @reader.position() == start + @whole.size
+    invariant if (old self).has_line_ready() { @reader.buffered().has('\n') }
+    invariant every contents: List<u8> {
+      if io.holds(@reader.name, contents) {
+        unread(contents, start) == @whole + unread(contents, @reader.position())
+      }
     }
 
+    has_to_read = @reader.buffered().is_empty()
+    size = @reader.fill(1) catch cause { fail @watch.explain(cause) }
+    if has_to_read { @watch.fail_if_changed() }
+    proof rules.last_line(@whole)
+    if size == 0 { return not @line.is_empty() }
+
     (more, after) = @reader.buffered().cut('\n')
+    proof cut_is(@reader.buffered(), '\n')
     is_ended = after is not none
     @line.extend(more.first_items(kept_size - @line.size))
+    @whole = proof_only(@whole + more)
     @reader.skip(more.size + Int(is_ended))
     if is_ended {
+      prove every contents: List<u8> {
+        if io.holds(@reader.name, contents) {
+          unread(contents, start) == @whole + ['\n'] + unread(contents, @reader.position())
+        }
+      }
+
+      proof rules.first_line(@whole)
       @line.truncate(checker.without_cr(@line).size)
+      @whole = proof_only(rules.without_cr(@whole))
       return true
     }
   }

@@ -10,20 +10,20 @@ fn all_lines(file: read io.File?) -> List<List<u8>> {
   all
 }
 
-fn lines_of(text: [u8]) -> List<Text> {
+fn read_back(text: [u8]) -> List<Text> {
   Fs.files["labels"] = text
   file = io.open("labels")
   all_lines(file).map(line => line.utf8_lossy())
 }
 
 test "line endings and a byte-order mark are dropped" {
-  expect lines_of("\u{feff}a\r\n\n\u{feff}b\r\r\nc\r") == ["a", "", "\u{feff}b\r", "c\r"]
-  expect lines_of("a\n") == ["a"]
-  expect lines_of(each("", "\u{feff}")) == []
+  expect read_back("\u{feff}a\r\n\n\u{feff}b\r\r\nc\r") == ["a", "", "\u{feff}b\r", "c\r"]
+  expect read_back("a\n") == ["a"]
+  expect read_back(each("", "\u{feff}")) == []
 }
 
 test "only the start of a long line is kept" {
-  expect lines_of("a".repeat(200_000) + "\nb") == ["a".repeat(47), "b"]
+  expect read_back("a".repeat(200_000) + "\nb") == ["a".repeat(47), "b"]
 }
 
 test "the lines start as the plain ones do, in whatever pieces a pipe gives them" (

@@ -99,6 +99,18 @@ pub spec fn outcomes(file: [u8]) -> [Outcome] {
   ended_outcomes(file) + if unended(file).size == 0 { [] } else { [outcome(unended(file))] }
 }
 
+// Those lines themselves, without their line endings.
+pub spec fn lines_of(file: [u8]) -> [List<u8>] {
+  opaque
+
+  decreases file.size
+
+  if file.size == 0 { return [] }
+  (first, after) = file.cut('\n')
+  rest = after else return [first]
+  [without_cr(first)] + lines_of(rest)
+}
+
 pub spec fn report_on(file: [u8]) -> [u8] { entries(0, outcomes(file)) }
 
 pub spec fn good_count(all: [Outcome]) -> Int { all.count(each => each.problem is none) }
