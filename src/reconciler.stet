@@ -34,7 +34,7 @@ pub fn print_report(list_path: Path, typed_path: Path?) -> Tally {
 
 fn read_list(edit lines: LineReader) -> StockList {
   var list = StockList.new()
-  while lines.advance() { list.add(lines.line) }
+  while lines.advance() { list.add(lines.line, lines.whole) }
   if list.places.is_empty() { fail Refusal.empty }
   list
 }

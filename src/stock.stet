@@ -1,6 +1,8 @@
 // The shop's stock list: the labels that should be on the shelves, and where.
 import ./checker
 import ./label { Digits }
+import ./line_reader { is_start_of }
+import ./stock_rules { is_good_list, is_listed, label_in, place_in }
 
 pub type Refusal = empty | bad_label(line: Int) | duplicate(line: Int, first: Int)
 
@@ -13,18 +15,48 @@ pub fn Refusal.message(self) -> Text {
 }
 
 // The labels are in the list's order. Each has the start of its place, which may be empty.
-pub type StockList { pub readonly places: Map<Digits, List<u8>> = Map() }
+pub type StockList {
+  pub readonly places: Map<Digits, List<u8>> = Map(),
+  pub readonly lines: ProofOnly<List<List<u8>>> = proof_only([]),
+}
+  claim @places.size == @lines.size and is_good_list(@lines)
+  claim every at in 0..@lines.size { @places.key_at(at) == label_in(@lines[at]) }
+  claim every at in 0..@lines.size {
+    checker.is_enough_of(@places.value_at(at), place_in(@lines[at]))
+  }
 
-pub fn StockList.new() -> StockList { StockList {} }
+pub fn StockList.new() -> StockList {
+  claim result.lines == []
+
+  StockList {}
+}
 
 // Adds the list's next line, which comes without its line ending.
-pub fn StockList.add(edit self, line: [u8]) {
+pub fn StockList.add(edit self, line: [u8], whole: ProofOnly<List<u8>>) {
+  proved require is_start_of(line, whole)
+  claim succeeds == (label.is_label(label_in(whole)) and not is_listed(old @lines, label_in(whole)))
+  claim if succeeds { @lines == old @lines + [whole] }
+
   number = @places.size + 1
   (text, place) = line.cut(',')
+  proof start_is_enough(line, whole)
   if label.problem(text) is not none { fail Refusal.bad_label(number) }
 
   digits = label.digits_of(text)
   if @places.position(digits) is some(at) { fail Refusal.duplicate(number, at + 1) }
 
   @places[digits] = (place else []).first_items(checker.kept_size)
+  @lines = proof_only(@lines + [whole])
+}
+
+proof fn start_is_enough(line: [u8], whole: [u8]) {
+  require is_start_of(line, whole)
+  claim label.is_label(label_in(line)) == label.is_label(label_in(whole))
+  claim if label.is_label(label_in(whole)) {
+    label_in(line) == label_in(whole)
+      and checker.is_enough_of(checker.kept(place_in(line)), place_in(whole))
+  }
+
+  cut_is(line, ',')
+  cut_is(whole, ',')
 }

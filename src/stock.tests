@@ -1,6 +1,6 @@
 fn places(lines: [Str]) -> List<Text> {
   var stock = StockList.new()
-  for line in lines { stock.add(line) }
+  for line in lines { stock.add(line, proof_only(line.bytes)) }
   stock.places.map((digits, place) => "{digits.utf8_lossy()}: {place.utf8_lossy()}")
 }
 

@@ -1,5 +1,20 @@
 // What the report has to say about a stocktake and a stock list. Only claims use this, and it
 // shares nothing with the code that it judges.
+import ./label { is_label }
+
+// A line of the stock list has these two parts.
+pub spec fn label_in(listed: [u8]) -> List<u8> { listed.cut(',').0 }
+pub spec fn place_in(listed: [u8]) -> [u8] { listed.cut(',').1 else [] }
+
+pub spec fn is_listed(list: [List<u8>], line: [u8]) -> Bool {
+  any at in 0..list.size { label_in(list[at]) == line }
+}
+
+pub spec fn is_good_list(list: [List<u8>]) -> Bool {
+  every at in 0..list.size {
+    is_label(label_in(list[at])) and every k in 0..at { label_in(list[k]) != label_in(list[at]) }
+  }
+}
 
 pub spec fn is_one_slip(meant: [u8], line: [u8]) -> Bool {
   opaque

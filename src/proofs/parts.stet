@@ -17,6 +17,11 @@ pub proof fn kept_is_enough(line: [u8]) {
   }
 }
 
+// `start` has all that's shown of the line, and one byte more if there is one.
+pub spec fn is_enough_of(start: [u8], line: [u8]) -> Bool {
+  start.is_prefix_of(line) and start.size >= min(line.size, shown_size + 1)
+}
+
 proof fn long_lines_agree(a: [u8], b: [u8]) {
   require a.size > 32, b.size > 32, every at in 0..32 { a[at] == b[at] }
   claim rules.outcome(a) == rules.outcome(b)
