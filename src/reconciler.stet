@@ -42,7 +42,7 @@ fn read_list(edit lines: LineReader) -> StockList {
 fn print_lines(take list: StockList, edit lines: LineReader) -> Tally {
   var counted = Tally.new(list), text = List<u8>()
   while lines.advance() {
-    counted.add(lines.line, edit text)
+    counted.add(lines.line, lines.whole, edit text)
     if not lines.has_line_ready() { flush(edit text) }
   }
 

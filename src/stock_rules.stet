@@ -1,6 +1,7 @@
 // What the report has to say about a stocktake and a stock list. Only claims use this, and it
 // shares nothing with the code that it judges.
 import ./label { is_label }
+import ./rules
 
 // A line of the stock list has these two parts.
 pub spec fn label_in(listed: [u8]) -> List<u8> { listed.cut(',').0 }
@@ -14,6 +15,63 @@ pub spec fn is_good_list(list: [List<u8>]) -> Bool {
   every at in 0..list.size {
     is_label(label_in(list[at])) and every k in 0..at { label_in(list[k]) != label_in(list[at]) }
   }
+}
+
+// Every listed label was typed exactly once, and nothing else was.
+pub spec fn is_perfect(list: [List<u8>], typed: [List<u8>]) -> Bool {
+  (every listed in list { typed.count_of(label_in(listed)) == 1 })
+    and (every line in typed { is_listed(list, line) })
+}
+
+pub spec fn report_on(list: [List<u8>], typed: [List<u8>]) -> [u8] {
+  if typed.size == 0 { [] } else { entries(list, typed) + missing_entries(list, typed) }
+}
+
+pub spec fn entries(list: [List<u8>], typed: [List<u8>]) -> [u8] {
+  opaque
+
+  last = typed.last() else return []
+  earlier = typed[..typed.size - 1]
+  entries(list, earlier) + entry(list, earlier, last)
+}
+
+// What the report says about a line of the stocktake. For a wrong one, it's what `check` says.
+pub spec fn entry(list: [List<u8>], earlier: [List<u8>], line: [u8]) -> [u8] {
+  number = earlier.size + 1
+  if not is_label(line) { return rules.entry(number, rules.outcome(line)) }
+
+  start = rules.line_start(number) + rules.quoted(line)
+  if not is_listed(list, line) { return start + " unlisted: not on the stock list\n" }
+
+  first = earlier.find(line) else return []
+  start + " repeated: first on line " + signed_decimal(first + 1) + "\n"
+}
+
+pub spec fn missing_entries(list: [List<u8>], typed: [List<u8>]) -> [u8] {
+  list.flat_map(listed => missing_entry(listed, typed))
+}
+
+// What it says about a line of the stock list.
+pub spec fn missing_entry(listed: [u8], typed: [List<u8>]) -> [u8] {
+  opaque
+
+  // Only a line that has the label exactly keeps it from being reported, whatever the hints are.
+  claim (result.size == 0) == typed.has(label_in(listed))
+
+  if typed.has(label_in(listed)) { return [] }
+
+  place = if place_in(listed).size == 0 { [] } else { " at \"" + rules.quoted(place_in(listed)) }
+  hint = if first_slip(typed, label_in(listed)) is some(at) {
+    ", maybe line " + signed_decimal(at + 1)
+  } else {
+    []
+  }
+
+  "missing: \"" + label_in(listed) + "\"" + place + hint + "\n"
+}
+
+pub spec fn first_slip(typed: [List<u8>], meant: [u8]) -> Int? {
+  typed.find_where(line => not is_label(line) and is_one_slip(meant, line))
 }
 
 pub spec fn is_one_slip(meant: [u8], line: [u8]) -> Bool {

@@ -1,9 +1,13 @@
 // Ticks a stocktake's lines off against the stock list, and words the report on what's left over.
-import ./checker
+part proofs/tallies
+
+import ./checker { is_enough_of }
 import ./label { Digits }
 import ./report
+import ./rules
 import ./slips
 import ./stock { StockList }
+import ./stock_rules { first_slip, is_listed, is_one_slip, label_in }
 
 pub data Counts {
   found: Size = 0,
@@ -16,11 +20,11 @@ pub data Counts {
 pub fn Counts.lines(self) -> Int { @found + @repeated + @unlisted + @mistyped + @malformed }
 
 // What a line of the stocktake turns out to be.
-type Finding = found | repeated(first: Int) | unlisted | wrong(label.Problem)
+type Finding = found(position: Size) | repeated(first: Int) | unlisted | wrong(label.Problem)
 
 fn Counts.add(edit self, finding: Finding) {
   match finding {
-    :found => @found += 1
+    :found(_) => @found += 1
     :repeated(_) => @repeated += 1
     :unlisted => @unlisted += 1
     :wrong(:wrong_check_digits) => @mistyped += 1
@@ -29,53 +33,83 @@ fn Counts.add(edit self, finding: Finding) {
 }
 
 pub type Tally {
-  stock: StockList,
+  pub readonly stock: StockList,
   found_on: List<Int?>,             // The number of the first line that has each listed label
   hints: Map<Digits, Int> = Map(),  // The first wrong line that's one slip from a listed label
   pub readonly counts: Counts = Counts {},
+  pub readonly typed: ProofOnly<List<List<u8>>> = proof_only([]),  // All the lines so far
 }
+  claim are_first_lines(@found_on, @stock.lines, @typed)
+  claim are_first_slips(@hints, @stock, @typed)
+  claim @counts.are_of(@stock.lines, @typed)
+  claim @counts.found == @found_on.count(number => number is not none)
+  claim (@counts.found == @typed.size) == has_no_extras(@stock.lines, @typed)
 
 pub fn Tally.new(take stock: StockList) -> Tally {
+  claim result.typed == [] and result.stock.lines == (old stock).lines
+
   found_on: List<Int?> = List.filled(stock.places.size, none)
   Tally { stock, found_on }
 }
 
 // Takes the stocktake's next line, without its line ending, and adds any report on it to `text`.
-pub fn Tally.add(edit self, line: [u8], edit text: List<u8>) {
-  number = @counts.lines() + 1
-  finding = @tick_off(number, line)
-  if finding is :wrong(_) { @add_hints(number, line) }
-  extend_entry(edit text, number, line, finding)
-}
+pub fn Tally.add(edit self, line: [u8], whole: ProofOnly<List<u8>>, edit text: List<u8>) {
+  proved require is_enough_of(line, whole)
+  claim @typed == old @typed + [whole] and @stock.lines == old @stock.lines
+  claim text == old text + stock_rules.entry(@stock.lines, old @typed, whole)
 
-fn Tally.tick_off(edit self, number: Int, line: [u8]) -> Finding {
-  finding: Finding = if label.problem(line) is some(problem) {
-    :wrong(problem)
-  } else if @stock.places.position(label.digits_of(line)) is some(at) {
-    if @found_on[at] is some(first) {
-      :repeated(first)
-    } else {
-      @found_on[at] = number
-      :found
-    }
-  } else {
-    :unlisted
+  number = @counts.lines() + 1
+  finding = @finding_for(line)
+  proof checker.start_is_enough(line, whole)
+  extend_entry(edit text, number, line, finding)
+  match finding {
+    :found(position) => @found_on[position] = number
+    :wrong(_) => add_hints(edit @hints, @stock, number, line)
+    :repeated(_) | :unlisted => {}
   }
 
   @counts.add(finding)
-  finding
+  @typed = proof_only(@typed + [whole])
+}
+
+fn Tally.finding_for(self, line: [u8]) -> Finding {
+  claim result.is_true_of(line, @stock.lines, @typed)
+
+  if label.problem(line) is some(problem) { return :wrong(problem) }
+
+  position = @stock.places.position(label.digits_of(line)) else return :unlisted
+  if @found_on[position] is some(first) { :repeated(first) } else { :found(position) }
 }
 
 // Only listed labels get a hint, so that memory doesn't grow with the stocktake.
-fn Tally.add_hints(edit self, number: Int, line: [u8]) {
-  for near in slips.labels_near(line) {
-    if @stock.places.has(near) and not @hints.has(near) { @hints[near] = number }
+fn add_hints(edit hints: Map<Digits, Int>, stock: StockList, number: Int, line: [u8]) {
+  claim every meant: Digits {
+    hints.get(meant)
+      == if not (old hints).has(meant) and stock.places.has(meant) and is_one_slip(meant, line) {
+        some(number)
+      } else {
+        (old hints).get(meant)
+      }
+  }
+
+  labels = slips.labels_near(line)
+  for done, near in labels {
+    invariant every meant: Digits {
+      hints.get(meant)
+        == if not (old hints).has(meant) and stock.places.has(meant) and labels[..done].has(meant) {
+          some(number)
+        } else {
+          (old hints).get(meant)
+        }
+    }
+
+    if stock.places.has(near) and not hints.has(near) { hints[near] = number }
   }
 }
 
 fn extend_entry(edit text: List<u8>, number: Int, line: [u8], finding: Finding) {
   match finding {
-    :found => {}
+    :found(_) => {}
     :repeated(first) => {
       start_entry(edit text, number, line)
       text.extend(" repeated: first on line {first}\n")
@@ -101,7 +135,9 @@ pub fn Tally.listed(self) -> Size { @stock.places.size }
 // Adds a line to `text` if the label at this position in the list hasn't been found.
 pub fn Tally.report_if_missing(self, at: Size, edit text: List<u8>) {
   require at < @listed()
+  claim text == old text + stock_rules.missing_entry(@stock.lines[at], @typed)
 
+  proof unfold stock_rules.missing_entry(@stock.lines[at], @typed)
   if @found_on[at] is not none { return }
 
   digits = @stock.places.key_at(at)
@@ -109,6 +145,7 @@ pub fn Tally.report_if_missing(self, at: Size, edit text: List<u8>) {
   text.extend(digits)
   text.push('"')
   place = @stock.places.value_at(at)
+  proof checker.start_is_enough(place, stock_rules.place_in(@stock.lines[at]))
   if not place.is_empty() {
     text.extend(" at \"")
     checker.quote(place, edit text)
@@ -119,6 +156,8 @@ pub fn Tally.report_if_missing(self, at: Size, edit text: List<u8>) {
 }
 
 pub fn Tally.is_perfect(self) -> Bool {
+  claim result == stock_rules.is_perfect(@stock.lines, @typed)
+
   @counts.found == @counts.lines() and @counts.found == @listed()
 }
 

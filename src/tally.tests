@@ -4,7 +4,7 @@ fn reconciled(listed: [Str], typed: [Str]) -> List<Text> {
   for line in listed { list.add(line, proof_only(line.bytes)) }
 
   var tally = Tally.new(list)
-  for line in typed { tally.add(line, edit text) }
+  for line in typed { tally.add(line, proof_only(line.bytes), edit text) }
   for at in 0..tally.listed() { tally.report_if_missing(at, edit text) }
   expect tally.is_perfect() == text.is_empty()
   (text.utf8_lossy() + tally.summary()).lines().map(line => "{line}")

@@ -22,6 +22,15 @@ pub spec fn is_enough_of(start: [u8], line: [u8]) -> Bool {
   start.is_prefix_of(line) and start.size >= min(line.size, shown_size + 1)
 }
 
+pub proof fn start_is_enough(start: [u8], line: [u8]) {
+  require is_enough_of(start, line)
+  claim label.problem_of(start) == label.problem_of(line)
+  claim rules.quoted(start) == rules.quoted(line)
+  claim start == line or start.size > shown_size
+
+  if line.size > shown_size { long_lines_agree(start, line) } else { prove start == line }
+}
+
 proof fn long_lines_agree(a: [u8], b: [u8]) {
   require a.size > 32, b.size > 32, every at in 0..32 { a[at] == b[at] }
   claim rules.outcome(a) == rules.outcome(b)
