@@ -33,6 +33,7 @@ spec fn unread(contents: [u8], at: Int) -> [u8] { contents[at.clamp(0, contents.
 
 // Reads standard input if there's no file.
 pub fn LineReader.new(file: read io.File?) -> LineReader {
+  claim if succeeds and file is some(opened) { result.name() == opened.name }
   claim if succeeds {
     io.Reader.fill never failed and Watch.fail_if_changed never failed
   }

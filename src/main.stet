@@ -7,6 +7,7 @@ import ./reconciler { InputIsList }
 import ./rules
 import ./sample
 import ./stock
+import ./stock_rules
 
 // Finds the mistyped labels in a stocktake.
 type Command =
@@ -60,7 +61,21 @@ fn check(options: Check) -> u8 {
   if counts.good == counts.lines() { 0 } else { exit_found_failures }
 }
 
+spec fn exit_code_against(list: [List<u8>], typed: [List<u8>]) -> Int {
+  if typed.size == 0 { 2 } else if stock_rules.is_perfect(list, typed) { 0 } else { 1 }
+}
+
 fn reconcile(options: Reconcile) -> u8 {
+  claim if succeeds {
+    reconciler.print_report returned _ and every reconciler.print_report(_, _) returned tally {
+      result == exit_code_against(tally.stock.lines, tally.typed)
+    }
+  }
+
+  claim before io.print_error(_) {
+    any reconciler.print_report(_, _) returned tally { tally.typed.size > 0 }
+  }
+
   tally = reconciler.print_report(options.list.path(), options.file?.path())
   if tally.counts.lines() == 0 { return report_error(exit_bad_input, "the input is empty") }
 
@@ -99,6 +114,12 @@ fn main() -> u8 {
 
   // A script is only told to carry on if some label was checked, and every line was good.
   claim every input.print_report(_, _) returned report { result != 0 or is_clean(report.text) }
+
+  // With `reconcile`, that takes every listed label exactly once, and nothing else.
+  claim if result <= 1 { reconciler.print_report never failed }
+  claim every reconciler.print_report(_, _) returned tally {
+    result == exit_code_against(tally.stock.lines, tally.typed)
+  }
 
   command = cli.read<Command>("stocktake") catch e { return cli.report(e) }
   match command {
