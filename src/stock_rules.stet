@@ -1,5 +1,7 @@
 // What the report has to say about a stocktake and a stock list. Only claims use this, and it
 // shares nothing with the code that it judges.
+part proofs/stock_promises
+
 import ./label { is_label }
 import ./rules
 
