@@ -56,7 +56,4 @@ proof fn start_is_enough(line: [u8], whole: [u8]) {
     label_in(line) == label_in(whole)
       and checker.is_enough_of(checker.kept(place_in(line)), place_in(whole))
   }
-
-  cut_is(line, ',')
-  cut_is(whole, ',')
 }

@@ -137,7 +137,6 @@ pub fn Tally.report_if_missing(self, at: Size, edit text: List<u8>) {
   require at < @listed()
   claim text == old text + stock_rules.missing_entry(@stock.lines[at], @typed)
 
-  proof unfold stock_rules.missing_entry(@stock.lines[at], @typed)
   if @found_on[at] is not none { return }
 
   digits = @stock.places.key_at(at)

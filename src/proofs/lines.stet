@@ -74,14 +74,11 @@ pub proof fn outcomes_are_of_lines(file: [u8]) {
   claim outcomes(file) == lines_of(file).map(line => outcome(line))
 
   cut_is(file, '\n')
-  unfold lines_of(file)
   (first, after) = file.cut('\n')
   if after is some(rest) {
     outcomes_are_of_lines(rest)
     one_line(first)
     lines_join(first + ['\n'], rest)
-  } else {
-    no_line(file)
   }
 }
 
@@ -89,14 +86,10 @@ pub proof fn first_line(line: [u8]) {
   require not line.has('\n')
   claim every rest: [u8] {
     lines_of(line + ['\n'] + rest) == [without_cr(line)] + lines_of(rest)
-  } by {
-    unfold lines_of(line + ['\n'] + rest)
   }
 }
 
 pub proof fn last_line(line: [u8]) {
   require not line.has('\n')
   claim lines_of(line) == if line.size == 0 { [] } else { [line] }
-
-  unfold lines_of(line)
 }

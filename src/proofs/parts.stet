@@ -28,7 +28,7 @@ pub proof fn start_is_enough(start: [u8], line: [u8]) {
   claim rules.quoted(start) == rules.quoted(line)
   claim start == line or start.size > shown_size
 
-  if line.size > shown_size { long_lines_agree(start, line) } else { prove start == line }
+  if line.size <= shown_size { prove start == line }
 }
 
 proof fn long_lines_agree(a: [u8], b: [u8]) {

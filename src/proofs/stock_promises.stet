@@ -24,8 +24,6 @@ pub proof fn a_label_is_found_once_or_missing(
       not (is_found_on(list, typed, earlier, listed) and is_found_on(list, typed, at, listed))
     }
   }
-
-  if typed.find(label_in(listed)) is some(first) { prove is_found_on(list, typed, first, listed) }
 }
 
 // A line that `check` reports gets the same words. Any other is found, repeated or unlisted.
