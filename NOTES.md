@@ -27,4 +27,4 @@ None.
 - A sample has exactly `--errors` bad lines, each with one mistake: a wrong, dropped or doubled digit, two neighbors swapped, or a stray character. Its true labels depend only on the seed, which is 1 by default.
 - Nothing in a stock list is trimmed or skipped either. A blank line, a heading or a space before the comma is "not a good label", and a place of one space is a place.
 - If `reconcile` has several reasons to refuse, it gives the first of these: a file can't be opened (the list first), either is the output, they're the same file, the list is unreadable, bad or empty, and the stocktake is unreadable or empty.
-- `reconcile` watches both files for changes until the stocktake's last line has been reported, so a list that's saved after it was read still counts as a failed read. Once the `missing` lines have begun, a change is ignored, and the report is finished for the files as they were.
+- `reconcile` watches each file for changes from its first read until the stocktake's last line has been reported, so a list that's saved after it was read still counts as a failed read. Once the `missing` lines have begun, a change is ignored, and the report is finished for the files as they were.

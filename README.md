@@ -22,6 +22,26 @@ Build it with `stet build -o tmp/stocktake`, and then:
     tmp/stocktake sample 5000000 --errors 100 --key
     tmp/stocktake check tmp/labels.txt
 
+## Reconciling with the stock list
+
+`reconcile LIST [FILE]` also finds the labels that were skipped or typed twice, and says which shelf to go back to. It reads the stocktake as `check` does. LIST is a named file. Each of its lines is a label, and optionally a comma and its place, which is the rest of the line.
+
+    $ printf '400638133334,A-12\n755361038567,B-03\n999658040070\n' > tmp/stock.txt
+    $ printf '755361038567\n400683133334\n446342387940\n755361038567\nhello\n' | tmp/stocktake reconcile tmp/stock.txt
+    line 2: "400683133334" mistyped: the check digits don't match
+    line 3: "446342387940" unlisted: not on the stock list
+    line 4: "755361038567" repeated: first on line 1
+    line 5: "hello" malformed: stray character in column 1
+    missing: "400638133334" at "A-12", maybe line 2
+    missing: "999658040070"
+    5 lines: 1 found, 1 repeated, 1 unlisted, 1 mistyped, 1 malformed; 3 listed, 2 missing
+
+The stocktake's lines come in file order, and then the missing labels in the list's order. `maybe line 2` names the first mistyped or malformed line that's one slip from the label: one byte changed, dropped or added, or two neighbors swapped. **It's only a hint: the label stays missing,** and one line may be named for several labels.
+
+It exits with 0 if there's nothing to report, and otherwise with 1. Failures have `check`'s messages and exit codes, and either file may be unreadable, change or be standard output. A stocktake that's empty, or wasn't read to its end, gives no `missing` lines. It also exits with 2, and prints no report or summary, if:
+- the list is empty, or has a line that isn't a good label or repeats an earlier one. The message names the first such line
+- the list and the stocktake are the same regular file, by any name or on standard input
+
 ## The labels
 
 A label is a serial number of ten digits, and then two check digits. For each check digit, multiply the ten digits by their weights, add them up, and take the remainder after dividing by 11.
@@ -35,17 +55,18 @@ The sums for 4006381333 are 179 and 114, which leave 3 and 4, so its label is 40
 
 ## Limits
 
-- There's no expected count. An input that was already cut at a line's end can't be told from a shorter one, so look at the number of lines in the summary.
-- A repeated label passes, and so does `000000000000`, since their check digits match.
+- `check` has no expected count. An input that was already cut at a line's end can't be told from a shorter one, so look at the number of lines in the summary.
+- A repeated label passes `check`, and so does `000000000000`, since their check digits match.
 - A change during the check is noticed by the file's size and modification time. One that keeps both is missed, and may give a report on a mix of the two versions.
 - The program asks /dev/stdout which file its output is. Where the system can't say, the check goes ahead. Nor can it see the file behind a pipe, as in `cat f | stocktake check >> f`.
+- `reconcile` can't tell that a stocktake is a copy of the list, or was piped from it, so that can still look like a perfect count.
 - Where standard error goes isn't checked, so `check f 2>> f` adds the summary or a message to f.
 
 ## Speed
 
 src/batch.stet lays 16 labels side by side, and adds up their sums together with vector instructions, using AVX-512 if the processor has it. A large file is cut into parts, which up to eight cores read and check at once, and the report is still written in file order. `STET_CORES=1` keeps it to one core. A pipe is checked on one core, as it arrives.
 
-These times are for five million labels in a cached file, with the report written to a new file, on a four-core Xeon with AVX-512. More than half of the usual time is the system's, for reading and writing.
+These times are for `check` on five million labels in a cached file, with the report written to a new file, on a four-core Xeon with AVX-512. More than half of the usual time is the system's, for reading and writing.
 
 | Input | Time | Peak memory |
 |-|-|-|
@@ -55,7 +76,11 @@ These times are for five million labels in a cached file, with the report writte
 
 Memory doesn't grow with the file or with a line's length, but it does with the number of cores and the share of lines that fail. The most seen on four cores is 55 MB, for a file of nothing but blank lines.
 
+`reconcile` reads one line at a time, on one core. Five million lines against a list of five million in another order take 4 s and 420 MB if one in fifty is wrong, or 20 s and 600 MB if every line is one slip from its label. It keeps at most a place, a line number and a hint for each listed label, and none of the stocktake's lines.
+
 ## What's proved, and what's tested
+
+### check and sample
 
 src/rules.stet says what the report on a text has to be, if it's checked one line at a time.
 
@@ -83,3 +108,21 @@ These are only tested too:
 - That runs of labels go through the vector code, and the time for five million.
 
 Outside the check of a part, overflows and indexes are checked at run time, so a slip there would stop the program.
+
+### reconcile
+
+src/stock_rules.stet says what the report has to be. These are proved of a run that gets as far as its summary, if neither file changes:
+- **What's printed is that report, byte for byte,** on every line of both files. That covers its order, numbers, places and hints, however long a line is and however the reads cut it.
+- **Every listed label is either found on exactly one line or reported missing exactly once,** and a hint never makes it found (src/proofs/stock_promises.stet).
+- **It exits with 0 exactly when every listed label was typed once, and nothing else was,** and otherwise with 1.
+- **A line is called mistyped or malformed exactly when `check` calls it so,** in the same words.
+- The list had only good labels, each of them once, and the counts that go into the summary are right.
+
+It's also proved that an empty stocktake gives no report or summary and exits with 2, and that a read or a write of the report that fails gives no summary, and neither 0 nor 1.
+
+These are only tested:
+- That the right stocktake is opened, and that files which can be reconciled aren't refused.
+- That an empty list is refused, and the words and line numbers of each refusal.
+- The comparisons of the files with standard output and each other (test/reconcile_files.sh). It's proved that they come before any read or write.
+- That a change to either file is noticed, and that a failed read gives no `missing` line.
+- That the summary shows each count in its place, and the time for five million (test/reconcile_large.sh). Memory was measured by hand.

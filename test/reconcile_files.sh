@@ -1,5 +1,5 @@
 #!/bin/sh
-# Has the built program, $PROGRAM, reconcile files that are linked, piped, changed or its own output.
+# Has the built program, $PROGRAM, reconcile files that are linked, piped, changed or its output.
 set -eu
 
 reconcile() { "$PROGRAM" reconcile "$@"; }
