@@ -1,30 +1,33 @@
 # Notes
 
 ## Open questions
-None.
+- **What if I say that there's a heading, and the first line is a label?** The ticket says to skip the first line, but that can break the rules below, so in these cases the line is treated as it is without the option. Should the file be refused instead?
+  - A mistyped label is never skipped, in a stocktake or before a list's first comma (rule 1).
+  - `reconcile` doesn't skip a good label either. In the stocktake it would be called missing, or hide a repeated or unlisted label (rules 2 and 10), and in the list it would be neither found nor missing (rule 9). `check` does skip it, uncounted, since that breaks no rule.
+- **A malformed label, such as `40063813333`, can't be told from a heading,** so it's skipped if it's on the first line and I say that there's a heading. Should a line that's so near to a label be reported too?
 
 ## Rules that must always hold
 1. A label with one wrong digit is always caught. So is one with two, which covers a swapped pair.
 2. I'm never sent back to a label that I typed correctly.
-3. The failures are exactly those that checking one label at a time would find, in file order and with the right line numbers.
-4. A line of the wrong length, or with a stray character, is reported as malformed, and the lines after it are still checked.
+3. The failures are exactly those that checking one label at a time would find, in file order and with the right line numbers. Every line number that I'm given is that line's row in my sheet, so a heading is line 1.
+4. A line of the wrong length, or with a stray character, is reported as malformed unless it's the heading, and the lines after it are still checked.
 5. A file that wasn't read to its end, or a report that was lost, never looks like a clean stocktake.
-6. Five million labels take seconds at most. So does reconciling them, in any order and with one in fifty wrong, with a list of five million. Memory may grow with the list, but not with the stocktake.
-7. `check` exits with 0 only if it checked at least one label, and every line was good.
+6. Five million labels take seconds at most, and no longer with a heading than without. So does reconciling them, in any order and with one in fifty wrong, with a list of five million. Memory may grow with the list, but not with the stocktake.
+7. `check` exits with 0 only if it checked at least one label, and every line but the heading was good.
 8. The report is never written into the file that I'm checking, or into the stock list.
 9. Every listed label is either found on exactly one line or reported missing exactly once, never both. A hint never makes a label found.
-10. `reconcile` exits with 0 only if I typed every listed label exactly once, and nothing else.
+10. `reconcile` exits with 0 only if I typed every listed label exactly once, and nothing else but the heading.
 11. `reconcile` calls a line mistyped or malformed exactly when `check` does.
 
 ## Other rules
 - Lines end in LF or CR LF, and the last needs no ending. A CR anywhere else is part of the line.
-- Nothing is trimmed or skipped: a blank line is malformed, and so is a label with a space beside it. A UTF-8 byte-order mark at the start of the file is the one exception.
+- Nothing is trimmed or skipped: a blank line is malformed, and so is a label with a space beside it. The exceptions are a UTF-8 byte-order mark at the start of the file, and the one heading that `--heading` skips.
 - A malformed line gets one reason. That's the first stray character among its first 12 bytes if there is one, and otherwise its length.
 - The report shows a line's first 32 bytes, followed by `...` if there are more. Quotes, backslashes and bytes that aren't printable ASCII are shown as `\xNN`.
 - The report doesn't give the check digits that would match, since the mistake may be anywhere in the label, and copying them in would hide it.
 - If reading fails partway, the failures that have been printed stay, and there's no summary. A file that's saved, cut short or added to during the check, even while the report waits in a pager, counts as a failed read. The message is "it has changed since it was read", and nothing that was read after the change is reported. One that's renamed, removed or replaced by a rename is still checked as it was.
 - A closed output pipe, as with `| head`, ends the program quietly with 141.
 - A sample has exactly `--errors` bad lines, each with one mistake: a wrong, dropped or doubled digit, two neighbors swapped, or a stray character. Its true labels depend only on the seed, which is 1 by default.
-- Nothing in a stock list is trimmed or skipped either. A blank line, a heading or a space before the comma is "not a good label", and a place of one space is a place.
+- Nothing in a stock list is trimmed or skipped either. A blank line, a heading that `--list-heading` doesn't skip or a space before the comma is "not a good label", and a place of one space is a place.
 - If `reconcile` has several reasons to refuse, it gives the first of these: a file can't be opened (the list first), either is the output, they're the same file, the list is unreadable, bad or empty, and the stocktake is unreadable or empty.
 - `reconcile` watches each file for changes from its first read until the stocktake's last line has been reported, so a list that's saved after it was read still counts as a failed read. Once the `missing` lines have begun, a change is ignored, and the report is finished for the files as they were.
