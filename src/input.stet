@@ -34,7 +34,7 @@ pub data Unreadable { cause: io.Error }
 pub data InputIsOutput {}
 
 // Reads standard input if there's no path.
-pub fn print_report(path: Path?, sizes: Sizes = Sizes {}) -> Finished {
+pub fn print_report(path: Path?, has_heading: Bool, sizes: Sizes = Sizes {}) -> Finished {
   claim never uses files except [files.read]
   claim before io.write_stdout(_) { is_standard_output returned false }
   claim if succeeds { check_in_order never failed and check_on_cores never failed }
@@ -48,12 +48,12 @@ pub fn print_report(path: Path?, sizes: Sizes = Sizes {}) -> Finished {
   if is_standard_output(opened) { fail InputIsOutput {} }
 
   watch = Watch.new(opened)
-  some(file) = opened else return check_in_order(io.stdin(), watch)
+  some(file) = opened else return check_in_order(io.stdin(), watch, has_heading)
 
   if watch.at_start is some(version) and version.size > sizes.part {
-    check_on_cores(file, version.size, watch, sizes)
+    check_on_cores(file, version.size, watch, has_heading, sizes)
   } else {
-    check_in_order(file.reader(), watch)
+    check_in_order(file.reader(), watch, has_heading)
   }
 }
 
@@ -121,8 +121,9 @@ pub fn print(text: [u8]) {
   if not text.is_empty() { io.write_stdout(text) }
 }
 
-fn check_in_order(take reader: io.Reader, watch: Watch) -> Finished {
+fn check_in_order(take reader: io.Reader, watch: Watch, has_heading: Bool) -> Finished {
   proved require reader.position() == 0 and reader.end == system.no_limit
+  claim if succeeds { result.has_heading == has_heading }
   claim if succeeds { io.Reader.fill never failed and io.write_stdout never failed }
   claim if succeeds { Watch.fail_if_changed never failed }
   claim every contents: List<u8> {
@@ -133,7 +134,7 @@ fn check_in_order(take reader: io.Reader, watch: Watch) -> Finished {
   _ = reader.fill(byte_order_mark.size) catch cause { fail watch.explain(cause) }
   if reader.buffered().starts_with(byte_order_mark) { reader.skip(byte_order_mark.size) }
 
-  var labels = Report.new()
+  var labels = Report.new(has_heading)
   loop {
     invariant reader.name == name and reader.end == system.no_limit
     invariant every contents: List<u8> {
@@ -157,7 +158,13 @@ fn check_in_order(take reader: io.Reader, watch: Watch) -> Finished {
 
 // It's only tested that the parts cover the file and come in order, since a proof can't follow what
 // a fold has gathered so far.
-fn check_on_cores(file: io.File, size: Size, watch: Watch, sizes: Sizes) -> Finished {
+fn check_on_cores(
+  file: io.File,
+  size: Size,
+  watch: Watch,
+  has_heading: Bool,
+  sizes: Sizes,
+) -> Finished {
   claim if succeeds {
     read_part never failed and print_part never failed and io.write_stdout never failed
   }
@@ -169,7 +176,7 @@ fn check_on_cores(file: io.File, size: Size, watch: Watch, sizes: Sizes) -> Fini
     0,
     (edit next) => if next < size { replace(edit next, next + sizes.part) } else { none },
     :in_order,
-    Report.new(),
+    Report.new(has_heading),
     (take start) => {
       part = read_part(file, start, min(start + sizes.part, size), sizes.piece)
       watch.fail_if_changed()

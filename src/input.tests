@@ -7,9 +7,9 @@ with Fs, Disk, FileInfo, FileControl = FakeDisk.new(),
   Stdout, Console = FakeStdout.new(),
   Stdin = FakeStdin.new("")
 
-fn outcome_of(file: [u8], sizes: Sizes) -> Outcome {
+fn outcome_of(file: [u8], sizes: Sizes, has_heading: Bool = false) -> Outcome {
   Fs.files["labels"] = file
-  Counts { good, mistyped, malformed } = print_report("labels", sizes).counts
+  Counts { good, mistyped, malformed } = print_report("labels", has_heading, sizes).counts
   Outcome { report: Stdout.out, good, mistyped, malformed }
 }
 
@@ -18,10 +18,11 @@ test "the cores print what the plain check finds, with parts and pieces of any s
   seed: Int,
   piece: u8,
   more: u8,
+  has_heading: Bool,
 ) {
   file = plain.file_of(stretches, seed)
   sizes = Sizes { piece: Int(piece) + 3, part: Int(piece) + 3 + Int(more) }
-  expect outcome_of(file, sizes) == plain.check(file)
+  expect outcome_of(file, sizes, has_heading) == plain.check(file, has_heading)
 }
 
 const mixed = "400638133334\n400683133334\n4006381333\n".repeat(4)
@@ -64,6 +65,12 @@ test "a byte-order mark isn't skipped at the start of a later part or piece" {
   expect outcome_of(file, Sizes { part: 2 * line.size, piece: line.size }) == plain.check(file[3..])
 }
 
+test "a heading may follow a byte-order mark, and fill several parts" {
+  file = "x".repeat(each(0, 1, 16, 17, 100)) + "\n" + mixed
+  outcome = outcome_of("\u{feff}" + file, Sizes { part: 20, piece: 8 }, has_heading: true)
+  expect outcome == plain.check(file, has_heading: true)
+}
+
 test "a file is still checked if the system won't say where the output goes" {
   Fs.denied = ["/dev/stdout"]
   expect io.stat("/dev/stdout") fails io.Error { reason: :denied, .. }
@@ -77,13 +84,15 @@ test "a file that's emptied while it's read doesn't pass as clean" {
   var reader = file.reader()
   expect reader.fill(1) > 0
   Fs.files["labels"] = []
-  expect check_in_order(reader, watch) fails Unreadable { cause: io.Error { reason: :changed, .. } }
+  expect check_in_order(reader, watch, false) fails Unreadable {
+    cause: io.Error { reason: :changed, .. },
+  }
 }
 
 test "nor does one that's cut short under the cores, and the failures so far stay printed" {
   Fs.files["labels"] = copy "400683133334\n".repeat(5).bytes
   file = io.open("labels")
-  expect check_on_cores(file, 1300, Watch.new(file), Sizes {
+  expect check_on_cores(file, 1300, Watch.new(file), false, Sizes {
     part: 26,
     piece: 13,
   }) fails Unreadable { cause: io.Error { reason: :changed, .. } }
@@ -96,7 +105,7 @@ test "nor does one that grows, since it isn't read to its end" {
   file = io.open("labels")
   watch = Watch.new(file)
   Fs.files["labels"] = copy "400638133334\n".repeat(100).bytes
-  expect check_on_cores(file, 65, watch, Sizes { part: 26, piece: 20 }) fails Unreadable {
+  expect check_on_cores(file, 65, watch, false, Sizes { part: 26, piece: 20 }) fails Unreadable {
     cause: io.Error { reason: :changed, .. },
   }
 }
@@ -139,7 +148,10 @@ test "however and whenever a file is changed, what's printed is true of one vers
   _ = tasks.sleep(1s)
   (finished, _) = simulate(
     only: [],
-    () => tasks.all(() => print_report("labels", sizes), () => save_after(Int(turns) % 64, after)),
+    () => tasks.all(
+      () => print_report("labels", false, sizes),
+      () => save_after(Int(turns) % 64, after),
+    ),
   ) catch Unreadable(failure) {
     expect "{failure.cause}" == `"labels": it has changed since it was read`
     expect [before, after].any(version => plain.check(version).report.starts_with(Stdout.out))

@@ -15,7 +15,11 @@ type Command =
   | reconcile(Reconcile)  // compare FILE or standard input with the stock list in LIST
   | sample(Sample)        // print COUNT made-up labels, with errors planted among them
 
-data Check { file: cli.FileOrDash? }
+data Check {
+  file: cli.FileOrDash?,
+  heading: Bool,  // skip the heading on the stocktake's first line
+}
+
 data Reconcile { list: cli.File, file: cli.FileOrDash? }
 
 data Sample {
@@ -35,26 +39,28 @@ const exit_bad_input = 2
 const exit_output_lost = 3
 const exit_output_closed = 141  // What a shell shows for a program that SIGPIPE ended
 
-spec fn exit_code_for(file: [u8]) -> Int {
-  if rules.outcomes(file).size == 0 { return 2 }
-  if rules.outcomes(file).all(line => line.problem is none) { 0 } else { 1 }
+spec fn exit_code_for(file: [u8], has_heading: Bool) -> Int {
+  lines = rules.below_heading(rules.outcomes(file), has_heading)
+  if lines.size == 0 { return 2 }
+  if lines.all(line => line.problem is none) { 0 } else { 1 }
 }
 
-spec fn is_clean(file: [u8]) -> Bool {
-  lines = rules.outcomes(file)
+spec fn is_clean(file: [u8], has_heading: Bool) -> Bool {
+  lines = rules.below_heading(rules.outcomes(file), has_heading)
   lines.size >= 1 and rules.good_count(lines) == lines.size
 }
 
 fn check(options: Check) -> u8 {
   claim if succeeds {
-    input.print_report returned _
-      and every input.print_report(_, _) returned report { result == exit_code_for(report.text) }
+    input.print_report returned _ and every input.print_report(_, _, _) returned report {
+      result == exit_code_for(report.text, report.has_heading)
+    }
   }
 
   // There's no summary unless the whole report was written.
   claim before io.print_error(_) { input.print_report returned _ }
 
-  counts = input.print_report(options.file?.path()).counts
+  counts = input.print_report(options.file?.path(), options.heading).counts
   if counts.lines() == 0 { return report_error(exit_bad_input, "the input is empty") }
 
   io.print_error(counts.summary())
@@ -110,10 +116,14 @@ fn report_error(exit_code: u8, message: Str) -> u8 {
 fn main() -> u8 {
   // A file that wasn't read to its end, or a report that was lost, never looks like a result.
   claim if result <= 1 { input.print_report never failed }
-  claim every input.print_report(_, _) returned report { result == exit_code_for(report.text) }
+  claim every input.print_report(_, _, _) returned report {
+    result == exit_code_for(report.text, report.has_heading)
+  }
 
   // A script is only told to carry on if some label was checked, and every line was good.
-  claim every input.print_report(_, _) returned report { result != 0 or is_clean(report.text) }
+  claim every input.print_report(_, _, _) returned report {
+    result != 0 or is_clean(report.text, report.has_heading)
+  }
 
   // With `reconcile`, that takes every listed label exactly once, and nothing else.
   claim if result <= 1 { reconciler.print_report never failed }

@@ -220,3 +220,51 @@ test "a line is reconciled as it arrives, and a reader that goes away gives 141"
     expect process.stderr() == ""
   })
 }
+
+test "a heading isn't reported or counted, but is still line 1" with scenarios {
+  heading = each("Label", "", "\u{feff}", "2027 count, bay 4", "40063813333", "400638133334")
+  with_tool(() => {
+    expect run_command("check --heading", input: "{heading}\n400638133334\n400683133334\n")
+      == CommandResult {
+        exit_code: 1,
+        stdout: "line 3: \"400683133334\" mistyped: the check digits don't match\n",
+        stderr: "2 lines: 1 good, 1 mistyped, 0 malformed\n",
+      }
+  })
+}
+
+test "a perfect stocktake with a heading exits with 0" with scenarios {
+  with_tool(() => {
+    heading = "\u{feff}2027 count, bay 4: labels as read from the shelves"
+    write_file("typed", "{heading}\r\n400638133334\r\n755361038567")
+    expect run_command("check --heading typed")
+      == CommandResult { stderr: "2 lines: 2 good, 0 mistyped, 0 malformed\n" }
+  })
+}
+
+test "a heading further down is malformed" with scenarios {
+  with_tool(() => {
+    expect run_command("check --heading -", input: "\nLabel\n400638133334\n") == CommandResult {
+      exit_code: 1,
+      stdout: "line 2: \"Label\" malformed: stray character in column 1\n",
+      stderr: "2 lines: 1 good, 0 mistyped, 1 malformed\n",
+    }
+  })
+}
+
+test "a heading with nothing below it is an empty input" with scenarios {
+  input = each("", "\u{feff}", "\n", "Label", "Label\r\n")
+  with_tool(() => {
+    expect run_command("check --heading", input: input) == refused("the input is empty")
+  })
+}
+
+test "a mistyped label is caught where the heading should be" with scenarios {
+  with_tool(() => {
+    expect run_command("check --heading", input: "400638133335\n755361038567\n") == CommandResult {
+      exit_code: 1,
+      stdout: "line 1: \"400638133335\" mistyped: the check digits don't match\n",
+      stderr: "2 lines: 1 good, 1 mistyped, 0 malformed\n",
+    }
+  })
+}

@@ -50,9 +50,15 @@ pub fn lines(file: [u8]) -> List<List<u8>> {
   all
 }
 
-pub fn check(file: [u8]) -> Outcome {
+fn is_twelve_digits(line: [u8]) -> Bool { line.size == 12 and line.all(byte => 48 <= byte <= 57) }
+
+pub fn check(file: [u8], has_heading: Bool = false) -> Outcome {
   var outcome = Outcome {}
   for at, line in lines(file) {
+    if at == 0 and has_heading and (not is_twelve_digits(line) or verdict(line) is none) {
+      continue
+    }
+
     if verdict(line) is some(words) {
       outcome.report.extend("line {at + 1}: {quoted(line)} {words}\n")
       if words.starts_with("mistyped") { outcome.mistyped += 1 } else { outcome.malformed += 1 }

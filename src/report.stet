@@ -2,7 +2,8 @@
 part proofs/listing, proofs/numbers
 
 import ./checker { Findings, Fragment, Part, Reason }
-import ./rules { Outcome, ended_outcomes, goods }
+import ./label
+import ./rules { Outcome, below_heading, ended_outcomes, goods, heading_lines }
 
 pub data Counts { good: Size = 0, mistyped: Size = 0, malformed: Size = 0 }
 
@@ -46,36 +47,42 @@ fn verdict_for(reason: Reason) -> Verdict {
 }
 
 pub type Report {
+  pub readonly has_heading: Bool,
+  skipped: Size = 0,  // 1 after a heading, which has a number but isn't counted
   counts: Counts = Counts {},
   unfinished: Fragment = Fragment.new(),  // The start of a line whose end hasn't arrived
   pub readonly text: ProofOnly<List<u8>> = proof_only([]),  // All the parts so far
   written: ProofOnly<List<u8>> = proof_only([]),
 }
-  claim @written == rules.entries(0, ended_outcomes(@text))
-  claim @counts.are_of(ended_outcomes(@text))
+  claim @skipped == heading_lines(ended_outcomes(@text), @has_heading)
+  claim @written == rules.entries(@skipped, below_heading(ended_outcomes(@text), @has_heading))
+  claim @counts.are_of(below_heading(ended_outcomes(@text), @has_heading))
   claim @unfinished.bytes == checker.kept(rules.unended(@text))
 
 // A report that has been written to its end.
 pub type Finished {
+  pub readonly has_heading: Bool,
   pub readonly counts: Counts,
   pub readonly text: ProofOnly<List<u8>>,     // All the parts that were added
   pub readonly written: ProofOnly<List<u8>>,  // All that was passed to `write`
 }
   // The report and the counts are those of checking one line at a time.
-  claim @written == rules.report_on(@text)
-  claim @counts.are_of(rules.outcomes(@text))
+  claim @written == rules.report_below_heading(@text, @has_heading)
+  claim @counts.are_of(below_heading(rules.outcomes(@text), @has_heading))
 
-pub fn Report.new() -> Report {
-  claim result.text == []
+pub fn Report.new(has_heading: Bool) -> Report {
+  claim result.text == [] and result.has_heading == has_heading
 
-  Report {}
+  Report { has_heading }
 }
 
 // Writes the failures among the lines that end in the file's next part.
 pub fn Report.add<E>(edit self, part: Part, write: fn([u8]) fails E) {
   claim if succeeds { @text == old @text + part.text }
+  claim @has_heading == old @has_heading
 
-  var listing = Listing { counts: @counts, written: @written }, line = copy @unfinished
+  var listing = Listing { skipped: @skipped, counts: @counts, written: @written }
+  var line = copy @unfinished
   var buffer = List<u8>()
   buffer.reserve(buffer_size)
   spec var done = ended_outcomes(@text)
@@ -84,17 +91,19 @@ pub fn Report.add<E>(edit self, part: Part, write: fn([u8]) fails E) {
   if part.head is some(head) {
     line.add(head.bytes)
     proof checker.kept_is_enough(rules.unended(@text) + part.text.cut('\n').0)
-    joined = Findings.of_line(checker.without_cr(line.bytes))
-    listing.add(joined, proof_only(done), edit buffer, write)
-    spec done = done + joined.outcomes()
+    joined = checker.without_cr(line.bytes)
+    listing.add_line(joined, @has_heading, proof_only(done), edit buffer, write)
+    spec done = done + [rules.outcome(joined)]
     line = Fragment.new()
   }
 
-  listing.add(part.findings, proof_only(done), edit buffer, write)
+  listing.add(part.findings, proof_only(below_heading(done, @has_heading)), edit buffer, write)
   prove done + part.findings.outcomes() == ended_outcomes(@text + part.text)
   listing.flush(edit buffer, write)
   line.add(part.tail.bytes)
   self = Report {
+    has_heading: @has_heading,
+    skipped: listing.skipped,
     counts: listing.counts,
     unfinished: line,
     text: proof_only(@text + part.text),
@@ -104,13 +113,15 @@ pub fn Report.add<E>(edit self, part: Part, write: fn([u8]) fails E) {
 
 // Checks the last line, if it had no line ending.
 pub fn Report.finish<E>(take self, write: fn([u8]) fails E) -> Finished {
-  claim if succeeds { result.text == @text }
+  claim if succeeds { result.text == @text and result.has_heading == @has_heading }
 
-  var listing = Listing { counts: @counts, written: @written }, buffer = List<u8>()
+  var listing = Listing { skipped: @skipped, counts: @counts, written: @written }
+  var buffer = List<u8>()
   if not @unfinished.bytes.is_empty() {
     proof checker.kept_is_enough(rules.unended(@text))
-    listing.add(
-      Findings.of_line(@unfinished.bytes),
+    listing.add_line(
+      @unfinished.bytes,
+      @has_heading,
       proof_only(ended_outcomes(@text)),
       edit buffer,
       write,
@@ -118,14 +129,19 @@ pub fn Report.finish<E>(take self, write: fn([u8]) fails E) -> Finished {
   }
 
   listing.flush(edit buffer, write)
-  Finished { counts: listing.counts, text: @text, written: listing.written }
+  Finished {
+    has_heading: @has_heading,
+    counts: listing.counts,
+    text: @text,
+    written: listing.written,
+  }
 }
 
 // How far a report has got. A Report only takes this up once its lines have all been written.
-type Listing { counts: Counts, written: ProofOnly<List<u8>> }
+type Listing { skipped: Size, counts: Counts, written: ProofOnly<List<u8>> }
 
 spec fn Listing.lists(self, buffer: [u8], outcomes: [Outcome]) -> Bool {
-  @counts.are_of(outcomes) and @written + buffer == rules.entries(0, outcomes)
+  @counts.are_of(outcomes) and @written + buffer == rules.entries(@skipped, outcomes)
 }
 
 // This is the only call of `write`, so `written` is all that it's given.
@@ -133,6 +149,31 @@ fn Listing.flush<E>(edit self, edit buffer: List<u8>, write: fn([u8]) fails E) {
   write(buffer)
   @written = proof_only(@written + buffer)
   buffer.clear()
+}
+
+// Adds a line from the edge of a part, which is where the file's first line always is.
+fn Listing.add_line<E>(
+  edit self,
+  line: [u8],
+  has_heading: Bool,
+  earlier: ProofOnly<List<Outcome>>,
+  edit buffer: List<u8>,
+  write: fn([u8]) fails E,
+) {
+  proved require @skipped == heading_lines(earlier, has_heading)
+  proved require @lists(buffer, below_heading(earlier, has_heading))
+
+  spec all = earlier + [rules.outcome(line)]
+  claim if succeeds {
+    @skipped == heading_lines(all, has_heading) and @lists(buffer, below_heading(all, has_heading))
+  }
+
+  is_first = @skipped + @counts.lines() == 0
+  if has_heading and is_first and label.problem(line) is not some(:wrong_check_digits) {
+    @skipped = 1
+  } else {
+    @add(Findings.of_line(line), proof_only(earlier[@skipped..]), edit buffer, write)
+  }
 }
 
 fn Listing.add<E>(
@@ -144,8 +185,9 @@ fn Listing.add<E>(
 ) {
   proved require @lists(buffer, earlier)
   claim if succeeds { @lists(buffer, earlier + findings.outcomes()) }
+  claim @skipped == old @skipped
 
-  first_number = @counts.lines()
+  first_number = @skipped + @counts.lines()
   var number = first_number, mistyped = 0, at: Size = 0, numbering = Numbering {}
   spec var done = earlier
   proof counts_add_up(earlier)
@@ -153,10 +195,11 @@ fn Listing.add<E>(
   for index, failure in findings.failures {
     invariant at == checker.quoted_size(findings.failures[..index]) and at <= findings.quoted.size
     invariant done == earlier + checker.unpacked(findings.failures[..index], findings.quoted[..at])
-    invariant number == done.size and numbering.thousand <= number and @counts == old @counts
+    invariant number == @skipped + done.size and numbering.thousand <= number
+    invariant @skipped == old @skipped and @counts == old @counts
     invariant rules.mistyped_count(done) == @counts.mistyped + mistyped
     invariant rules.malformed_count(done) == @counts.malformed + index - mistyped
-    invariant @written + buffer == rules.entries(0, done)
+    invariant @written + buffer == rules.entries(@skipped, done)
 
     proof next_failure(findings, index, at)
     spec found = Outcome {
@@ -164,7 +207,7 @@ fn Listing.add<E>(
       quoted: findings.quoted[at..at + failure.quoted_size],
     }
 
-    proof failure_is_entered(done, failure.good_before, found)
+    proof failure_is_entered(@skipped, done, failure.good_before, found)
     spec done = done + goods(failure.good_before) + [found]
 
     number += Int(failure.good_before) + 1
@@ -173,14 +216,14 @@ fn Listing.add<E>(
     extend_short(edit buffer, findings.quoted[at..], failure.quoted_size, 16)
     at += failure.quoted_size
     extend_verdict(edit buffer, failure.reason)
-    prove @written + buffer == rules.entries(0, done)
+    prove @written + buffer == rules.entries(@skipped, done)
     if buffer.size > buffer_size - longest_line { @flush(edit buffer, write) }
   }
 
   prove findings.failures[..findings.failures.size] == findings.failures
     and findings.quoted[..at] == findings.quoted
   prove earlier + findings.outcomes() == done + goods(findings.good_after)
-  proof goods_are_not_entered(done, findings.good_after)
+  proof goods_are_not_entered(@skipped, done, findings.good_after)
   proof counts_add_up(done)
   @counts.good += number - first_number - findings.failures.size + findings.good_after
   @counts.mistyped += mistyped

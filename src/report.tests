@@ -2,8 +2,13 @@ import ./plain { Ending, Stretch }
 
 // Cuts the file into pieces of these sizes, and one more for the rest. Each part gets
 // `pieces_per_part` of them.
-fn check_in_pieces(file: [u8], sizes: [Size], pieces_per_part: Size = 1) -> plain.Outcome {
-  var report = Report.new(), text = List<u8>(), at = 0
+fn check_in_pieces(
+  file: [u8],
+  sizes: [Size],
+  pieces_per_part: Size = 1,
+  has_heading: Bool = false,
+) -> plain.Outcome {
+  var report = Report.new(has_heading), text = List<u8>(), at = 0
   for group in (sizes.list() + [file.size]).chunks(pieces_per_part) {
     var part = Part.new()
     for size in group {
@@ -38,12 +43,14 @@ test "the failures are those of the plain check, however the file is cut" (
   stretches: List<Stretch>,
   seed: Int,
   sizes: List<u8>,
+  has_heading: Bool,
 ) {
   file = plain.file_of(stretches, seed)
-  expected = plain.check(file)
-  expect check_in_pieces(file, []) == expected
+  expected = plain.check(file, has_heading)
+  expect check_in_pieces(file, [], 1, has_heading) == expected
   for pieces_per_part in [1, 3, 1000] {
-    expect check_in_pieces(file, sizes.map(size => Size(size)), pieces_per_part) == expected
+    expect check_in_pieces(file, sizes.map(size => Size(size)), pieces_per_part, has_heading)
+      == expected
   }
 }
 
@@ -68,9 +75,19 @@ test "a line inside a part may be cut anywhere too" {
   }
 }
 
+test "a heading may be cut anywhere, and only one is skipped" {
+  first = each("", "Label", "2027 count, bay 4: labels as read from the shelves", "400683133334")
+  file = first + each("", "\r", "\n", "\r\n400683133334", "\nLabel\n400638133334\n\n")
+  expected = plain.check(file, has_heading: true)
+  expect check_in_pieces(file, List.filled(file.size, Size(1)), has_heading: true) == expected
+  for cut in 0..=file.size {
+    expect check_in_pieces(file, [cut], has_heading: true) == expected
+  }
+}
+
 test "a long report is written in pieces, with nothing lost between them" {
   file = "?\n".repeat(3000)
-  var part = Part.new(), report = Report.new(), pieces = List<List<u8>>()
+  var part = Part.new(), report = Report.new(has_heading: false), pieces = List<List<u8>>()
   part.add(file)
   report.add(part, piece => pieces.push(piece))
   expect pieces.size == 3
@@ -93,11 +110,11 @@ test "a line of any length among labels gets the plain check's reason" {
 test "so does one with a stray character anywhere, or two short lines in a label's place" {
   ending = each(Ending.all)
   size = each(11, 12, 13, 14)
-  label = "400638133334{ending.text}"
+  good = "400638133334{ending.text}"
   for at in 0..size {
     for stray in "O/: ~\"\\\r\n\u{7f}\u{1f}é".bytes {
-      var file = concat([label, label, "4006381333340000"[..size], ending.text, label])
-      file[2 * label.size + at] = stray
+      var file = concat([good, good, "4006381333340000"[..size], ending.text, good])
+      file[2 * good.size + at] = stray
       expect check_in_pieces(file, []) == plain.check(file)
     }
   }

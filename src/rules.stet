@@ -111,7 +111,26 @@ pub spec fn lines_of(file: [u8]) -> [List<u8>] {
   [without_cr(first)] + lines_of(rest)
 }
 
+// The report on every line of a file.
 pub spec fn report_on(file: [u8]) -> [u8] { entries(0, outcomes(file)) }
+
+// How many lines are skipped as a heading. A mistyped label is never one.
+pub spec fn heading_lines(all: [Outcome], has_heading: Bool) -> Int {
+  if has_heading and all.size > 0 and all[0].problem is not some(:wrong_check_digits) {
+    1
+  } else {
+    0
+  }
+}
+
+// The lines that are reported on and counted.
+pub spec fn below_heading(all: [Outcome], has_heading: Bool) -> [Outcome] {
+  all[heading_lines(all, has_heading)..]
+}
+
+pub spec fn report_below_heading(file: [u8], has_heading: Bool) -> [u8] {
+  entries(heading_lines(outcomes(file), has_heading), below_heading(outcomes(file), has_heading))
+}
 
 pub spec fn good_count(all: [Outcome]) -> Int { all.count(each => each.problem is none) }
 
