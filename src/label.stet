@@ -95,6 +95,12 @@ fn check_digit(digits: [u8], weights: Weights) -> Int {
   sum % modulus
 }
 
+pub fn is_malformed(line: [u8]) -> Bool {
+  claim result == not is_well_formed(line)
+
+  problem(line) is some(:stray_character(_) | :too_short | :too_long)
+}
+
 // Returns what's wrong with a line, which comes without its line ending, or none if it's a label.
 pub fn problem(line: [u8]) -> Problem? {
   claim result == problem_of(line)

@@ -3,7 +3,7 @@ import cli
 import io
 import system
 import ./input { InputIsOutput, Unreadable }
-import ./reconciler { InputIsList }
+import ./reconciler { Headings, InputIsList }
 import ./rules
 import ./sample
 import ./stock
@@ -20,7 +20,11 @@ data Check {
   heading: Bool,  // skip the heading on the stocktake's first line
 }
 
-data Reconcile { list: cli.File, file: cli.FileOrDash? }
+data Reconcile {
+  list: cli.File,
+  file: cli.FileOrDash?,
+  heading: Bool,  // skip the heading on the stocktake's first line
+}
 
 data Sample {
   count: Size,
@@ -73,16 +77,17 @@ spec fn exit_code_against(list: [List<u8>], typed: [List<u8>]) -> Int {
 
 fn reconcile(options: Reconcile) -> u8 {
   claim if succeeds {
-    reconciler.print_report returned _ and every reconciler.print_report(_, _) returned tally {
+    reconciler.print_report returned _ and every reconciler.print_report(_, _, _) returned tally {
       result == exit_code_against(tally.stock.lines, tally.typed)
     }
   }
 
   claim before io.print_error(_) {
-    any reconciler.print_report(_, _) returned tally { tally.typed.size > 0 }
+    any reconciler.print_report(_, _, _) returned tally { tally.typed.size > 0 }
   }
 
-  tally = reconciler.print_report(options.list.path(), options.file?.path())
+  headings = Headings { typed: options.heading }
+  tally = reconciler.print_report(options.list.path(), options.file?.path(), headings)
   if tally.counts.lines() == 0 { return report_error(exit_bad_input, "the input is empty") }
 
   io.print_error(tally.summary())
@@ -127,7 +132,7 @@ fn main() -> u8 {
 
   // With `reconcile`, that takes every listed label exactly once, and nothing else.
   claim if result <= 1 { reconciler.print_report never failed }
-  claim every reconciler.print_report(_, _) returned tally {
+  claim every reconciler.print_report(_, _, _) returned tally {
     result == exit_code_against(tally.stock.lines, tally.typed)
   }
 

@@ -127,10 +127,10 @@ test "sample refuses numbers that make no sense" with scenarios {
   })
 }
 
-fn run_reconcile(list: [u8], typed: [u8]) -> CommandResult {
+fn run_reconcile(list: [u8], typed: [u8], options: Str = "") -> CommandResult {
   write_file("stock", list)
   write_file("typed", typed)
-  run_command("reconcile stock typed")
+  run_command("reconcile {options} stock typed")
 }
 
 fn refused(message: Str) -> CommandResult {
@@ -266,5 +266,47 @@ test "a mistyped label is caught where the heading should be" with scenarios {
       stdout: "line 1: \"400638133335\" mistyped: the check digits don't match\n",
       stderr: "2 lines: 1 good, 1 mistyped, 0 malformed\n",
     }
+  })
+}
+
+test "reconcile numbers the lines below a heading from 2, and no hint names it" with scenarios {
+  heading = each("Label", "", "\u{feff}40063813333", "x".repeat(10_000))
+  with_tool(() => {
+    typed = "{heading}\r\n755361038567\n400683133334\n755361038567\n"
+    stdout = """
+      line 3: "400683133334" mistyped: the check digits don't match
+      line 4: "755361038567" repeated: first on line 2
+      missing: "400638133334", maybe line 3
+
+      """
+
+    findings = "1 found, 1 repeated, 0 unlisted, 1 mistyped, 0 malformed"
+    stderr = "3 lines: {findings}; 2 listed, 1 missing\n"
+    expected = CommandResult { exit_code: 1, stdout, stderr }
+    expect run_reconcile("400638133334\n755361038567\n", typed, "--heading") == expected
+    expect run_command("reconcile --heading stock", input: typed) == expected
+  })
+}
+
+test "--heading doesn't skip the list's" with scenarios {
+  with_tool(() => {
+    expect run_reconcile("Label,Place\n400638133334,A-12\n", "Label\n400638133334\n", "--heading")
+      == refused("stock list line 1: not a good label")
+  })
+}
+
+test "a stocktake of just a heading is empty, and nothing is called missing" with scenarios {
+  typed = each("", "\n", "Label", "\u{feff}Label\r\n")
+  with_tool(() => {
+    expect run_reconcile("400638133334\n", typed, "--heading") == refused("the input is empty")
+  })
+}
+
+test "reconcile doesn't lose a label where the stocktake's heading should be" with scenarios {
+  // These are found, repeated, unlisted and mistyped.
+  typed = each("400638133334", "755361038567", "446342387940", "400683133334") + "\n755361038567\n"
+  with_tool(() => {
+    list = "400638133334\n755361038567\n"
+    expect run_reconcile(list, typed, "--heading") == run_reconcile(list, typed)
   })
 }

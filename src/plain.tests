@@ -151,9 +151,14 @@ fn is_one_slip(meant: [u8], line: [u8]) -> Bool {
 }
 
 // Returns the report and the summary, for a list that isn't refused.
-pub fn reconcile(list: [u8], file: [u8]) -> (Text, Text) {
+pub fn reconcile(list: [u8], file: [u8], has_heading: Bool = false) -> (Text, Text) {
   listed = lines(list).map(line => copy line[..12])
-  typed = lines(file)
+  var typed = lines(file), top_row = 1
+  if has_heading and typed.first() is some(line) and not is_twelve_digits(line) {
+    _ = typed.remove(0)
+    top_row = 2
+  }
+
   var report = "", counts = Map<Text, Int>()
   for at, line in typed {
     first = typed.find(line) else panic("a line is in its own file")
@@ -162,13 +167,13 @@ pub fn reconcile(list: [u8], file: [u8]) -> (Text, Text) {
     } else if not listed.has(line) {
       "unlisted: not on the stock list"
     } else if first < at {
-      "repeated: first on line {first + 1}"
+      "repeated: first on line {first + top_row}"
     } else {
       "found"
     }
 
     counts.increment(words.cut(':').0)
-    if words != "found" { report.add("line {at + 1}: {quoted(line)} {words}\n") }
+    if words != "found" { report.add("line {at + top_row}: {quoted(line)} {words}\n") }
   }
 
   for at, line in lines(list) {
@@ -178,9 +183,11 @@ pub fn reconcile(list: [u8], file: [u8]) -> (Text, Text) {
     report.add("missing: {quoted(listed[at])}")
     if line.size > 13 { report.add(" at {quoted(line[13..])}") }
     hint = typed.find_where(other => verdict(other) is not none and is_one_slip(listed[at], other))
-    if hint is some(index) { report.add(", maybe line {index + 1}") }
+    if hint is some(index) { report.add(", maybe line {index + top_row}") }
     report.add("\n")
   }
+
+  if typed.is_empty() { report = "" }
 
   findings = ["found", "repeated", "unlisted", "mistyped", "malformed", "missing"].map(
     word => "{(counts.get(word) else 0).with_commas()} {word}"

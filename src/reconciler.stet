@@ -10,26 +10,43 @@ import ./tally { Tally }
 // The stocktake and the stock list are one file, which could look like a perfect count.
 pub data InputIsList {}
 
+// Which files are said to begin with a heading.
+pub data Headings { typed: Bool = false }
+
 // The missing labels are written once there are this many bytes of them.
 const buffer_size = 64 * 1024
+
+spec fn lines_in(contents: [u8]) -> [List<u8>] { rules.lines_of(input.without_mark(contents)) }
 
 // These are all of that file's lines, unless it changed.
 spec fn are_lines_of(lines: [List<u8>], name: Str) -> Bool {
   every contents: List<u8> {
-    if io.holds(name, contents) { lines == rules.lines_of(input.without_mark(contents)) }
+    if io.holds(name, contents) { lines == lines_in(contents) }
   }
 }
 
+// The tally has all of a stocktake's lines but its heading.
+spec fn has_counted(counted: Tally, lines: [List<u8>], has_heading: Bool) -> Bool {
+  counted.skipped == stock_rules.heading_lines(lines, has_heading)
+    and counted.typed == lines[counted.skipped..]
+}
+
 // Reads the stocktake from standard input if it has no path.
-pub fn print_report(list_path: Path, typed_path: Path?) -> Tally {
+pub fn print_report(list_path: Path, typed_path: Path?, headings: Headings) -> Tally {
   claim never uses files except [files.read]
   claim if succeeds {
-    io.printed() == stock_rules.report_on(result.stock.lines, result.typed)
+    io.printed() == stock_rules.report_on(result.stock.lines, result.skipped, result.typed)
   }
 
   claim if succeeds { are_lines_of(result.stock.lines, list_path.display()) }
   claim if succeeds {
-    any print_lines(_, lines) returned _ { are_lines_of(result.typed, lines.name()) }
+    any print_lines(_, lines, _) returned _ {
+      every contents: List<u8> {
+        if io.holds(lines.name(), contents) {
+          has_counted(result, lines_in(contents), headings.typed)
+        }
+      }
+    }
   }
 
   claim if succeeds {
@@ -55,7 +72,7 @@ pub fn print_report(list_path: Path, typed_path: Path?) -> Tally {
   var listed = LineReader.new(list_file)
   list = read_list(edit listed)
   var typed = LineReader.new(typed_file)
-  counted = print_lines(list, edit typed)
+  counted = print_lines(list, edit typed, headings.typed)
 
   listed.fail_if_changed()  // It may have been saved while the stocktake was being read.
   if counted.counts.lines() > 0 { print_missing(counted) }
@@ -89,35 +106,43 @@ fn read_list(edit lines: LineReader) -> StockList {
   list
 }
 
-fn print_lines(take list: StockList, edit lines: LineReader) -> Tally {
+fn print_lines(take list: StockList, edit lines: LineReader, has_heading: Bool) -> Tally {
   claim if succeeds {
     io.Reader.fill never failed and Watch.fail_if_changed never failed
   }
 
   claim if succeeds { result.stock.lines == (old list).lines }
   claim if succeeds {
-    io.printed() == stock_rules.entries(result.stock.lines, result.typed)
+    io.printed() == stock_rules.entries(result.stock.lines, result.skipped, result.typed)
   }
 
   claim every contents: List<u8> {
     if succeeds and io.holds((old lines).name(), contents) {
-      result.typed == (old lines).lines_left(contents)
+      has_counted(result, (old lines).lines_left(contents), has_heading)
     }
   }
 
   var counted = Tally.new(list), text = List<u8>()
+  spec var done: [List<u8>] = []
   while lines.advance() {
     invariant lines.name() == (old lines).name() and counted.stock.lines == (old list).lines
+    invariant has_counted(counted, done, has_heading)
     invariant text.is_empty() or lines.has_line_ready()
     invariant io.printed() is some(out)
-      and out + text == stock_rules.entries(counted.stock.lines, counted.typed)
+      and out + text == stock_rules.entries(counted.stock.lines, counted.skipped, counted.typed)
     invariant every contents: List<u8> {
       if io.holds(lines.name(), contents) {
-        counted.typed + lines.lines_left(contents) == (old lines).lines_left(contents)
+        done + lines.lines_left(contents) == (old lines).lines_left(contents)
       }
     }
 
-    counted.add(lines.line, lines.whole, edit text)
+    spec done = done + [lines.whole]
+    if has_heading and counted.can_be_heading(lines.line) {
+      counted.skip_heading()
+    } else {
+      counted.add(lines.line, lines.whole, edit text)
+    }
+
     if not lines.has_line_ready() { flush(edit text) }
   }
 
@@ -126,13 +151,14 @@ fn print_lines(take list: StockList, edit lines: LineReader) -> Tally {
 
 fn print_missing(counted: Tally) {
   claim if succeeds {
-    io.printed() == stock_rules.missing_entries(counted.stock.lines, counted.typed)
+    io.printed() == stock_rules.missing_entries(counted.stock.lines, counted.skipped, counted.typed)
   }
 
   var text = List<u8>()
   for at in 0..counted.listed() {
     invariant io.printed() is some(out)
-      and out + text == stock_rules.missing_entries(counted.stock.lines[..at], counted.typed)
+      and out + text
+        == stock_rules.missing_entries(counted.stock.lines[..at], counted.skipped, counted.typed)
 
     counted.report_if_missing(at, edit text)
     if text.size >= buffer_size { flush(edit text) }

@@ -7,15 +7,15 @@ with Fs, Disk, FileInfo, FileControl = FakeDisk.new(),
   Stdout, Console = FakeStdout.new(),
   Stdin = FakeStdin.new("")
 
-fn report_and_summary() -> (Text, Text) {
-  summary = print_report("stock", "typed").summary()
+fn report_and_summary(headings: Headings = Headings {}) -> (Text, Text) {
+  summary = print_report("stock", "typed", headings).summary()
   (Stdout.out.utf8_lossy(), summary)
 }
 
-fn outcome_of(list: [u8], typed: [u8]) -> (Text, Text) {
+fn outcome_of(list: [u8], typed: [u8], headings: Headings = Headings {}) -> (Text, Text) {
   Fs.files["stock"] = list
   Fs.files["typed"] = typed
-  report_and_summary()
+  report_and_summary(headings)
 }
 
 // The files draw on a few labels, so that each is often listed, repeated and mistyped.
@@ -45,6 +45,7 @@ test "the report and the summary are the plain version's" (
   entries: Map<Choice, (List<u8>?, Ending)>,
   lines: List<Typed>,
   seed: Int,
+  headings: Headings,
 ) {
   var list = copy "000000000000\n".bytes
   for choice, (place, ending) in entries {
@@ -57,8 +58,7 @@ test "the report and the summary are the plain version's" (
   }
 
   typed = lines.flat_map(line => line.text(seed))
-  (report, summary) = plain.reconcile(list, typed)
-  expect outcome_of(list, typed) == (if typed.is_empty() { "" } else { report }, summary)
+  expect outcome_of(list, typed, headings) == plain.reconcile(list, typed, headings.typed)
 }
 
 test "a place or a line is cut at the same byte, whatever ends it" {

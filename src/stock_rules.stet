@@ -2,7 +2,7 @@
 // shares nothing with the code that it judges.
 part proofs/stock_promises
 
-import ./label { is_label }
+import ./label { is_label, is_well_formed }
 import ./rules
 
 // A line of the stock list has these two parts.
@@ -25,36 +25,43 @@ pub spec fn is_perfect(list: [List<u8>], typed: [List<u8>]) -> Bool {
     and (every line in typed { is_listed(list, line) })
 }
 
-pub spec fn report_on(list: [List<u8>], typed: [List<u8>]) -> [u8] {
-  if typed.size == 0 { [] } else { entries(list, typed) + missing_entries(list, typed) }
+// How many of a stocktake's lines are skipped as a heading. Twelve digits are never one.
+pub spec fn heading_lines(lines: [List<u8>], has_heading: Bool) -> Int {
+  if has_heading and lines.size > 0 and not is_well_formed(lines[0]) { 1 } else { 0 }
 }
 
-pub spec fn entries(list: [List<u8>], typed: [List<u8>]) -> [u8] {
+// Here and below, the typed lines are those that come after the `skipped` ones.
+pub spec fn report_on(list: [List<u8>], skipped: Int, typed: [List<u8>]) -> [u8] {
+  if typed.size == 0 { return [] }
+  entries(list, skipped, typed) + missing_entries(list, skipped, typed)
+}
+
+pub spec fn entries(list: [List<u8>], skipped: Int, typed: [List<u8>]) -> [u8] {
   opaque
 
   last = typed.last() else return []
   earlier = typed[..typed.size - 1]
-  entries(list, earlier) + entry(list, earlier, last)
+  entries(list, skipped, earlier) + entry(list, skipped, earlier, last)
 }
 
 // What the report says about a line of the stocktake. For a wrong one, it's what `check` says.
-pub spec fn entry(list: [List<u8>], earlier: [List<u8>], line: [u8]) -> [u8] {
-  number = earlier.size + 1
+pub spec fn entry(list: [List<u8>], skipped: Int, earlier: [List<u8>], line: [u8]) -> [u8] {
+  number = skipped + earlier.size + 1
   if not is_label(line) { return rules.entry(number, rules.outcome(line)) }
 
   start = rules.line_start(number) + rules.quoted(line)
   if not is_listed(list, line) { return start + " unlisted: not on the stock list\n" }
 
   first = earlier.find(line) else return []
-  start + " repeated: first on line " + signed_decimal(first + 1) + "\n"
+  start + " repeated: first on line " + signed_decimal(skipped + first + 1) + "\n"
 }
 
-pub spec fn missing_entries(list: [List<u8>], typed: [List<u8>]) -> [u8] {
-  list.flat_map(listed => missing_entry(listed, typed))
+pub spec fn missing_entries(list: [List<u8>], skipped: Int, typed: [List<u8>]) -> [u8] {
+  list.flat_map(listed => missing_entry(listed, skipped, typed))
 }
 
 // What it says about a line of the stock list.
-pub spec fn missing_entry(listed: [u8], typed: [List<u8>]) -> [u8] {
+pub spec fn missing_entry(listed: [u8], skipped: Int, typed: [List<u8>]) -> [u8] {
   opaque
 
   // Only a line that has the label exactly keeps it from being reported, whatever the hints are.
@@ -64,7 +71,7 @@ pub spec fn missing_entry(listed: [u8], typed: [List<u8>]) -> [u8] {
 
   place = if place_in(listed).size == 0 { [] } else { " at \"" + rules.quoted(place_in(listed)) }
   hint = if first_slip(typed, label_in(listed)) is some(at) {
-    ", maybe line " + signed_decimal(at + 1)
+    ", maybe line " + signed_decimal(skipped + at + 1)
   } else {
     []
   }

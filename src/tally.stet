@@ -36,29 +36,42 @@ pub type Tally {
   pub readonly stock: StockList,
   found_on: List<Int?>,             // The number of the first line that has each listed label
   hints: Map<Digits, Int> = Map(),  // The first wrong line that's one slip from a listed label
+  pub readonly skipped: Size = 0,   // 1 after a heading, which has a number but isn't counted
   pub readonly counts: Counts = Counts {},
-  pub readonly typed: ProofOnly<List<List<u8>>> = proof_only([]),  // All the lines so far
+  pub readonly typed: ProofOnly<List<List<u8>>> = proof_only([]),  // All the other lines so far
 }
-  claim are_first_lines(@found_on, @stock.lines, @typed)
-  claim are_first_slips(@hints, @stock, @typed)
+  claim are_first_lines(@found_on, @stock.lines, @skipped, @typed)
+  claim are_first_slips(@hints, @stock, @skipped, @typed)
   claim @counts.are_of(@stock.lines, @typed)
   claim @counts.found == @found_on.count(number => number is not none)
   claim (@counts.found == @typed.size) == has_no_extras(@stock.lines, @typed)
 
 pub fn Tally.new(take stock: StockList) -> Tally {
-  claim result.typed == [] and result.stock.lines == (old stock).lines
+  claim result.skipped == 0 and result.typed == [] and result.stock.lines == (old stock).lines
 
   found_on: List<Int?> = List.filled(stock.places.size, none)
   Tally { stock, found_on }
+}
+
+// Whether the next line could be a heading. Twelve digits are a label, which mustn't be lost.
+pub fn Tally.can_be_heading(self, line: [u8]) -> Bool {
+  @skipped + @counts.lines() == 0 and label.is_malformed(line)
+}
+
+pub fn Tally.skip_heading(edit self) {
+  proved require @typed == []
+
+  @skipped = 1
 }
 
 // Takes the stocktake's next line, without its line ending, and adds any report on it to `text`.
 pub fn Tally.add(edit self, line: [u8], whole: ProofOnly<List<u8>>, edit text: List<u8>) {
   proved require is_enough_of(line, whole)
   claim @typed == old @typed + [whole] and @stock.lines == old @stock.lines
-  claim text == old text + stock_rules.entry(@stock.lines, old @typed, whole)
+  claim @skipped == old @skipped
+  claim text == old text + stock_rules.entry(@stock.lines, @skipped, old @typed, whole)
 
-  number = @counts.lines() + 1
+  number = @skipped + @counts.lines() + 1
   finding = @finding_for(line)
   proof checker.start_is_enough(line, whole)
   extend_entry(edit text, number, line, finding)
@@ -73,7 +86,7 @@ pub fn Tally.add(edit self, line: [u8], whole: ProofOnly<List<u8>>, edit text: L
 }
 
 fn Tally.finding_for(self, line: [u8]) -> Finding {
-  claim result.is_true_of(line, @stock.lines, @typed)
+  claim result.is_true_of(line, @stock.lines, @skipped, @typed)
 
   if label.problem(line) is some(problem) { return :wrong(problem) }
 
@@ -135,7 +148,7 @@ pub fn Tally.listed(self) -> Size { @stock.places.size }
 // Adds a line to `text` if the label at this position in the list hasn't been found.
 pub fn Tally.report_if_missing(self, at: Size, edit text: List<u8>) {
   require at < @listed()
-  claim text == old text + stock_rules.missing_entry(@stock.lines[at], @typed)
+  claim text == old text + stock_rules.missing_entry(@stock.lines[at], @skipped, @typed)
 
   if @found_on[at] is not none { return }
 

@@ -1,20 +1,31 @@
 // What a Tally knows about the lines so far, and why one more line keeps it true.
 part of tally
 
-// Lines are numbered from 1.
-spec fn is_number_of(number: Int?, index: Int?) -> Bool {
-  if index is some(at) { number is some(line) and line == at + 1 } else { number is none }
+// Lines are numbered from 1, and the skipped ones come first.
+spec fn is_number_of(number: Int?, skipped: Int, index: Int?) -> Bool {
+  if index is some(at) { number is some(line) and line == skipped + at + 1 } else { number is none }
 }
 
-spec fn are_first_lines(found_on: [Int?], list: [List<u8>], typed: [List<u8>]) -> Bool {
-  found_on.size == list.size
-    and every at in 0..list.size { is_number_of(found_on[at], typed.find(label_in(list[at]))) }
+spec fn are_first_lines(
+  found_on: [Int?],
+  list: [List<u8>],
+  skipped: Int,
+  typed: [List<u8>],
+) -> Bool {
+  found_on.size == list.size and every at in 0..list.size {
+    is_number_of(found_on[at], skipped, typed.find(label_in(list[at])))
+  }
 }
 
-spec fn are_first_slips(hints: Map<Digits, Int>, stock: StockList, typed: [List<u8>]) -> Bool {
+spec fn are_first_slips(
+  hints: Map<Digits, Int>,
+  stock: StockList,
+  skipped: Int,
+  typed: [List<u8>],
+) -> Bool {
   every meant: Digits {
     if stock.places.has(meant) {
-      is_number_of(hints.get(meant), first_slip(typed, meant))
+      is_number_of(hints.get(meant), skipped, first_slip(typed, meant))
     } else {
       not hints.has(meant)
     }
@@ -32,14 +43,21 @@ spec fn has_no_extras(list: [List<u8>], typed: [List<u8>]) -> Bool {
   every line in typed { is_listed(list, line) and typed.count_of(line) == 1 }
 }
 
-spec fn Finding.is_true_of(self, line: [u8], list: [List<u8>], earlier: [List<u8>]) -> Bool {
+spec fn Finding.is_true_of(
+  self,
+  line: [u8],
+  list: [List<u8>],
+  skipped: Int,
+  earlier: [List<u8>],
+) -> Bool {
   match self {
     :found(at) => label.is_label(line)
       and at < list.size
       and label_in(list[at]) == line
       and not earlier.has(line)
-    :repeated(first) =>
-      label.is_label(line) and is_listed(list, line) and is_number_of(first, earlier.find(line))
+    :repeated(first) => label.is_label(line)
+      and is_listed(list, line)
+      and is_number_of(first, skipped, earlier.find(line))
     :unlisted => label.is_label(line) and not is_listed(list, line)
     :wrong(problem) => label.problem_of(line) == problem
   }
