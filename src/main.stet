@@ -23,7 +23,8 @@ data Check {
 data Reconcile {
   list: cli.File,
   file: cli.FileOrDash?,
-  heading: Bool,  // skip the heading on the stocktake's first line
+  heading: Bool,       // skip the heading on the stocktake's first line
+  list_heading: Bool,  // skip the heading on the stock list's first line
 }
 
 data Sample {
@@ -86,7 +87,7 @@ fn reconcile(options: Reconcile) -> u8 {
     any reconciler.print_report(_, _, _) returned tally { tally.typed.size > 0 }
   }
 
-  headings = Headings { typed: options.heading }
+  headings = Headings { list: options.list_heading, typed: options.heading }
   tally = reconciler.print_report(options.list.path(), options.file?.path(), headings)
   if tally.counts.lines() == 0 { return report_error(exit_bad_input, "the input is empty") }
 

@@ -310,3 +310,83 @@ test "reconcile doesn't lose a label where the stocktake's heading should be" wi
     expect run_reconcile(list, typed, "--heading") == run_reconcile(list, typed)
   })
 }
+
+test "both files may have a heading" with scenarios {
+  with_tool(() => {
+    list = "Label,Place\n400638133334,A-12\n755361038567,B-03\n999658040070\n"
+    typed = "Label\n755361038567\n400683133334\n446342387940\n755361038567\nhello\n"
+    stdout = """
+      line 3: "400683133334" mistyped: the check digits don't match
+      line 4: "446342387940" unlisted: not on the stock list
+      line 5: "755361038567" repeated: first on line 2
+      line 6: "hello" malformed: stray character in column 1
+      missing: "400638133334" at "A-12", maybe line 3
+      missing: "999658040070"
+
+      """
+
+    findings = "1 found, 1 repeated, 1 unlisted, 1 mistyped, 1 malformed"
+    stderr = "5 lines: {findings}; 3 listed, 2 missing\n"
+    expect run_reconcile(list, typed, "--heading --list-heading")
+      == CommandResult { exit_code: 1, stdout, stderr }
+  })
+}
+
+test "the list alone may have a heading" with scenarios {
+  heading = each("\u{feff}Label,Place", "", ",", "2027 count, bay 4", "7".repeat(10_000))
+  with_tool(() => {
+    write_file("stock", "{heading}\r\n400638133334,A-12\r\n755361038567,B-03\r\n")
+    findings = "2 found, 0 repeated, 0 unlisted, 0 mistyped, 0 malformed"
+    expect run_command("reconcile --list-heading stock", input: "755361038567\n400638133334\n")
+      == CommandResult { stderr: "2 lines: {findings}; 2 listed, 0 missing\n" }
+  })
+}
+
+test "--list-heading doesn't skip the stocktake's" with scenarios {
+  with_tool(() => {
+    list = "Label,Place\n400638133334,A-12\n"
+    findings = "1 found, 0 repeated, 0 unlisted, 0 mistyped, 1 malformed"
+    expect run_reconcile(list, "Label\n400638133334\n", "--list-heading") == CommandResult {
+      exit_code: 1,
+      stdout: "line 1: \"Label\" malformed: stray character in column 1\n",
+      stderr: "2 lines: {findings}; 1 listed, 0 missing\n",
+    }
+  })
+}
+
+test "a list's refusals count its heading as line 1" with scenarios {
+  (rows, message) = each(
+    (
+      "400638133334,A-12\n755361038567,B-03\n400638133334,C-01\n",
+      "stock list line 4: already on line 2",
+    ),
+    ("Label,Place\n400638133334\n", "stock list line 2: not a good label"),
+    ("400638133334\nLabel,Place\n", "stock list line 3: not a good label"),
+    ("", "the stock list is empty"),
+  )
+
+  with_tool(() => {
+    expect run_reconcile("Label,Place\n{rows}", "400638133334\n", "--list-heading")
+      == refused(message)
+  })
+}
+
+test "a label isn't lost where the list's heading should be" with scenarios {
+  list = each("400638133334", "400683133334") + each("", ",A-12") + "\r\n755361038567\r\n"
+  with_tool(() => {
+    typed = "755361038567\n"
+    expect run_reconcile(list, typed, "--list-heading") == run_reconcile(list, typed)
+  })
+}
+
+test "each command takes and describes just its own heading options" with scenarios {
+  with_tool(() => {
+    expect run_command("check --help").stdout.contains("--heading")
+    help = run_command("reconcile --help").stdout
+    expect help.contains("--heading") and help.contains("--list-heading")
+    for command in ["check --list-heading in", "sample 1 --heading", "sample 1 --list-heading"] {
+      result = run_command(command)
+      expect (result.exit_code, result.stdout) == (2, "")
+    }
+  })
+}

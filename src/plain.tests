@@ -151,8 +151,16 @@ fn is_one_slip(meant: [u8], line: [u8]) -> Bool {
 }
 
 // Returns the report and the summary, for a list that isn't refused.
-pub fn reconcile(list: [u8], file: [u8], has_heading: Bool = false) -> (Text, Text) {
-  listed = lines(list).map(line => copy line[..12])
+pub fn reconcile(
+  list: [u8],
+  file: [u8],
+  has_heading: Bool = false,
+  list_has_heading: Bool = false,
+) -> (Text, Text) {
+  var rows = lines(list)
+  if list_has_heading and not is_twelve_digits(rows[0].cut(',').0) { _ = rows.remove(0) }
+
+  listed = rows.map(line => copy line[..12])
   var typed = lines(file), top_row = 1
   if has_heading and typed.first() is some(line) and not is_twelve_digits(line) {
     _ = typed.remove(0)
@@ -176,7 +184,7 @@ pub fn reconcile(list: [u8], file: [u8], has_heading: Bool = false) -> (Text, Te
     if words != "found" { report.add("line {at + top_row}: {quoted(line)} {words}\n") }
   }
 
-  for at, line in lines(list) {
+  for at, line in rows {
     if typed.has(listed[at]) { continue }
 
     counts.increment("missing")

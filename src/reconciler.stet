@@ -11,18 +11,17 @@ import ./tally { Tally }
 pub data InputIsList {}
 
 // Which files are said to begin with a heading.
-pub data Headings { typed: Bool = false }
+pub data Headings { list: Bool = false, typed: Bool = false }
 
 // The missing labels are written once there are this many bytes of them.
 const buffer_size = 64 * 1024
 
 spec fn lines_in(contents: [u8]) -> [List<u8>] { rules.lines_of(input.without_mark(contents)) }
 
-// These are all of that file's lines, unless it changed.
-spec fn are_lines_of(lines: [List<u8>], name: Str) -> Bool {
-  every contents: List<u8> {
-    if io.holds(name, contents) { lines == lines_in(contents) }
-  }
+// The stock list has all of a file's lines but its heading.
+spec fn has_listed(list: StockList, lines: [List<u8>], has_heading: Bool) -> Bool {
+  list.skipped == stock_rules.list_heading_lines(lines, has_heading)
+    and list.lines == lines[list.skipped..]
 }
 
 // The tally has all of a stocktake's lines but its heading.
@@ -38,7 +37,12 @@ pub fn print_report(list_path: Path, typed_path: Path?, headings: Headings) -> T
     io.printed() == stock_rules.report_on(result.stock.lines, result.skipped, result.typed)
   }
 
-  claim if succeeds { are_lines_of(result.stock.lines, list_path.display()) }
+  claim every contents: List<u8> {
+    if succeeds and io.holds(list_path.display(), contents) {
+      has_listed(result.stock, lines_in(contents), headings.list)
+    }
+  }
+
   claim if succeeds {
     any print_lines(_, lines, _) returned _ {
       every contents: List<u8> {
@@ -70,7 +74,7 @@ pub fn print_report(list_path: Path, typed_path: Path?, headings: Headings) -> T
   if input.is_same_regular_file(list_file, typed_file) { fail InputIsList {} }
 
   var listed = LineReader.new(list_file)
-  list = read_list(edit listed)
+  list = read_list(edit listed, headings.list)
   var typed = LineReader.new(typed_file)
   counted = print_lines(list, edit typed, headings.typed)
 
@@ -79,27 +83,33 @@ pub fn print_report(list_path: Path, typed_path: Path?, headings: Headings) -> T
   counted
 }
 
-fn read_list(edit lines: LineReader) -> StockList {
+fn read_list(edit lines: LineReader, has_heading: Bool) -> StockList {
   claim if succeeds {
     io.Reader.fill never failed and Watch.fail_if_changed never failed
   }
 
   claim every contents: List<u8> {
     if succeeds and io.holds((old lines).name(), contents) {
-      result.lines == (old lines).lines_left(contents)
+      has_listed(result, (old lines).lines_left(contents), has_heading)
     }
   }
 
   var list = StockList.new()
+  spec var done: [List<u8>] = []
   while lines.advance() {
-    invariant lines.name() == (old lines).name()
+    invariant lines.name() == (old lines).name() and has_listed(list, done, has_heading)
     invariant every contents: List<u8> {
       if io.holds(lines.name(), contents) {
-        list.lines + lines.lines_left(contents) == (old lines).lines_left(contents)
+        done + lines.lines_left(contents) == (old lines).lines_left(contents)
       }
     }
 
-    list.add(lines.line, lines.whole)
+    spec done = done + [lines.whole]
+    if has_heading and list.can_be_heading(lines.line) {
+      list.skip_heading()
+    } else {
+      list.add(lines.line, lines.whole)
+    }
   }
 
   if list.places.is_empty() { fail Refusal.empty }
@@ -111,7 +121,7 @@ fn print_lines(take list: StockList, edit lines: LineReader, has_heading: Bool) 
     io.Reader.fill never failed and Watch.fail_if_changed never failed
   }
 
-  claim if succeeds { result.stock.lines == (old list).lines }
+  claim if succeeds { identical(result.stock, old list) }
   claim if succeeds {
     io.printed() == stock_rules.entries(result.stock.lines, result.skipped, result.typed)
   }
@@ -125,7 +135,7 @@ fn print_lines(take list: StockList, edit lines: LineReader, has_heading: Bool) 
   var counted = Tally.new(list), text = List<u8>()
   spec var done: [List<u8>] = []
   while lines.advance() {
-    invariant lines.name() == (old lines).name() and counted.stock.lines == (old list).lines
+    invariant lines.name() == (old lines).name() and identical(counted.stock, old list)
     invariant has_counted(counted, done, has_heading)
     invariant text.is_empty() or lines.has_line_ready()
     invariant io.printed() is some(out)

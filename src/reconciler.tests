@@ -46,8 +46,14 @@ test "the report and the summary are the plain version's" (
   lines: List<Typed>,
   seed: Int,
   headings: Headings,
+  list_heading: List<u8>?,
 ) {
-  var list = copy "000000000000\n".bytes
+  var list = List<u8>()
+  if headings.list and list_heading is some(text) {
+    list.extend(concat([text.filter(byte => byte != '\n'), "\n"]))
+  }
+
+  list.extend("000000000000\n")
   for choice, (place, ending) in entries {
     list.extend(few_labels(seed)[choice])
     if place is some(text) {
@@ -58,7 +64,8 @@ test "the report and the summary are the plain version's" (
   }
 
   typed = lines.flat_map(line => line.text(seed))
-  expect outcome_of(list, typed, headings) == plain.reconcile(list, typed, headings.typed)
+  expect outcome_of(list, typed, headings)
+    == plain.reconcile(list, typed, headings.typed, headings.list)
 }
 
 test "a place or a line is cut at the same byte, whatever ends it" {

@@ -17,7 +17,8 @@ pub fn Refusal.message(self) -> Text {
 // The labels are in the list's order. Each has the start of its place, which may be empty.
 pub type StockList {
   pub readonly places: Map<Digits, List<u8>> = Map(),
-  pub readonly lines: ProofOnly<List<List<u8>>> = proof_only([]),
+  pub readonly skipped: Size = 0,                                  // 1 after a heading
+  pub readonly lines: ProofOnly<List<List<u8>>> = proof_only([]),  // All the other lines
 }
   claim @places.size == @lines.size and is_good_list(@lines)
   claim every at in 0..@lines.size { @places.key_at(at) == label_in(@lines[at]) }
@@ -26,9 +27,20 @@ pub type StockList {
   }
 
 pub fn StockList.new() -> StockList {
-  claim result.lines == []
+  claim result.skipped == 0 and result.lines == []
 
   StockList {}
+}
+
+// Whether the next line could be a heading. Twelve digits are a label, which mustn't be lost.
+pub fn StockList.can_be_heading(self, line: [u8]) -> Bool {
+  @skipped + @places.size == 0 and label.is_malformed(line.cut(',').0)
+}
+
+pub fn StockList.skip_heading(edit self) {
+  proved require @lines == []
+
+  @skipped = 1
 }
 
 // Adds the list's next line, which comes without its line ending.
@@ -36,14 +48,15 @@ pub fn StockList.add(edit self, line: [u8], whole: ProofOnly<List<u8>>) {
   proved require is_start_of(line, whole)
   claim succeeds == (label.is_label(label_in(whole)) and not is_listed(old @lines, label_in(whole)))
   claim if succeeds { @lines == old @lines + [whole] }
+  claim @skipped == old @skipped
 
-  number = @places.size + 1
+  number = @skipped + @places.size + 1
   (text, place) = line.cut(',')
   proof start_is_enough(line, whole)
   if label.problem(text) is not none { fail Refusal.bad_label(number) }
 
   digits = label.digits_of(text)
-  if @places.position(digits) is some(at) { fail Refusal.duplicate(number, at + 1) }
+  if @places.position(digits) is some(at) { fail Refusal.duplicate(number, @skipped + at + 1) }
 
   @places[digits] = (place else []).first_items(checker.kept_size)
   @lines = proof_only(@lines + [whole])

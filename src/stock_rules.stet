@@ -30,6 +30,10 @@ pub spec fn heading_lines(lines: [List<u8>], has_heading: Bool) -> Int {
   if has_heading and lines.size > 0 and not is_well_formed(lines[0]) { 1 } else { 0 }
 }
 
+pub spec fn list_heading_lines(lines: [List<u8>], has_heading: Bool) -> Int {
+  if has_heading and lines.size > 0 and not is_well_formed(label_in(lines[0])) { 1 } else { 0 }
+}
+
 // Here and below, the typed lines are those that come after the `skipped` ones.
 pub spec fn report_on(list: [List<u8>], skipped: Int, typed: [List<u8>]) -> [u8] {
   if typed.size == 0 { return [] }

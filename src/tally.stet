@@ -47,7 +47,7 @@ pub type Tally {
   claim (@counts.found == @typed.size) == has_no_extras(@stock.lines, @typed)
 
 pub fn Tally.new(take stock: StockList) -> Tally {
-  claim result.skipped == 0 and result.typed == [] and result.stock.lines == (old stock).lines
+  claim result.skipped == 0 and result.typed == [] and identical(result.stock, old stock)
 
   found_on: List<Int?> = List.filled(stock.places.size, none)
   Tally { stock, found_on }
@@ -67,7 +67,7 @@ pub fn Tally.skip_heading(edit self) {
 // Takes the stocktake's next line, without its line ending, and adds any report on it to `text`.
 pub fn Tally.add(edit self, line: [u8], whole: ProofOnly<List<u8>>, edit text: List<u8>) {
   proved require is_enough_of(line, whole)
-  claim @typed == old @typed + [whole] and @stock.lines == old @stock.lines
+  claim @typed == old @typed + [whole] and identical(@stock, old @stock)
   claim @skipped == old @skipped
   claim text == old text + stock_rules.entry(@stock.lines, @skipped, old @typed, whole)
 
