@@ -32,6 +32,18 @@ for cores in 1 3; do
   cmp report expected
 done
 
+# Below a heading, each failure is one row further down, from a file or through a pipe.
+{ echo Label; cat labels; } > headed
+awk -F : -v OFS=: '{ $1 = "line " substr($1, 6) + 1 } 1' expected > shifted
+started=$(date +%s)
+check --heading headed
+seconds=$(($(date +%s) - started))
+[ "$seconds" -le 5 ] || { echo "with a heading, they took $seconds seconds"; exit 1; }
+cmp report shifted
+grep -q '^5,000,000 lines: 4,950,000 good' summary
+cat headed | check --heading
+cmp report shifted
+
 # The cores stop if the report can't be written, and quietly if its reader has gone.
 { "$PROGRAM" check labels 2> summary || echo $? > code; } | head -n 1 > /dev/null
 [ "$(cat code summary)" = 141 ]
@@ -59,3 +71,8 @@ cut -d : -f 1 report | cmp - expected
 # Checking carries on after a line of 100 MB.
 { head -c 100000000 /dev/zero; printf '\n400638133334\n400638133343\n'; } | check
 grep -q '^3 lines: 1 good, 1 mistyped, 1 malformed$' summary
+
+# A heading may be that long too.
+{ head -c 100000000 /dev/zero; echo; cat labels; } > headed
+check --heading headed
+cmp report shifted
