@@ -43,6 +43,7 @@ pub fn print_report(path: Path?, has_heading: Bool, sizes: Sizes = Sizes {}) -> 
   }
 
   claim if succeeds { check_in_order returned _ or check_on_cores returned _ }
+  claim if succeeds { result.has_heading == has_heading }
 
   opened = open(path) catch cause { fail Unreadable { cause } }
   if is_standard_output(opened) { fail InputIsOutput {} }
@@ -170,6 +171,7 @@ fn check_on_cores(
   }
 
   claim if succeeds { Watch.fail_if_changed never failed }
+  claim if succeeds { result.has_heading == has_heading }
 
   cores.at_most(most_cores)
   (labels, _) = cores.fold_stream(

@@ -62,6 +62,8 @@ fn check(options: Check) -> u8 {
     }
   }
 
+  claim every input.print_report(_, _, _) returned report { report.has_heading == options.heading }
+
   // There's no summary unless the whole report was written.
   claim before io.print_error(_) { input.print_report returned _ }
 

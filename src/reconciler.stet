@@ -30,6 +30,13 @@ spec fn has_counted(counted: Tally, lines: [List<u8>], has_heading: Bool) -> Boo
     and counted.typed == lines[counted.skipped..]
 }
 
+// The same, for the lines of that file, unless it changed.
+spec fn covers_file(counted: Tally, name: Str, has_heading: Bool) -> Bool {
+  every contents: List<u8> {
+    if io.holds(name, contents) { has_counted(counted, lines_in(contents), has_heading) }
+  }
+}
+
 // Reads the stocktake from standard input if it has no path.
 pub fn print_report(list_path: Path, typed_path: Path?, headings: Headings) -> Tally {
   claim never uses files except [files.read]
@@ -44,13 +51,7 @@ pub fn print_report(list_path: Path, typed_path: Path?, headings: Headings) -> T
   }
 
   claim if succeeds {
-    any print_lines(_, lines, _) returned _ {
-      every contents: List<u8> {
-        if io.holds(lines.name(), contents) {
-          has_counted(result, lines_in(contents), headings.typed)
-        }
-      }
-    }
+    any print_lines(_, lines, _) returned _ { covers_file(result, lines.name(), headings.typed) }
   }
 
   claim if succeeds {
@@ -76,7 +77,9 @@ pub fn print_report(list_path: Path, typed_path: Path?, headings: Headings) -> T
   var listed = LineReader.new(list_file)
   list = read_list(edit listed, headings.list)
   var typed = LineReader.new(typed_file)
+  spec name = typed.name()
   counted = print_lines(list, edit typed, headings.typed)
+  prove covers_file(counted, name, headings.typed)
 
   listed.fail_if_changed()  // It may have been saved while the stocktake was being read.
   if counted.counts.lines() > 0 { print_missing(counted) }

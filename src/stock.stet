@@ -50,6 +50,15 @@ pub fn StockList.add(edit self, line: [u8], whole: ProofOnly<List<u8>>) {
   claim if succeeds { @lines == old @lines + [whole] }
   claim @skipped == old @skipped
 
+  // A refusal names rows of the sheet, whose first is any heading.
+  spec row = old @skipped + (old @lines).size + 1
+  claim if fails Refusal.bad_label(named) { named == row }
+  claim if fails Refusal.duplicate(named, first) {
+    named == row
+      and @skipped < first < row
+      and label_in(@lines[first - @skipped - 1]) == label_in(whole)
+  }
+
   number = @skipped + @places.size + 1
   (text, place) = line.cut(',')
   proof start_is_enough(line, whole)

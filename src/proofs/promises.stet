@@ -1,5 +1,6 @@
-// What a clerk can count on in `report_on`, which is the report that's printed. These are worded
-// from NOTES.md, so they would fail if the rules themselves skipped or misnumbered a line.
+// What a clerk can count on in `report_on`, which is the report that's printed, but for any
+// heading. These are worded from NOTES.md, so they would fail if the rules skipped or misnumbered a
+// line.
 part of rules
 
 spec fn is_ending(bytes: [u8]) -> Bool { bytes == "\n" or bytes == "\r\n" }
@@ -76,6 +77,28 @@ pub proof fn wrong_digits_are_always_listed(
   prove before + typed + ending + after == before + line + "\n" + after
   prove without_cr(line) == typed
   each_line_has_its_place(before, line, after)
+}
+
+// Without `--heading`, every line is reported on and counted.
+pub proof fn no_line_is_skipped_unasked(file: [u8]) {
+  claim report_below_heading(file, false) == report_on(file)
+  claim below_heading(outcomes(file), false) == outcomes(file)
+}
+
+// With it, the report only stops calling line 1 malformed. So no mistyped label is lost, and every
+// other line keeps its number.
+pub proof fn a_heading_hides_nothing_else(file: [u8]) {
+  require lines_of(file).size > 0
+
+  spec first = lines_of(file)[0]
+  spec dropped = if label.is_well_formed(first) { [] } else { entry(1, outcome(first)) }
+  claim report_on(file) == dropped + report_below_heading(file, true)
+
+  outcomes_are_of_lines(file)
+  unfold label.problem_of(first)
+  prove outcomes(file) == [outcome(first)] + outcomes(file)[1..]
+  prove entries(0, [outcome(first)]) == entry(1, outcome(first))
+  entries_join([outcome(first)], outcomes(file)[1..])
 }
 
 // Anything but twelve digits is called malformed.
