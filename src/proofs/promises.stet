@@ -95,9 +95,6 @@ pub proof fn a_heading_hides_nothing_else(file: [u8]) {
   claim report_on(file) == dropped + report_below_heading(file, true)
 
   outcomes_are_of_lines(file)
-  unfold label.problem_of(first)
-  prove outcomes(file) == [outcome(first)] + outcomes(file)[1..]
-  prove entries(0, [outcome(first)]) == entry(1, outcome(first))
   entries_join([outcome(first)], outcomes(file)[1..])
 }
 
