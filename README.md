@@ -12,7 +12,7 @@ Build it with `stet build -o tmp/stocktake`, and then:
 
 `check` reads a file, or standard input, with one label on each line. The failures go to standard output, and the summary to standard error. It exits with 0 if every line is good, 1 if any isn't, and 3 if the report can't be written. It exits with 2, and prints no summary, if:
 - the command line is wrong, or the input can't be read
-- the input is empty: it has no bytes, or only a byte-order mark
+- the input is empty: it has no bytes but a byte-order mark or a skipped heading
 - standard output is the file that's being checked, by any name or link. The file keeps its bytes, though after `check f > f` the shell has already emptied it
 - the file changes during the check
 
@@ -42,6 +42,22 @@ It exits with 0 if there's nothing to report, and otherwise with 1. Failures hav
 - the list is empty, or has a line that isn't a good label or repeats an earlier one. The message names the first such line
 - the list and the stocktake are the same regular file, by any name or on standard input
 
+## Headings
+
+A file that's saved from a spreadsheet often begins with a heading, such as `Label,Place`. Either of these options may be given without the other:
+- `--heading`, for `check` and `reconcile`, says that the stocktake begins with one. It works on standard input too.
+- `--list-heading`, for `reconcile`, says that the stock list does.
+
+The heading is the first line, after any byte-order mark. It may be blank, or have any words or length. It isn't reported, counted in the summary or named in a hint, but it's still line 1, so every line number is a row of your sheet:
+
+    $ printf 'Label\n400638133334\n400683133334\n' | tmp/stocktake check --heading
+    line 3: "400683133334" mistyped: the check digits don't match
+    2 lines: 1 good, 1 mistyped, 0 malformed
+
+Only that one line is skipped, and a file with nothing below it is refused as empty.
+
+The option may be given by mistake, for a file that begins with a label. So **a mistyped label on the first line is still caught,** and `reconcile` takes any first line of exactly twelve digits as a label, with or without a place if it's in the list. `check` does skip a good label there, and doesn't count it. **A malformed label on the first line can't be told from a heading, and is skipped.**
+
 ## The labels
 
 A label is a serial number of ten digits, and then two check digits. For each check digit, multiply the ten digits by their weights, add them up, and take the remainder after dividing by 11.
@@ -70,7 +86,7 @@ These times are for `check` on five million labels in a cached file, with the re
 
 | Input | Time | Peak memory |
 |-|-|-|
-| One line in fifty is wrong, with LF or CR LF | 7 to 9 ms | 3 MB |
+| One line in fifty is wrong, with LF or CR LF, and with or without a heading | 7 to 9 ms | 3 MB |
 | The same, on one core | 22 ms | 2 MB |
 | Every line is wrong | 0.15 s | 25 MB |
 
@@ -85,12 +101,13 @@ Memory doesn't grow with the file or with a line's length, but it does with the 
 src/rules.stet says what the report on a text has to be, if it's checked one line at a time.
 
 Proved:
-- **The report is that one, byte for byte,** for the text that was read: the same lines, in order, with the same numbers, quoted text and reasons. The three counts that go into the summary are right too, so every line is counted exactly once. That holds however the text is cut into parts and pieces, and covers the vector code with and without AVX-512, its table of weights, the table of reasons and the cached line numbers.
+- **The report is that one, byte for byte,** for the text that was read: the same lines, in order, with the same numbers, quoted text and reasons. The three counts that go into the summary are right too, so every line but a skipped heading is counted exactly once. That holds however the text is cut into parts and pieces, and covers the vector code with and without AVX-512, its table of weights, the table of reasons and the cached line numbers.
 - **A line passes exactly when it's twelve digits that follow the rule above,** and is called malformed exactly when it isn't twelve digits.
 - **A label with one or two wrong characters never passes,** which covers any swapped pair. Wherever it is in a file, a label with one or two wrong digits is listed under its own line's number, a good label never is, and no line hides those after it (src/proofs/promises.stet).
+- **`--heading` only stops the report from calling line 1 malformed,** which is the one exception to the two points above. Every other entry stays, under the same number. Without the option, no line is skipped.
 - A quoted line has only printable ASCII.
 - If the check of a pipe, or of a file of up to 512 KB, gets as far as its summary, it has covered every byte but a byte-order mark. For a larger file, that's proved of each part by itself. Both suppose that the input doesn't change.
-- Once the report is written, `check` exits with 0 if it checked at least one label and every line was good, with 2 if there were no lines, and otherwise with 1. If a read or a write of the report failed, it exits with neither 0 nor 1, and prints no summary.
+- Once the report is written, `check` exits with 0 if it checked at least one label and every line was good, with 2 if there were no lines, and otherwise with 1. A skipped heading isn't one of those lines. If a read or a write of the report failed, it exits with neither 0 nor 1, and prints no summary.
 - None of the report is written until the input has been compared with standard output, and wasn't found to be the same file. The comparison itself is only tested, by test/own_output.sh.
 - No text can make the check of a part crash or hang, or overflow its 16-bit counts.
 - Filling in a sample's check digits succeeds exactly when it leaves a good label.
@@ -111,18 +128,18 @@ Outside the check of a part, overflows and indexes are checked at run time, so a
 
 ### reconcile
 
-src/stock_rules.stet says what the report has to be. These are proved of a run that gets as far as its summary, if neither file changes:
+src/stock_rules.stet says what the report has to be. These are proved of a run that gets as far as its summary, if neither file changes. They leave out a skipped heading, and it's proved that a line is skipped just as "Headings" says:
 - **What's printed is that report, byte for byte,** on every line of both files. That covers its order, numbers, places and hints, however long a line is and however the reads cut it.
 - **Every listed label is either found on exactly one line or reported missing exactly once,** and a hint never makes it found (src/proofs/stock_promises.stet).
 - **It exits with 0 exactly when every listed label was typed once, and nothing else was,** and otherwise with 1.
 - **A line is called mistyped or malformed exactly when `check` calls it so,** in the same words.
 - The list had only good labels, each of them once, and the counts that go into the summary are right.
 
-It's also proved that an empty stocktake gives no report or summary and exits with 2, and that a read or a write of the report that fails gives no summary, and neither 0 nor 1.
+It's also proved that an empty stocktake gives no report or summary and exits with 2, and that a read or a write of the report that fails gives no summary, and neither 0 nor 1. Where a list's line is refused (`StockList.add`), the numbers that go into the message are proved to count the heading and all the lines taken in before it.
 
 These are only tested:
-- That the right stocktake is opened, and that files which can be reconciled aren't refused.
-- That an empty list is refused, and the words and line numbers of each refusal.
+- That the right stocktake is opened, that each heading option goes to its own file, and that files which can be reconciled aren't refused.
+- That an empty list is refused, and the words and line numbers of each refusal as it's printed.
 - The comparisons of the files with standard output and each other (test/reconcile_files.sh). It's proved that they come before any read or write.
 - That a change to either file is noticed, and that a failed read gives no `missing` line.
 - That the summary shows each count in its place, and the time for five million (test/reconcile_large.sh). Memory was measured by hand.

@@ -10,6 +10,7 @@ import ./stock
 import ./stock_rules
 
 // Finds the mistyped labels in a stocktake.
+// After the command, --heading skips a stocktake's heading, and --list-heading a stock list's.
 type Command =
   | check(Check)          // list the lines to read again, from FILE or standard input
   | reconcile(Reconcile)  // compare FILE or standard input with the stock list in LIST
