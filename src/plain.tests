@@ -150,6 +150,21 @@ fn is_one_slip(meant: [u8], line: [u8]) -> Bool {
   false
 }
 
+// Returns what's said of a list's first bad line, if it has one.
+pub fn refusal(list: [u8], has_heading: Bool) -> Text? {
+  labels = lines(list).map(line => copy line.cut(',').0)
+  for at, text in labels {
+    if at == 0 and has_heading and not is_twelve_digits(text) { continue }
+
+    if verdict(text) is not none { return "stock list line {at + 1}: not a good label" }
+    if labels[..at].find(text) is some(first) {
+      return "stock list line {at + 1}: already on line {first + 1}"
+    }
+  }
+
+  none
+}
+
 // Returns the report and the summary, for a list that isn't refused.
 pub fn reconcile(
   list: [u8],

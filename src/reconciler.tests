@@ -64,8 +64,18 @@ test "the report and the summary are the plain version's" (
   }
 
   typed = lines.flat_map(line => line.text(seed))
-  expect outcome_of(list, typed, headings)
-    == plain.reconcile(list, typed, headings.typed, headings.list)
+  outcome = outcome_of(list, typed, headings) catch Refusal(refusal) {
+    expect plain.refusal(list, headings.list) == refusal.message()
+    return
+  }
+
+  expect plain.refusal(list, headings.list) is none
+  expect outcome == plain.reconcile(list, typed, headings.typed, headings.list)
+}
+
+test "a label where the list's heading should be can't be listed again" {
+  list = "000000000000\n000000000000\n"
+  expect outcome_of(list, "", Headings { list: true }) fails Refusal.duplicate(2, 1)
 }
 
 test "a place or a line is cut at the same byte, whatever ends it" {
