@@ -96,21 +96,26 @@ Memory doesn't grow with the file or with a line's length, but it does with the 
 
 ## What's proved, and what's tested
 
+For both `check` and `reconcile`, these are only tested:
+- That the command line is understood, the right files are opened, a missing one is refused, and usable ones aren't.
+- That a change to a file is noticed, and that the message says so. The proofs suppose that no file changes.
+- That a file is refused if it's also standard output, or is both the list and the stocktake (test/own_output.sh and test/reconcile_files.sh). It's proved that comparisons are made before any of the report is written, but not that they're of the right files or give the right answer.
+- That the summary shows each count in its place.
+
 ### check and sample
 
 src/rules.stet says what the report on a text has to be, if it's checked one line at a time.
 
 Proved:
-- **The report is that one, byte for byte,** for the text that was read: the same lines, in order, with the same numbers, quoted text and reasons. The three counts that go into the summary are right too, so every line but a skipped heading is counted exactly once. That holds however the text is cut into parts and pieces, and covers the vector code with and without AVX-512, its table of weights, the table of reasons and the cached line numbers.
-- **A line passes exactly when it's twelve digits that follow the rule above,** and is called malformed exactly when it isn't twelve digits.
+- **The report matches a check of one line at a time, byte for byte,** for the text that was read: the same lines, in order, with the same numbers, quoted text and reasons. The three counts that go into the summary are right too, so every line but a skipped heading is counted exactly once. That holds however the text is cut into parts, and covers the vector code with and without AVX-512.
+- **A line passes exactly when it's twelve digits that follow the rule in "The labels",** and is called malformed exactly when it isn't twelve digits.
 - **A label with one or two wrong characters never passes,** which covers any swapped pair. Wherever it is in a file, a label with one or two wrong digits is listed under its own line's number, a good label never is, and no line hides those after it (src/proofs/promises.stet).
-- **`--heading` only stops the report from calling line 1 malformed,** which is the one exception to the two points above. Every other entry stays, under the same number. Without the option, no line is skipped.
+- **`--heading` only stops the report from calling line 1 malformed.** That's the one exception to the two points above: a label there with a stray character or the wrong length goes unreported. The rest of the report stays, with the same line numbers. Without the option, no line is skipped.
 - A quoted line has only printable ASCII.
-- If the check of a pipe, or of a file of up to 512 KB, gets as far as its summary, it has covered every byte but a byte-order mark. For a larger file, that's proved of each part by itself. Both suppose that the input doesn't change.
+- If the check of a pipe, or of a file of up to 512 KB, gets as far as its summary, it has covered every byte but a byte-order mark. For a larger file, that's proved of each part by itself.
 - Once the report is written, `check` exits with 0 if it checked at least one label and every line was good, with 2 if there were no lines, and otherwise with 1. A skipped heading isn't one of those lines. If a read or a write of the report failed, it exits with neither 0 nor 1, and prints no summary.
-- None of the report is written until the input has been compared with standard output, and wasn't found to be the same file. The comparison itself is only tested, by test/own_output.sh.
-- No text can make the check of a part crash or hang, or overflow its 16-bit counts.
-- Filling in a sample's check digits succeeds exactly when it leaves a good label.
+- No text can crash or hang the search for failures within a part. That doesn't cover reading the parts, joining them or writing the report.
+- The step that gives a sample's serial number its check digits only accepts a good label.
 
 These proofs stop in three places, which are only tested:
 - **That a large file's parts cover all of it, and are reported in order** (`check_on_cores` in src/input.stet, and the size that it's given). Generated files are cut at generated places and compared with a plain version (src/plain.tests), and simulations reorder the cores and fail the disk.
@@ -118,28 +123,31 @@ These proofs stop in three places, which are only tested:
 - **The machine code.** test/vectors.sh makes an optimized build, and compares its AVX-512, AVX2 and SSE copies with a build that has no vector instructions. It can only run those that the processor has, and needs gdb on x86-64 Linux for any but the newest. No other kind of processor has been tried.
 
 These are only tested too:
-- That the right file is opened, that a missing one is refused, and that a readable one isn't.
-- That a change to the file is noticed, and that the message says so.
-- That the summary shows each count in its place, the command line, and the other exit codes.
-- That a sample has just the errors in its key.
+- Which of 2, 3 and 141 a failure exits with.
+- That a sample has just the errors in its key, and that its other lines are good labels.
 - That runs of labels go through the vector code, and the time for five million.
 
-Outside the check of a part, overflows and indexes are checked at run time, so a slip there would stop the program.
+Outside that search within a part, overflows and indexes are checked at run time, so a slip there would stop the program.
 
 ### reconcile
 
-src/stock_rules.stet says what the report has to be. These are proved of a run that gets as far as its summary, if neither file changes. They leave out a skipped heading, and it's proved that a line is skipped just as "Headings" says:
+src/stock_rules.stet says what the report has to be. These are proved of a run that gets as far as its summary. A skipped heading doesn't count as a line in them.
 - **What's printed is that report, byte for byte,** on every line of both files. That covers its order, numbers, places and hints, however long a line is and however the reads cut it.
 - **Every listed label is either found on exactly one line or reported missing exactly once,** and a hint never makes it found (src/proofs/stock_promises.stet).
 - **It exits with 0 exactly when every listed label was typed once, and nothing else was,** and otherwise with 1.
 - **A line is called mistyped or malformed exactly when `check` calls it so,** in the same words.
-- The list had only good labels, each of them once, and the counts that go into the summary are right.
+- **Only a file's first line is ever skipped,** and never if it's twelve digits, with or without a place in the list.
+- The list had only good labels, each of them once.
+- The counts of found, repeated, unlisted, mistyped and malformed lines are right, and so is the number of listed labels.
 
-It's also proved that an empty stocktake gives no report or summary and exits with 2, and that a read or a write of the report that fails gives no summary, and neither 0 nor 1. Where a list's line is refused (`StockList.add`), the numbers that go into the message are proved to count the heading and all the lines taken in before it.
+These are proved of a run that stops early:
+- An empty stocktake gives no report or summary, and exits with 2.
+- If reading a file or writing the report fails, there's no summary, and the exit code is neither 0 nor 1.
+- The line numbers that are worked out for a list's refusal count the heading and every line that was accepted.
 
 These are only tested:
-- That the right stocktake is opened, that each heading option goes to its own file, and that files which can be reconciled aren't refused.
+- That a file's heading is skipped only when you give that file's option, and is skipped when you do.
+- The number of missing labels in the summary. The `missing` lines themselves are proved.
 - That an empty list is refused, and the words and line numbers of each refusal as it's printed.
-- The comparisons of the files with standard output and each other (test/reconcile_files.sh). It's proved that they come before any read or write.
-- That a change to either file is noticed, and that a failed read gives no `missing` line.
-- That the summary shows each count in its place, and the time for five million (test/reconcile_large.sh). Memory was measured by hand.
+- That a failed read gives no `missing` line.
+- The time for five million (test/reconcile_large.sh). Memory was measured by hand.
