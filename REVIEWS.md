@@ -22,3 +22,25 @@ Each of these follows a rule in the ticket, README.md or NOTES.md, but could hur
 7. **A pipe hides which file it came from.** If the list has no places, `cat list | stocktake reconcile list` is a perfect count. `cat f | stocktake check >> f` adds the report to `f`.
 
 The limits that you've already settled are as README.md gives them: `check` passes a file that was cut at a line's end, a repeat and `000000000000`, and misses a change that keeps the file's size and time.
+
+## 2027-01-07, at 5c2512e
+
+**No bug was found.** This review looked where the one above didn't.
+
+### Tried, on the built program
+- Forty odd file names, `..` after a link, a removed or very deep working folder, deleted files that are still open, /dev/fd and /proc, and modification times from before 1970 to the largest there is.
+- About 1,500 runs with a system call made to fail: a read, a write, an open, a stat, a request for memory or a new thread. Also low limits on open files, file size and stack, a lost terminal, a reset socket, non-blocking pipes, and stopping and resuming. No failed read or write passed as a result.
+- A file of 4.5 GB, a line of 5 GB, and 4.5 billion lines through a pipe. The line numbers and counts were right past 2^32.
+- Five million lines with alternating line endings, blank lines between them, a digit dropped from each, or nothing printable. `check` took under 0.5 s and `reconcile` under 20 s, and twenty million wrong lines took it no more memory than five million.
+- 600 samples with extreme seeds and numbers of errors. Each key named exactly the bad lines, with the right label and kind of mistake.
+- A stocktake that changes while the list is still being read. Sheets saved as UTF-16, with semicolons or with quotes, and files joined together.
+
+### For the owner to decide
+These are besides the seven above. None breaks a written rule. The worst is first.
+
+1. **Joining two lists can lose a label.** Let `a` be `400638133334,A-12`, with no last line ending, which is allowed, and let `b` be `755361038567,B-03\n`. After `cat a b > list`, the second label is part of the first one's place. With only `400638133334` typed, `reconcile list` says `1 listed, 0 missing` and exits with 0. Should a place that holds a good label be refused? That would catch the third point above too.
+2. **A heading can take many labels with it.** `printf 'Label\r400683133334\r400638133334\r\n755361038567\n' | stocktake check --heading` says `1 line: 1 good` and exits with 0, though a label is mistyped. That's a sheet with CR-only line endings, which was then added to in another program. Before it was added to, it gets `the input is empty`. Should a heading with a CR inside it be refused?
+3. **A list that was cut short before the run is taken as whole.** Cut `400638133334,A-12\n755361038567,B-03\n` after its first line, and the second label is never missing, or is called unlisted if it's typed. Cut it after `B-0`, and the clerk is sent to `"B-0"`. You accepted a cut at a line's end for `check`. Does that go for the list too?
+4. **A spreadsheet can drop a label's leading zeros,** and one sample label in ten has some. If `009432820462` is saved as `9432820462`, it's called too short, though the clerk typed it correctly, and `reconcile` calls it missing with no hint. Should README.md say to format that column as text?
+5. **A large sample can't serve as a stock list,** since its labels can repeat. The output of `sample 200000` is refused with `stock list line 102606: already on line 46511`, and `sample 5000000` has 1,540 repeated labels that aren't in its key. Should a sample's labels all differ?
+6. **If the system refuses a new thread, `check` of a large file stops.** It says that it ran out of memory, and exits with 102, which README.md doesn't list. This was seen with `strace -f -e inject=clone:error=EAGAIN`, which imitates a limit on processes. `STET_CORES=1` gets the report. Should README.md say so?
