@@ -390,3 +390,45 @@ test "each command takes and describes just its own heading options" with scenar
     }
   })
 }
+
+test "a malformed label is caught where the heading should be" with scenarios {
+  with_tool(() => {
+    expect run_command("check --heading", input: "4O0638133334\n755361038567\n") == CommandResult {
+      exit_code: 1,
+      stdout: "line 1: \"4O0638133334\" malformed: stray character in column 2\n",
+      stderr: "2 lines: 1 good, 0 mistyped, 1 malformed\n",
+    }
+  })
+}
+
+test "a good label is counted where the heading should be" with scenarios {
+  with_tool(() => {
+    write_file("typed", "\u{feff}400638133334\r\n")
+    expect run_command("check --heading typed")
+      == CommandResult { stderr: "1 line: 1 good, 0 mistyped, 0 malformed\n" }
+  })
+}
+
+test "a hint may name a short label where the heading should be" with scenarios {
+  with_tool(() => {
+    list = "Wk 2027010616,Place\r\n400638133334,A-12\r\n755361038567,B-03\r\n"
+    stdout = """
+      line 1: "40063813333" malformed: too short
+      missing: "400638133334" at "A-12", maybe line 1
+
+      """
+
+    findings = "1 found, 0 repeated, 0 unlisted, 0 mistyped, 1 malformed"
+    stderr = "2 lines: {findings}; 2 listed, 1 missing\n"
+    expect run_reconcile(list, "40063813333\n755361038567\n", "--heading --list-heading")
+      == CommandResult { exit_code: 1, stdout, stderr }
+  })
+}
+
+test "a malformed label is refused where the list's heading should be" with scenarios {
+  with_tool(() => {
+    list = "755361038567 ,B-03\n400638133334,A-12\n"
+    expect run_reconcile(list, "400638133334\n", "--list-heading")
+      == refused("stock list line 1: not a good label")
+  })
+}
