@@ -1,6 +1,7 @@
 // These tests run the real main on a simulated machine.
+import random
 import server/scenarios { CommandResult, run_command, start_command, write_file }
-import ./plain { Stretch }
+import ./plain { Ending, Slip, Stretch }
 
 const stocktake = "400638133334\n400683133334\n4006381333\n40O638133334\n000000000000\n"
 
@@ -431,4 +432,33 @@ test "a malformed label is refused where the list's heading should be" with scen
     expect run_reconcile(list, "400638133334\n", "--list-heading")
       == refused("stock list line 1: not a good label")
   })
+}
+
+// The heading options change nothing for a stocktake that starts with `typed`, or for a list that
+// starts with `listed`.
+fn expect_nothing_skipped(typed: [u8], listed: [u8], ending: Ending) {
+  rest = "{ending.text}755361038567\n"
+  write_file("typed", concat([typed, rest]))
+  write_file("stock", concat([listed, rest]))
+  write_file("good", "400638133334\n755361038567\n")
+  expect run_command("check --heading typed") == run_command("check typed")
+  expect run_command("reconcile --heading good typed") == run_command("reconcile good typed")
+  expect run_command("reconcile --list-heading stock good") == run_command("reconcile stock good")
+}
+
+test "a label is never skipped, with any slip or none" (
+  seed: Int,
+  slip: Slip?,
+  at: u8,
+  ending: Ending,
+  has_place: Bool,
+) with scenarios {
+  var rng = random.new(seed)
+  meant = plain.any_label(edit rng)
+  typed = if slip is some(made) { made.made_to(meant, at % 13) } else { meant }
+
+  // An LF would make two lines of it, and in a list a comma would start its place.
+  line = typed.replace("\n", "?")
+  listed = concat([line.replace(",", "?"), if has_place { ",A-12" } else { "" }])
+  with_tool(() => expect_nothing_skipped(line, listed, ending))
 }

@@ -55,3 +55,17 @@ pub proof fn a_line_is_wrong_just_when_check_says_so(
 
   rules.outcomes_are_of_lines(file)
 }
+
+// A label is never taken for a stocktake's heading, and nor is a line that's one slip from one.
+pub proof fn a_label_is_never_skipped(file: [u8], meant: [u8]) {
+  require is_label(meant), rules.lines_of(file).size > 0
+  require rules.lines_of(file)[0] == meant or is_one_slip(meant, rules.lines_of(file)[0])
+  claim heading_lines(rules.lines_of(file), true) == 0
+}
+
+pub proof fn both_commands_skip_the_same_lines(file: [u8], has_heading: Bool) {
+  claim heading_lines(rules.lines_of(file), has_heading)
+    == rules.heading_lines(rules.outcomes(file), has_heading)
+
+  rules.outcomes_are_of_lines(file)
+}
