@@ -1,11 +1,5 @@
 # Notes
 
-## Open questions
-- **What if I say that there's a heading, and the first line is a label?** The ticket says to skip the first line, but that can break the rules below, so in these cases the line is treated as it is without the option. Should the file be refused instead?
-  - A mistyped label is never skipped, in a stocktake or before a list's first comma (rule 1).
-  - `reconcile` doesn't skip a good label either. In the stocktake it would be called missing, or hide a repeated or unlisted label (rules 2 and 10), and in the list it would be neither found nor missing (rule 9). `check` does skip it, uncounted, since that breaks no rule.
-- **A malformed label, such as `40063813333`, can't be told from a heading,** so it's skipped if it's on the first line and I say that there's a heading. Should a line that's so near to a label be reported too?
-
 ## Rules that must always hold
 1. A label with one wrong digit is always caught. So is one with two, which covers a swapped pair.
 2. I'm never sent back to a label that I typed correctly.
@@ -18,6 +12,7 @@
 9. Every listed label is either found on exactly one line or reported missing exactly once, never both. A hint never makes a label found.
 10. `reconcile` exits with 0 only if I typed every listed label exactly once, and nothing else but the heading.
 11. `reconcile` calls a line mistyped or malformed exactly when `check` does.
+12. A stocktake line that's a label, or one slip from one, is never skipped, and both commands skip the same lines.
 
 ## Other rules
 - Lines end in LF or CR LF, and the last needs no ending. A CR anywhere else is part of the line.

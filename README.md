@@ -56,7 +56,9 @@ The heading is the first line, after any byte-order mark. It may be blank, or ha
 
 Only that one line is skipped, and a file with nothing below it is refused as empty.
 
-The option may be given by mistake, for a file that begins with a label. So **a mistyped label on the first line is still caught,** and `reconcile` takes any first line of exactly twelve digits as a label, with or without a place if it's in the list. `check` does skip a good label there, and doesn't count it. **A malformed label on the first line can't be told from a heading, and is skipped.**
+The option may be given by mistake, for a file that begins with a label. So **a first line of 11 to 13 bytes, at least 11 of them digits, is never a heading.** That covers a label, and anything that's one slip from one. In the list, it goes by the part before the first comma. Such a line is checked, counted, named in hints or refused just as it is without the option.
+
+A first label that's typed worse than that, such as `4006381333`, is still skipped. A real heading of that shape, such as `202701061649`, needs rewording.
 
 ## The labels
 

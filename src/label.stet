@@ -95,10 +95,9 @@ fn check_digit(digits: [u8], weights: Weights) -> Int {
   sum % modulus
 }
 
-pub fn is_malformed(line: [u8]) -> Bool {
-  claim result == not is_well_formed(line)
-
-  problem(line) is some(:stray_character(_) | :too_short | :too_long)
+// True of a label, and of anything that's one slip from one.
+pub fn resembles_label(text: [u8]) -> Bool {
+  size - 1 <= text.size <= size + 1 and text.count(character => character.is_digit()) >= size - 1
 }
 
 // Returns what's wrong with a line, which comes without its line ending, or none if it's a label.

@@ -46,13 +46,13 @@ const exit_output_lost = 3
 const exit_output_closed = 141  // What a shell shows for a program that SIGPIPE ended
 
 spec fn exit_code_for(file: [u8], has_heading: Bool) -> Int {
-  lines = rules.below_heading(rules.outcomes(file), has_heading)
+  lines = rules.below_heading(file, has_heading)
   if lines.size == 0 { return 2 }
   if lines.all(line => line.problem is none) { 0 } else { 1 }
 }
 
 spec fn is_clean(file: [u8], has_heading: Bool) -> Bool {
-  lines = rules.below_heading(rules.outcomes(file), has_heading)
+  lines = rules.below_heading(file, has_heading)
   lines.size >= 1 and rules.good_count(lines) == lines.size
 }
 

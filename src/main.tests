@@ -223,7 +223,7 @@ test "a line is reconciled as it arrives, and a reader that goes away gives 141"
 }
 
 test "a heading isn't reported or counted, but is still line 1" with scenarios {
-  heading = each("Label", "", "\u{feff}", "2027 count, bay 4", "40063813333", "400638133334")
+  heading = each("Label", "", "\u{feff}", "2027 count, bay 4", "4006381333", "40063813333400")
   with_tool(() => {
     expect run_command("check --heading", input: "{heading}\n400638133334\n400683133334\n")
       == CommandResult {
@@ -270,8 +270,8 @@ test "a mistyped label is caught where the heading should be" with scenarios {
   })
 }
 
-test "reconcile numbers the lines below a heading from 2, and no hint names it" with scenarios {
-  heading = each("Label", "", "\u{feff}40063813333", "x".repeat(10_000))
+test "reconcile numbers the lines below a heading from 2" with scenarios {
+  heading = each("Label", "", "\u{feff}4006381333", "x".repeat(10_000))
   with_tool(() => {
     typed = "{heading}\r\n755361038567\n400683133334\n755361038567\n"
     stdout = """
@@ -461,4 +461,20 @@ test "a label is never skipped, with any slip or none" (
   line = typed.replace("\n", "?")
   listed = concat([line.replace(",", "?"), if has_place { ",A-12" } else { "" }])
   with_tool(() => expect_nothing_skipped(line, listed, ending))
+}
+
+test "nor is any line of 11 to 13 bytes with 11 digits, but one just outside that is"
+    with scenarios {
+  (digits, others) = (each(10..=14), each(0..=3))
+  line = "?".repeat(others) + "7".repeat(digits)
+  with_tool(() => {
+    if digits >= 11 and line.size <= 13 {
+      return expect_nothing_skipped(line, "{line},A-12", :crlf)
+    }
+
+    write_file("typed", "{line}\r\n755361038567\n")
+    write_file("stock", "{line},Place\r\n755361038567\n")
+    expect run_command("check --heading typed").exit_code == 0
+    expect run_command("reconcile --heading --list-heading stock typed").exit_code == 0
+  })
 }

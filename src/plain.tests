@@ -50,14 +50,16 @@ pub fn lines(file: [u8]) -> List<List<u8>> {
   all
 }
 
-fn is_twelve_digits(line: [u8]) -> Bool { line.size == 12 and line.all(byte => 48 <= byte <= 57) }
+fn is_like_label(text: [u8]) -> Bool {
+  text.size is 11..=13 and text.filter(byte => 48 <= byte <= 57).size >= 11
+}
+
+fn is_heading(line: [u8]) -> Bool { not is_like_label(line) }
 
 pub fn check(file: [u8], has_heading: Bool = false) -> Outcome {
   var outcome = Outcome {}
   for at, line in lines(file) {
-    if at == 0 and has_heading and (not is_twelve_digits(line) or verdict(line) is none) {
-      continue
-    }
+    if at == 0 and has_heading and is_heading(line) { continue }
 
     if verdict(line) is some(words) {
       outcome.report.extend("line {at + 1}: {quoted(line)} {words}\n")
@@ -154,7 +156,7 @@ fn is_one_slip(meant: [u8], line: [u8]) -> Bool {
 pub fn refusal(list: [u8], has_heading: Bool) -> Text? {
   labels = lines(list).map(line => copy line.cut(',').0)
   for at, text in labels {
-    if at == 0 and has_heading and not is_twelve_digits(text) { continue }
+    if at == 0 and has_heading and not is_like_label(text) { continue }
 
     if verdict(text) is not none { return "stock list line {at + 1}: not a good label" }
     if labels[..at].find(text) is some(first) {
@@ -173,11 +175,11 @@ pub fn reconcile(
   list_has_heading: Bool = false,
 ) -> (Text, Text) {
   var rows = lines(list)
-  if list_has_heading and not is_twelve_digits(rows[0].cut(',').0) { _ = rows.remove(0) }
+  if list_has_heading and not is_like_label(rows[0].cut(',').0) { _ = rows.remove(0) }
 
   listed = rows.map(line => copy line[..12])
   var typed = lines(file), top_row = 1
-  if has_heading and typed.first() is some(line) and not is_twelve_digits(line) {
+  if has_heading and typed.first() is some(line) and is_heading(line) {
     _ = typed.remove(0)
     top_row = 2
   }

@@ -54,9 +54,10 @@ pub type Report {
   pub readonly text: ProofOnly<List<u8>> = proof_only([]),  // All the parts so far
   written: ProofOnly<List<u8>> = proof_only([]),
 }
-  claim @skipped == heading_lines(ended_outcomes(@text), @has_heading)
-  claim @written == rules.entries(@skipped, below_heading(ended_outcomes(@text), @has_heading))
-  claim @counts.are_of(below_heading(ended_outcomes(@text), @has_heading))
+  claim @skipped == if @text.has('\n') { heading_lines(@text, @has_heading) } else { 0 }
+  claim @skipped <= ended_outcomes(@text).size
+  claim @written == rules.entries(@skipped, ended_outcomes(@text)[@skipped..])
+  claim @counts.are_of(ended_outcomes(@text)[@skipped..])
   claim @unfinished.bytes == checker.kept(rules.unended(@text))
 
 // A report that has been written to its end.
@@ -68,7 +69,7 @@ pub type Finished {
 }
   // The report and the counts are those of checking one line at a time.
   claim @written == rules.report_below_heading(@text, @has_heading)
-  claim @counts.are_of(below_heading(rules.outcomes(@text), @has_heading))
+  claim @counts.are_of(below_heading(@text, @has_heading))
 
 pub fn Report.new(has_heading: Bool) -> Report {
   claim result.text == [] and result.has_heading == has_heading
@@ -97,7 +98,7 @@ pub fn Report.add<E>(edit self, part: Part, write: fn([u8]) fails E) {
     line = Fragment.new()
   }
 
-  listing.add(part.findings, proof_only(below_heading(done, @has_heading)), edit buffer, write)
+  listing.add(part.findings, proof_only(done[listing.skipped..]), edit buffer, write)
   prove done + part.findings.outcomes() == ended_outcomes(@text + part.text)
   listing.flush(edit buffer, write)
   line.add(part.tail.bytes)
@@ -160,16 +161,16 @@ fn Listing.add_line<E>(
   edit buffer: List<u8>,
   write: fn([u8]) fails E,
 ) {
-  proved require @skipped == heading_lines(earlier, has_heading)
-  proved require @lists(buffer, below_heading(earlier, has_heading))
+  proved require @skipped <= earlier.size and @lists(buffer, earlier[@skipped..])
 
-  spec all = earlier + [rules.outcome(line)]
+  spec is_heading = has_heading and earlier.size == 0 and rules.can_be_heading(line)
   claim if succeeds {
-    @skipped == heading_lines(all, has_heading) and @lists(buffer, below_heading(all, has_heading))
+    @skipped == old @skipped + Int(is_heading)
+      and @lists(buffer, (earlier + [rules.outcome(line)])[@skipped..])
   }
 
   is_first = @skipped + @counts.lines() == 0
-  if has_heading and is_first and label.problem(line) is not some(:wrong_check_digits) {
+  if has_heading and is_first and not label.resembles_label(line) {
     @skipped = 1
   } else {
     @add(Findings.of_line(line), proof_only(earlier[@skipped..]), edit buffer, write)

@@ -114,22 +114,29 @@ pub spec fn lines_of(file: [u8]) -> [List<u8>] {
 // The report on every line of a file.
 pub spec fn report_on(file: [u8]) -> [u8] { entries(0, outcomes(file)) }
 
-// How many lines are skipped as a heading. A mistyped label is never one.
-pub spec fn heading_lines(all: [Outcome], has_heading: Bool) -> Int {
-  if has_heading and all.size > 0 and all[0].problem is not some(:wrong_check_digits) {
-    1
-  } else {
-    0
-  }
+// A first line like this is never a heading.
+pub spec fn is_like_label(text: [u8]) -> Bool {
+  11 <= text.size <= 13 and text.count(byte => '0' <= byte <= '9') >= 11
+}
+
+pub spec fn can_be_heading(line: [u8]) -> Bool { not is_like_label(line) }
+
+pub spec fn top_line(file: [u8]) -> [u8] {
+  if file.has('\n') { without_cr(file.cut('\n').0) } else { file }
+}
+
+// How many lines are skipped as a heading.
+pub spec fn heading_lines(file: [u8], has_heading: Bool) -> Int {
+  if has_heading and outcomes(file).size > 0 and can_be_heading(top_line(file)) { 1 } else { 0 }
 }
 
 // The lines that are reported on and counted.
-pub spec fn below_heading(all: [Outcome], has_heading: Bool) -> [Outcome] {
-  all[heading_lines(all, has_heading)..]
+pub spec fn below_heading(file: [u8], has_heading: Bool) -> [Outcome] {
+  outcomes(file)[heading_lines(file, has_heading)..]
 }
 
 pub spec fn report_below_heading(file: [u8], has_heading: Bool) -> [u8] {
-  entries(heading_lines(outcomes(file), has_heading), below_heading(outcomes(file), has_heading))
+  entries(heading_lines(file, has_heading), below_heading(file, has_heading))
 }
 
 pub spec fn good_count(all: [Outcome]) -> Int { all.count(each => each.problem is none) }

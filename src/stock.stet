@@ -32,9 +32,9 @@ pub fn StockList.new() -> StockList {
   StockList {}
 }
 
-// Whether the next line could be a heading. Twelve digits are a label, which mustn't be lost.
+// Whether the next line could be a heading. A label mustn't be lost, even with a slip in it.
 pub fn StockList.can_be_heading(self, line: [u8]) -> Bool {
-  @skipped + @places.size == 0 and label.is_malformed(line.cut(',').0)
+  @skipped + @places.size == 0 and not label.resembles_label(line.cut(',').0)
 }
 
 pub fn StockList.skip_heading(edit self) {

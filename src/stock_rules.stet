@@ -2,7 +2,7 @@
 // shares nothing with the code that it judges.
 part proofs/stock_promises
 
-import ./label { is_label, is_well_formed }
+import ./label { is_label }
 import ./rules
 
 // A line of the stock list has these two parts.
@@ -25,13 +25,13 @@ pub spec fn is_perfect(list: [List<u8>], typed: [List<u8>]) -> Bool {
     and (every line in typed { is_listed(list, line) })
 }
 
-// How many of a stocktake's lines are skipped as a heading. Twelve digits are never one.
+// How many of a stocktake's lines are skipped as a heading.
 pub spec fn heading_lines(lines: [List<u8>], has_heading: Bool) -> Int {
-  if has_heading and lines.size > 0 and not is_well_formed(lines[0]) { 1 } else { 0 }
+  if has_heading and lines.size > 0 and rules.can_be_heading(lines[0]) { 1 } else { 0 }
 }
 
 pub spec fn list_heading_lines(lines: [List<u8>], has_heading: Bool) -> Int {
-  if has_heading and lines.size > 0 and not is_well_formed(label_in(lines[0])) { 1 } else { 0 }
+  if has_heading and lines.size > 0 and not rules.is_like_label(label_in(lines[0])) { 1 } else { 0 }
 }
 
 // Here and below, the typed lines are those that come after the `skipped` ones.

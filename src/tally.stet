@@ -53,9 +53,9 @@ pub fn Tally.new(take stock: StockList) -> Tally {
   Tally { stock, found_on }
 }
 
-// Whether the next line could be a heading. Twelve digits are a label, which mustn't be lost.
+// Whether the next line could be a heading. A label mustn't be lost, even with a slip in it.
 pub fn Tally.can_be_heading(self, line: [u8]) -> Bool {
-  @skipped + @counts.lines() == 0 and label.is_malformed(line)
+  @skipped + @counts.lines() == 0 and not label.resembles_label(line)
 }
 
 pub fn Tally.skip_heading(edit self) {

@@ -82,7 +82,7 @@ pub proof fn wrong_digits_are_always_listed(
 // Without `--heading`, every line is reported on and counted.
 pub proof fn no_line_is_skipped_unasked(file: [u8]) {
   claim report_below_heading(file, false) == report_on(file)
-  claim below_heading(outcomes(file), false) == outcomes(file)
+  claim below_heading(file, false) == outcomes(file)
 }
 
 // With it, the report only stops calling line 1 malformed. So no mistyped label is lost, and every
@@ -91,8 +91,9 @@ pub proof fn a_heading_hides_nothing_else(file: [u8]) {
   require lines_of(file).size > 0
 
   spec first = lines_of(file)[0]
-  spec dropped = if label.is_well_formed(first) { [] } else { entry(1, outcome(first)) }
+  spec dropped = if can_be_heading(first) { entry(1, outcome(first)) } else { [] }
   claim report_on(file) == dropped + report_below_heading(file, true)
+  claim if label.is_well_formed(first) { dropped == [] }
 
   outcomes_are_of_lines(file)
   entries_join([outcome(first)], outcomes(file)[1..])

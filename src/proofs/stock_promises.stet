@@ -47,7 +47,7 @@ pub proof fn a_line_is_wrong_just_when_check_says_so(
   spec lines = rules.lines_of(file)
   spec skipped = heading_lines(lines, has_heading)
   spec checked = rules.entry(at + 1, rules.outcomes(file)[at])
-  claim if at >= rules.heading_lines(rules.outcomes(file), has_heading) and checked.size > 0 {
+  claim if at >= rules.heading_lines(file, has_heading) and checked.size > 0 {
     at >= skipped and entry(list, skipped, lines[skipped..at], lines[at]) == checked
   } else {
     at < skipped or is_label(lines[at])
@@ -64,8 +64,7 @@ pub proof fn a_label_is_never_skipped(file: [u8], meant: [u8]) {
 }
 
 pub proof fn both_commands_skip_the_same_lines(file: [u8], has_heading: Bool) {
-  claim heading_lines(rules.lines_of(file), has_heading)
-    == rules.heading_lines(rules.outcomes(file), has_heading)
+  claim heading_lines(rules.lines_of(file), has_heading) == rules.heading_lines(file, has_heading)
 
   rules.outcomes_are_of_lines(file)
 }
