@@ -478,3 +478,15 @@ test "nor is any line of 11 to 13 bytes with 11 digits, but one just outside tha
     expect run_command("reconcile --heading --list-heading stock typed").exit_code == 0
   })
 }
+
+test "a list with CR line endings is refused" with scenarios {
+  with_tool(() => {
+    expect run_reconcile("400638133334,A-12\r755361038567,B-03\r", "400638133334\n")
+      == refused("stock list line 1: has a CR without an LF")
+
+    place = "Warehouse North, Aisle 12, Rack 4, Shelf 3"
+    write_file("stock", "999658040070\r\n400638133334,{place}\r755361038567,B-03\r")
+    expect run_command("reconcile stock", input: "999658040070\n400638133334\n")
+      == refused("stock list line 2: has a CR without an LF")
+  })
+}
