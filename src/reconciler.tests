@@ -73,6 +73,37 @@ test "the report and the summary are the plain version's" (
   expect outcome == plain.reconcile(list, typed, headings.typed, headings.list)
 }
 
+// How a program might end a row of the list.
+table RowEnd | text: Str | has_lone_cr: Bool {
+  lf         | "\n"      | false
+  crlf       | "\r\n"    | false
+  cr         | "\r"      | true
+  crcrlf     | "\r\r\n"  | true
+}
+
+// A place can be longer than a read.
+type PlaceSize = Int where 0 <= it <= 5000
+
+test "however its rows end, each label is listed, or the first row with a lone CR is named" (
+  rows: Map<Choice, (PlaceSize?, RowEnd)>,
+  seed: Int,
+) {
+  var list = copy "000000000000\n".bytes
+  for choice, (place, end) in rows {
+    list.extend(few_labels(seed)[choice])
+    if place is some(size) { list.extend("," + "x".repeat(size)) }
+    list.extend(end.text)
+  }
+
+  if rows.values().find_where(((_, end)) => end.has_lone_cr) is some(at) {
+    said = outcome_of(list, "000000000000").1 catch Refusal(refusal) { refusal.message() }
+    expect said == "stock list line {at + 2}: has a CR without an LF"
+  } else {
+    expect outcome_of(list, "000000000000").1
+      .ends_with("; {rows.size + 1} listed, {rows.size} missing")
+  }
+}
+
 test "a label where the list's heading should be can't be listed again" {
   list = "000000000000\n000000000000\n"
   expect outcome_of(list, "", Headings { list: true }) fails Refusal.duplicate(2, 1)
