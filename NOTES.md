@@ -15,7 +15,7 @@
 12. A stocktake line that's a label, or one slip from one, is never skipped, and both commands skip the same lines.
 
 ## Other rules
-- Lines end in LF or CR LF, and the last needs no ending. A CR anywhere else is part of the line.
+- Lines end in LF or CR LF, and the last needs no ending. In a stocktake, a CR anywhere else is part of the line.
 - Nothing is trimmed or skipped: a blank line is malformed, and so is a label with a space beside it. The exceptions are a UTF-8 byte-order mark at the start of the file, and the one heading that `--heading` skips.
 - A malformed line gets one reason. That's the first stray character among its first 12 bytes if there is one, and otherwise its length.
 - The report shows a line's first 32 bytes, followed by `...` if there are more. Quotes, backslashes and bytes that aren't printable ASCII are shown as `\xNN`.

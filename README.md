@@ -39,7 +39,7 @@ Build it with `stet build -o tmp/stocktake`, and then:
 The stocktake's lines come in file order, and then the missing labels in the list's order. `maybe line 2` names the first mistyped or malformed line that's one slip from the label: one byte changed, dropped or added, or two neighbors swapped. **It's only a hint: the label stays missing,** and one line may be named for several labels.
 
 It exits with 0 if there's nothing to report, and otherwise with 1. Failures have `check`'s messages and exit codes, and either file may be unreadable, change or be standard output. A stocktake that's empty, or wasn't read to its end, gives no `missing` lines. It also exits with 2, and prints no report or summary, if:
-- the list is empty, or has a line that isn't a good label or repeats an earlier one. The message names the first such line
+- the list is empty, or has a line that has a lone CR, isn't a good label or repeats an earlier one. The message names the first such line, with the first of those reasons. A lone CR is one with no LF straight after it, as in a sheet that was saved with CR line endings
 - the list and the stocktake are the same regular file, by any name or on standard input
 
 ## Headings
@@ -77,6 +77,7 @@ The sums for 4006381333 are 179 and 114, which leave 3 and 4, so its label is 40
 - A repeated label passes `check`, and so does `000000000000`, since their check digits match.
 - A change during the check is noticed by the file's size and modification time. One that keeps both is missed, and may give a report on a mix of the two versions.
 - The program asks /dev/stdout which file its output is. Where the system can't say, the check goes ahead. Nor can it see the file behind a pipe, as in `cat f | stocktake check >> f`.
+- Where two lists were joined with no line ending between them, the second one's first label can pass as part of a place, and is then never reported missing.
 - `reconcile` can't tell that a stocktake is a copy of the list, or was piped from it, so that can still look like a perfect count.
 - Where standard error goes isn't checked, so `check f 2>> f` adds the summary or a message to f.
 

@@ -2,6 +2,7 @@
 import io
 import system
 import ./checker
+import ./crs { Crs, crs_of }
 import ./input { Watch, byte_order_mark, without_mark }
 import ./label
 import ./rules { lines_of }
@@ -18,6 +19,7 @@ pub type LineReader {
   reader: io.Reader,
   watch: Watch,
   pub readonly line: List<u8> = [],  // The start of the current line, without its line ending
+  pub readonly has_lone_cr: Bool = false,  // Anywhere in that line
   pub readonly whole: ProofOnly<List<u8>> = proof_only([]),  // All of that line
 }
   claim @reader.end == system.no_limit
@@ -61,7 +63,10 @@ pub fn LineReader.advance(edit self) -> Bool {
   }
 
   claim if succeeds and (old self).has_line_ready() { result }
-  claim if succeeds and result { is_start_of(@line, @whole) }
+  claim if succeeds and result {
+    is_start_of(@line, @whole) and @has_lone_cr == @whole.has('\r')
+  }
+
   claim every contents: List<u8> {
     if succeeds and io.holds(@name(), contents) {
       (old self).lines_left(contents) == if result { [@whole] + @lines_left(contents) } else { [] }
@@ -69,12 +74,13 @@ pub fn LineReader.advance(edit self) -> Bool {
   }
 
   spec start = @reader.position()
+  var seen = Crs.no_bytes
   @line.clear()
   @whole = proof_only([])
   loop {
     invariant @reader.name == old @reader.name and @reader.end == system.no_limit
     invariant @line == @whole.first_items(kept_size) and not @whole.has('\n')
-    invariant @reader.position() == start + @whole.size
+    invariant @reader.position() == start + @whole.size and seen == crs_of(@whole)
     invariant if (old self).has_line_ready() { @reader.buffered().has('\n') }
     invariant every contents: List<u8> {
       if io.holds(@reader.name, contents) {
@@ -86,12 +92,17 @@ pub fn LineReader.advance(edit self) -> Bool {
     size = @reader.fill(1) catch cause { fail @watch.explain(cause) }
     if has_to_read { @watch.fail_if_changed() }
     proof rules.last_line(@whole)
-    if size == 0 { return not @line.is_empty() }
+    if size == 0 {
+      @has_lone_cr = seen.has_lone_cr(is_ended: false)
+      return not @line.is_empty()
+    }
 
     (more, after) = @reader.buffered().cut('\n')
     proof cut_is(@reader.buffered(), '\n')
     is_ended = after is not none
     @line.extend(more.first_items(kept_size - @line.size))
+    seen = seen.followed_by(Crs(more))
+    proof crs.pieces_join(@whole, more)
     @whole = proof_only(@whole + more)
     @reader.skip(more.size + Int(is_ended))
     if is_ended {
@@ -103,6 +114,7 @@ pub fn LineReader.advance(edit self) -> Bool {
 
       proof rules.first_line(@whole)
       @line.truncate(checker.without_cr(@line).size)
+      @has_lone_cr = seen.has_lone_cr(is_ended: true)
       @whole = proof_only(rules.without_cr(@whole))
       return true
     }

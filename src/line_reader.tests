@@ -39,6 +39,19 @@ test "the lines start as the plain ones do, in whatever pieces a pipe gives them
     == plain.lines(text).map(line => copy line.first_items(46))
 }
 
+test "a lone CR is noticed however far along it is, wherever a pipe cuts its line" {
+  text = "x".repeat(each(0, 60)) + each("\r", "\r\n", "\r\r\n", "\rx\n", "\r\nx", "\rx\r\nx\n")
+  cut = max(text.size - each(0..6), 0)
+  for at, piece in [text[..cut], text[cut..]] {
+    if not piece.is_empty() { Stdin.after(1ms * (at + 1), piece) }
+  }
+
+  var lines = LineReader.new(none)
+  for line in plain.lines(text) {
+    expect lines.advance() and lines.has_lone_cr == line.has('\r')
+  }
+}
+
 test "a file that's cut short or added to isn't read to an end" {
   Fs.files["labels"] = copy "400638133334\n".repeat(1000).bytes
   file = io.open("labels")

@@ -154,10 +154,12 @@ fn is_one_slip(meant: [u8], line: [u8]) -> Bool {
 
 // Returns what's said of a list's first bad line, if it has one.
 pub fn refusal(list: [u8], has_heading: Bool) -> Text? {
-  labels = lines(list).map(line => copy line.cut(',').0)
+  rows = lines(list)
+  labels = rows.map(line => copy line.cut(',').0)
   for at, text in labels {
     if at == 0 and has_heading and not is_like_label(text) { continue }
 
+    if rows[at].has('\r') { return "stock list line {at + 1}: has a CR without an LF" }
     if verdict(text) is not none { return "stock list line {at + 1}: not a good label" }
     if labels[..at].find(text) is some(first) {
       return "stock list line {at + 1}: already on line {first + 1}"

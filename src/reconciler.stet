@@ -111,7 +111,7 @@ fn read_list(edit lines: LineReader, has_heading: Bool) -> StockList {
     if has_heading and list.can_be_heading(lines.line) {
       list.skip_heading()
     } else {
-      list.add(lines.line, lines.whole)
+      list.add(lines.line, lines.has_lone_cr, lines.whole)
     }
   }
 

@@ -18,6 +18,17 @@ fn outcome_of(list: [u8], typed: [u8], headings: Headings = Headings {}) -> (Tex
   report_and_summary(headings)
 }
 
+fn expect_plain_outcome(list: [u8], typed: [u8], headings: Headings = Headings {}) {
+  Stdout.out.clear()
+  outcome = outcome_of(list, typed, headings) catch Refusal(refusal) {
+    expect plain.refusal(list, headings.list) == refusal.message()
+    return
+  }
+
+  expect plain.refusal(list, headings.list) is none
+  expect outcome == plain.reconcile(list, typed, headings.typed, headings.list)
+}
+
 // The files draw on a few labels, so that each is often listed, repeated and mistyped.
 type Choice = Int where 0 <= it < 6
 type Gap = Int where 0 <= it <= 12
@@ -63,14 +74,7 @@ test "the report and the summary are the plain version's" (
     list.extend(ending.text)
   }
 
-  typed = lines.flat_map(line => line.text(seed))
-  outcome = outcome_of(list, typed, headings) catch Refusal(refusal) {
-    expect plain.refusal(list, headings.list) == refusal.message()
-    return
-  }
-
-  expect plain.refusal(list, headings.list) is none
-  expect outcome == plain.reconcile(list, typed, headings.typed, headings.list)
+  expect_plain_outcome(list, lines.flat_map(line => line.text(seed)), headings)
 }
 
 // How a program might end a row of the list.
@@ -111,7 +115,8 @@ test "a label where the list's heading should be can't be listed again" {
 
 test "a place or a line is cut at the same byte, whatever ends it" {
   line = "400638133334," + "x".repeat(each(0..40)) + each("", "\r", "\n", "\r\n", "\r\r\n", "\ry\n")
-  expect outcome_of(line, line) == plain.reconcile(line, line)
+  expect_plain_outcome(line, line)
+  expect_plain_outcome("400638133334", line)
 }
 
 // Each of these takes more than one read.

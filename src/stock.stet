@@ -4,11 +4,16 @@ import ./label { Digits }
 import ./line_reader { is_start_of }
 import ./stock_rules { is_good_list, is_listed, label_in, place_in }
 
-pub type Refusal = empty | bad_label(line: Int) | duplicate(line: Int, first: Int)
+pub type Refusal =
+  | empty
+  | lone_cr(line: Int)
+  | bad_label(line: Int)
+  | duplicate(line: Int, first: Int)
 
 pub fn Refusal.message(self) -> Text {
   match self {
     :empty => "the stock list is empty"
+    :lone_cr(line) => "stock list line {line}: has a CR without an LF"
     :bad_label(line) => "stock list line {line}: not a good label"
     :duplicate(line, first) => "stock list line {line}: already on line {first}"
   }
@@ -21,6 +26,7 @@ pub type StockList {
   pub readonly lines: ProofOnly<List<List<u8>>> = proof_only([]),  // All the other lines
 }
   claim @places.size == @lines.size and is_good_list(@lines)
+  claim every line in @lines { not line.has('\r') }
   claim every at in 0..@lines.size { @places.key_at(at) == label_in(@lines[at]) }
   claim every at in 0..@lines.size {
     checker.is_enough_of(@places.value_at(at), place_in(@lines[at]))
@@ -44,14 +50,19 @@ pub fn StockList.skip_heading(edit self) {
 }
 
 // Adds the list's next line, which comes without its line ending.
-pub fn StockList.add(edit self, line: [u8], whole: ProofOnly<List<u8>>) {
-  proved require is_start_of(line, whole)
-  claim succeeds == (label.is_label(label_in(whole)) and not is_listed(old @lines, label_in(whole)))
+pub fn StockList.add(edit self, line: [u8], has_lone_cr: Bool, whole: ProofOnly<List<u8>>) {
+  proved require is_start_of(line, whole), has_lone_cr == whole.has('\r')
+  claim succeeds
+    == (not has_lone_cr
+      and label.is_label(label_in(whole))
+      and not is_listed(old @lines, label_in(whole)))
   claim if succeeds { @lines == old @lines + [whole] }
   claim @skipped == old @skipped
 
   // A refusal names rows of the sheet, whose first is any heading.
   spec row = old @skipped + (old @lines).size + 1
+  claim if has_lone_cr { fails Refusal.lone_cr(_) }
+  claim if fails Refusal.lone_cr(named) { named == row }
   claim if fails Refusal.bad_label(named) { named == row }
   claim if fails Refusal.duplicate(named, first) {
     named == row
@@ -60,6 +71,8 @@ pub fn StockList.add(edit self, line: [u8], whole: ProofOnly<List<u8>>) {
   }
 
   number = @skipped + @places.size + 1
+  if has_lone_cr { fail Refusal.lone_cr(number) }  // What follows it may be another label.
+
   (text, place) = line.cut(',')
   proof start_is_enough(line, whole)
   if label.problem(text) is not none { fail Refusal.bad_label(number) }

@@ -1,6 +1,6 @@
 fn places(lines: [Str]) -> List<Text> {
   var stock = StockList.new()
-  for line in lines { stock.add(line, proof_only(line.bytes)) }
+  for line in lines { stock.add(line, line.has('\r'), proof_only(line.bytes)) }
   stock.places.map((digits, place) => "{digits.utf8_lossy()}: {place.utf8_lossy()}")
 }
 
@@ -18,4 +18,10 @@ test "a label can't be listed twice, even at another place" {
   expect places([
     "999658040070", "400638133334,A", "755361038567", "400638133334,B", "x",
   ]) fails :duplicate(4, 2)
+}
+
+test "a lone CR comes before a line's other faults, but not before an earlier line's" {
+  line = each("\r", "755361038567\r", "755361038568,A\r", "400638133334,A\rB")
+  expect places(["400638133334", line, "x"]) fails :lone_cr(2)
+  expect places(["x", line]) fails :bad_label(1)
 }

@@ -1,7 +1,7 @@
 // The lines of the report, and then the summary.
 fn reconciled(listed: [Str], typed: [Str]) -> List<Text> {
   var list = StockList.new(), text = List<u8>()
-  for line in listed { list.add(line, proof_only(line.bytes)) }
+  for line in listed { list.add(line, false, proof_only(line.bytes)) }
 
   var tally = Tally.new(list)
   for line in typed { tally.add(line, proof_only(line.bytes), edit text) }
