@@ -490,3 +490,33 @@ test "a list with CR line endings is refused" with scenarios {
       == refused("stock list line 2: has a CR without an LF")
   })
 }
+
+test "a heading doesn't take the labels after a lone CR with it" with scenarios {
+  with_tool(() => {
+    heading = "2027 count, bay 4: labels as read from the shelves"
+    expect run_command("check --heading", input: "{heading}\r400683133334\r\n755361038567\n")
+      == CommandResult {
+        exit_code: 1,
+        stdout: "line 1: \"{heading[..32]}\"... malformed: stray character in column 5\n",
+        stderr: "2 lines: 1 good, 0 mistyped, 1 malformed\n",
+      }
+  })
+}
+
+test "a sheet with only CR endings is one malformed line" with scenarios {
+  with_tool(() => {
+    expect run_command("check --heading", input: "Label\r400683133334\r") == CommandResult {
+      exit_code: 1,
+      stdout: `line 1: "Label\x0d400683133334\x0d" malformed: stray character in column 1` + "\n",
+      stderr: "1 line: 0 good, 0 mistyped, 1 malformed\n",
+    }
+  })
+}
+
+test "a list's heading is refused if it has a lone CR" with scenarios {
+  with_tool(() => {
+    list = "Label,Place\r755361038567,B-03\r\n400638133334,A-12\n"
+    expect run_reconcile(list, "400638133334\n", "--list-heading")
+      == refused("stock list line 1: has a CR without an LF")
+  })
+}
