@@ -520,3 +520,14 @@ test "a list's heading is refused if it has a lone CR" with scenarios {
       == refused("stock list line 1: has a CR without an LF")
   })
 }
+
+test "a first line with a lone CR is never skipped, however far along that is" (
+  before: List<u8>,
+  padding: u16,
+  after: List<u8>,
+  ending: Ending,
+) with scenarios {
+  start = concat([before, "x".repeat(Int(padding) % 5000)])  // It can be longer than a read.
+  line = concat([start, "\r", after, "400683133334"]).replace("\n", "?")
+  with_tool(() => expect_nothing_skipped(line, line, ending))
+}

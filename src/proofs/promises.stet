@@ -99,6 +99,14 @@ pub proof fn a_heading_hides_nothing_else(file: [u8]) {
   entries_join([outcome(first)], outcomes(file)[1..])
 }
 
+// A heading is one row of the sheet, even for a program that ends its rows in CR. Its only CR is
+// the one in its line ending, so no label can hide behind one.
+pub proof fn a_heading_is_one_row(file: [u8], at: Int) {
+  require heading_lines(file, true) > 0
+  require 0 <= at < file.size, file[at] == '\r', not file[..at].has('\n')
+  claim file.get(at + 1) == '\n'
+}
+
 // Anything but twelve digits is called malformed.
 pub proof fn a_malformed_line_is_called_so(number: Int, line: [u8]) {
   require not label.is_well_formed(line)
