@@ -60,6 +60,8 @@ The option may be given by mistake, for a file that begins with a label. So **a 
 
 A first label that's typed worse than that, such as `4006381333`, is still skipped. A real heading of that shape, such as `202701061649`, needs rewording.
 
+**Nor is a first line with a lone CR a heading,** however far along that is, since labels may follow it. As without the option, it's one malformed line in a stocktake, and is refused in a list.
+
 ## The labels
 
 A label is a serial number of ten digits, and then two check digits. For each check digit, multiply the ten digits by their weights, add them up, and take the remainder after dividing by 11.

@@ -4,6 +4,7 @@ part proofs/findings, proofs/parts
 
 import masks
 import ./batch { Notes, Stride, Suspects }
+import ./crs { Crs, crs_of }
 import ./label
 import ./rules { Outcome, ended_outcomes, goods, unended }
 
@@ -72,16 +73,33 @@ pub spec fn unpacked(failures: [Failure], quoted: [u8]) -> [Outcome] {
 }
 
 // As much as matters of a line that arrives in pieces.
-pub type Fragment { pub readonly bytes: List<u8> = [] } where bytes.size <= kept_size
+pub type Fragment {
+  pub readonly bytes: List<u8> = [],  // Its start
+  pub readonly crs: Crs = :no_bytes,  // Those in all of it
+} where bytes.size <= kept_size
 
 pub spec fn kept(line: [u8]) -> [u8] { line.first_items(kept_size) }
 
+pub spec fn Fragment.is_of(self, line: [u8]) -> Bool {
+  @bytes == kept(line) and @crs == crs_of(line)
+}
+
 pub fn Fragment.new() -> Fragment { Fragment {} }
 
-pub fn Fragment.add(edit self, more: [u8]) {
-  claim @bytes == kept(old @bytes + more)
+fn Fragment.add(edit self, more: [u8]) { @extend(more, Crs(more)) }
 
-  @bytes.extend(more.first_items(kept_size - @bytes.size))
+pub fn Fragment.append(edit self, more: Fragment) { @extend(more.bytes, more.crs) }
+
+fn Fragment.extend(edit self, start: [u8], more_crs: Crs) {
+  claim @bytes == kept(old @bytes + start) and @crs == (old @crs).followed_by(more_crs)
+
+  @bytes.extend(start.first_items(kept_size - @bytes.size))
+  @crs = @crs.followed_by(more_crs)
+}
+
+fn Fragment.clear(edit self) {
+  @bytes.clear()
+  @crs = :no_bytes
 }
 
 pub type Part {
@@ -90,9 +108,10 @@ pub type Part {
   pub readonly tail: Fragment = Fragment {},                // What comes after the last LF
   pub readonly text: ProofOnly<List<u8>> = proof_only([]),  // All of the part so far
 }
-  claim @head?.bytes == if @text.has('\n') { some(kept(@text.cut('\n').0)) } else { none }
+  claim (@head is not none) == @text.has('\n')
+  claim if @head is some(first) { first.is_of(@text.cut('\n').0) }
   claim @findings.outcomes() == ended_outcomes(after_first_line(@text))
-  claim @tail.bytes == kept(unended(@text))
+  claim @tail.is_of(unended(@text))
 
 pub spec fn after_first_line(text: [u8]) -> [u8] { text.cut('\n').1 else [] }
 
@@ -124,7 +143,7 @@ pub fn Part.add(edit self, piece: [u8]) {
 
   proof kept_is_enough(unended(old @text) + first)
   if @head is none { @head = @tail } else { @findings.check_line(without_cr(@tail.bytes)) }
-  @tail.bytes.clear()
+  @tail.clear()
   @tail.add(rest[@findings.check_ended(rest)..])
 }
 

@@ -71,6 +71,12 @@ test "a heading may follow a byte-order mark, and fill several parts" {
   expect outcome == plain.check(file, has_heading: true)
 }
 
+test "a first line isn't skipped if a lone CR is in any of its parts" {
+  file = "x".repeat(each(0..=60)) + "\r" + "x".repeat(each(0, 50)) + "\r\n400683133334\n"
+  outcome = outcome_of(file, Sizes { part: 20, piece: 8 }, has_heading: true)
+  expect outcome == plain.check(file)
+}
+
 test "a file is still checked if the system won't say where the output goes" {
   Fs.denied = ["/dev/stdout"]
   expect io.stat("/dev/stdout") fails io.Error { reason: :denied, .. }

@@ -54,7 +54,9 @@ fn is_like_label(text: [u8]) -> Bool {
   text.size is 11..=13 and text.filter(byte => 48 <= byte <= 57).size >= 11
 }
 
-fn is_heading(line: [u8]) -> Bool { not is_like_label(line) }
+fn is_heading(line: [u8]) -> Bool { not is_like_label(line) and not line.has('\r') }
+
+fn is_list_heading(line: [u8]) -> Bool { is_heading(line.cut(',').0) and not line.has('\r') }
 
 pub fn check(file: [u8], has_heading: Bool = false) -> Outcome {
   var outcome = Outcome {}
@@ -157,7 +159,7 @@ pub fn refusal(list: [u8], has_heading: Bool) -> Text? {
   rows = lines(list)
   labels = rows.map(line => copy line.cut(',').0)
   for at, text in labels {
-    if at == 0 and has_heading and not is_like_label(text) { continue }
+    if at == 0 and has_heading and is_list_heading(rows[at]) { continue }
 
     if rows[at].has('\r') { return "stock list line {at + 1}: has a CR without an LF" }
     if verdict(text) is not none { return "stock list line {at + 1}: not a good label" }
@@ -177,7 +179,7 @@ pub fn reconcile(
   list_has_heading: Bool = false,
 ) -> (Text, Text) {
   var rows = lines(list)
-  if list_has_heading and not is_like_label(rows[0].cut(',').0) { _ = rows.remove(0) }
+  if list_has_heading and is_list_heading(rows[0]) { _ = rows.remove(0) }
 
   listed = rows.map(line => copy line[..12])
   var typed = lines(file), top_row = 1

@@ -108,7 +108,7 @@ fn read_list(edit lines: LineReader, has_heading: Bool) -> StockList {
     }
 
     spec done = done + [lines.whole]
-    if has_heading and list.can_be_heading(lines.line) {
+    if has_heading and list.can_be_heading(lines.line, lines.has_lone_cr) {
       list.skip_heading()
     } else {
       list.add(lines.line, lines.has_lone_cr, lines.whole)
@@ -150,7 +150,7 @@ fn print_lines(take list: StockList, edit lines: LineReader, has_heading: Bool) 
     }
 
     spec done = done + [lines.whole]
-    if has_heading and counted.can_be_heading(lines.line) {
+    if has_heading and counted.can_be_heading(lines.line, lines.has_lone_cr) {
       counted.skip_heading()
     } else {
       counted.add(lines.line, lines.whole, edit text)

@@ -2,7 +2,7 @@
 part proofs/listing, proofs/numbers
 
 import ./checker { Findings, Fragment, Part, Reason }
-import ./label
+import ./heading
 import ./rules { Outcome, below_heading, ended_outcomes, goods, heading_lines }
 
 pub data Counts { good: Size = 0, mistyped: Size = 0, malformed: Size = 0 }
@@ -58,7 +58,7 @@ pub type Report {
   claim @skipped <= ended_outcomes(@text).size
   claim @written == rules.entries(@skipped, ended_outcomes(@text)[@skipped..])
   claim @counts.are_of(ended_outcomes(@text)[@skipped..])
-  claim @unfinished.bytes == checker.kept(rules.unended(@text))
+  claim @unfinished.is_of(rules.unended(@text))
 
 // A report that has been written to its end.
 pub type Finished {
@@ -90,10 +90,11 @@ pub fn Report.add<E>(edit self, part: Part, write: fn([u8]) fails E) {
   proof checker.texts_join(@text, part.text)
   proof checker.kept_grows(rules.unended(@text), part.text.cut('\n').0)
   if part.head is some(head) {
-    line.add(head.bytes)
+    line.append(head)
     proof checker.kept_is_enough(rules.unended(@text) + part.text.cut('\n').0)
     joined = checker.without_cr(line.bytes)
-    listing.add_line(joined, @has_heading, proof_only(done), edit buffer, write)
+    may_skip = @has_heading and heading.can_be_skipped(joined, line.crs.has_lone_cr(is_ended: true))
+    listing.add_line(joined, may_skip, proof_only(done), edit buffer, write)
     spec done = done + [rules.outcome(joined)]
     line = Fragment.new()
   }
@@ -101,7 +102,7 @@ pub fn Report.add<E>(edit self, part: Part, write: fn([u8]) fails E) {
   listing.add(part.findings, proof_only(done[listing.skipped..]), edit buffer, write)
   prove done + part.findings.outcomes() == ended_outcomes(@text + part.text)
   listing.flush(edit buffer, write)
-  line.add(part.tail.bytes)
+  line.append(part.tail)
   self = Report {
     has_heading: @has_heading,
     skipped: listing.skipped,
@@ -120,13 +121,9 @@ pub fn Report.finish<E>(take self, write: fn([u8]) fails E) -> Finished {
   var buffer = List<u8>()
   if not @unfinished.bytes.is_empty() {
     proof checker.kept_is_enough(rules.unended(@text))
-    listing.add_line(
-      @unfinished.bytes,
-      @has_heading,
-      proof_only(ended_outcomes(@text)),
-      edit buffer,
-      write,
-    )
+    Fragment { bytes, crs } = @unfinished
+    may_skip = @has_heading and heading.can_be_skipped(bytes, crs.has_lone_cr(is_ended: false))
+    listing.add_line(bytes, may_skip, proof_only(ended_outcomes(@text)), edit buffer, write)
   }
 
   listing.flush(edit buffer, write)
@@ -152,25 +149,24 @@ fn Listing.flush<E>(edit self, edit buffer: List<u8>, write: fn([u8]) fails E) {
   buffer.clear()
 }
 
-// Adds a line from the edge of a part, which is where the file's first line always is.
+// Adds a line from the edge of a part, which is where the file's first line always is. That line is
+// skipped if it may be.
 fn Listing.add_line<E>(
   edit self,
   line: [u8],
-  has_heading: Bool,
+  may_skip: Bool,
   earlier: ProofOnly<List<Outcome>>,
   edit buffer: List<u8>,
   write: fn([u8]) fails E,
 ) {
   proved require @skipped <= earlier.size and @lists(buffer, earlier[@skipped..])
-
-  spec is_heading = has_heading and earlier.size == 0 and rules.can_be_heading(line)
   claim if succeeds {
-    @skipped == old @skipped + Int(is_heading)
+    @skipped == old @skipped + Int(may_skip and earlier.size == 0)
       and @lists(buffer, (earlier + [rules.outcome(line)])[@skipped..])
   }
 
   is_first = @skipped + @counts.lines() == 0
-  if has_heading and is_first and not label.resembles_label(line) {
+  if may_skip and is_first {
     @skipped = 1
   } else {
     @add(Findings.of_line(line), proof_only(earlier[@skipped..]), edit buffer, write)

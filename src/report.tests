@@ -77,11 +77,13 @@ test "a line inside a part may be cut anywhere too" {
 
 test "a heading may be cut anywhere, and only one is skipped" {
   first = each("", "Label", "2027 count, bay 4: labels as read from the shelves", "400683133334")
-  file = first + each("", "\r", "\n", "\r\n400683133334", "\nLabel\n400638133334\n\n")
+  file =
+    first + each("", "\r", "\n", "\r\r\n", "\r0\n", "\r\n400683133334", "\nLabel\n400638133334\n\n")
   expected = plain.check(file, has_heading: true)
   expect check_in_pieces(file, List.filled(file.size, Size(1)), has_heading: true) == expected
   for cut in 0..=file.size {
     expect check_in_pieces(file, [cut], has_heading: true) == expected
+    expect check_in_pieces(file, [cut], 2, has_heading: true) == expected
   }
 }
 

@@ -119,7 +119,8 @@ pub spec fn is_like_label(text: [u8]) -> Bool {
   11 <= text.size <= 13 and text.count(byte => '0' <= byte <= '9') >= 11
 }
 
-pub spec fn can_be_heading(line: [u8]) -> Bool { not is_like_label(line) }
+// The line comes without its line ending, so any CR in it is a lone one.
+pub spec fn can_be_heading(line: [u8]) -> Bool { not is_like_label(line) and not line.has('\r') }
 
 pub spec fn top_line(file: [u8]) -> [u8] {
   if file.has('\n') { without_cr(file.cut('\n').0) } else { file }

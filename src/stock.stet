@@ -1,5 +1,6 @@
 // The shop's stock list: the labels that should be on the shelves, and where.
 import ./checker
+import ./heading
 import ./label { Digits }
 import ./line_reader { is_start_of }
 import ./stock_rules { is_good_list, is_listed, label_in, place_in }
@@ -38,9 +39,9 @@ pub fn StockList.new() -> StockList {
   StockList {}
 }
 
-// Whether the next line could be a heading. A label mustn't be lost, even with a slip in it.
-pub fn StockList.can_be_heading(self, line: [u8]) -> Bool {
-  @skipped + @places.size == 0 and not label.resembles_label(line.cut(',').0)
+// Whether the next line could be a heading.
+pub fn StockList.can_be_heading(self, line: [u8], has_lone_cr: Bool) -> Bool {
+  @skipped + @places.size == 0 and heading.can_be_skipped(line.cut(',').0, has_lone_cr)
 }
 
 pub fn StockList.skip_heading(edit self) {

@@ -31,7 +31,12 @@ pub spec fn heading_lines(lines: [List<u8>], has_heading: Bool) -> Int {
 }
 
 pub spec fn list_heading_lines(lines: [List<u8>], has_heading: Bool) -> Int {
-  if has_heading and lines.size > 0 and not rules.is_like_label(label_in(lines[0])) { 1 } else { 0 }
+  first = lines.first() else return 0
+  if has_heading and not rules.is_like_label(label_in(first)) and not first.has('\r') {
+    1
+  } else {
+    0
+  }
 }
 
 // Here and below, the typed lines are those that come after the `skipped` ones.

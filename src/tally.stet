@@ -2,6 +2,7 @@
 part proofs/tallies
 
 import ./checker { is_enough_of }
+import ./heading
 import ./label { Digits }
 import ./report
 import ./rules
@@ -53,9 +54,9 @@ pub fn Tally.new(take stock: StockList) -> Tally {
   Tally { stock, found_on }
 }
 
-// Whether the next line could be a heading. A label mustn't be lost, even with a slip in it.
-pub fn Tally.can_be_heading(self, line: [u8]) -> Bool {
-  @skipped + @counts.lines() == 0 and not label.resembles_label(line)
+// Whether the next line could be a heading.
+pub fn Tally.can_be_heading(self, line: [u8], has_lone_cr: Bool) -> Bool {
+  @skipped + @counts.lines() == 0 and heading.can_be_skipped(line, has_lone_cr)
 }
 
 pub fn Tally.skip_heading(edit self) {

@@ -4,6 +4,9 @@ part of checker
 pub proof fn kept_grows(line: [u8], more: [u8]) {
   claim kept(kept(line) + more) == kept(line + more)
   claim kept(kept(line) + kept(more)) == kept(line + more)
+  claim crs_of(line).followed_by(crs_of(more)) == crs_of(line + more)
+
+  crs.pieces_join(line, more)
 }
 
 // What's kept of a line has the whole line's outcome.
