@@ -8,7 +8,7 @@
 5. A file that wasn't read to its end, or a report that was lost, never looks like a clean stocktake.
 6. Five million labels take seconds at most, and no longer with a heading than without. So does reconciling them, in any order and with one in fifty wrong, with a list of five million. Memory may grow with the list, but not with the stocktake.
 7. `check` exits with 0 only if it checked at least one label, and every line but the heading was good.
-8. The report is never written into the file that I'm checking, or into the stock list.
+8. No report, summary or message is written into the stocktake or the stock list, within README.md's limits.
 9. Every listed label is either found on exactly one line or reported missing exactly once, never both. A hint never makes a label found.
 10. `reconcile` exits with 0 only if I typed every listed label exactly once, and nothing else but the heading.
 11. `reconcile` calls a line mistyped or malformed exactly when `check` does.

@@ -16,6 +16,8 @@ Build it with `stet build -o tmp/stocktake`, and then:
 - standard output is the file that's being checked, by any name or link. The file keeps its bytes, though after `check f > f` the shell has already emptied it
 - the file changes during the check
 
+If standard error is the file that's being checked, by any name or link or on standard input, nothing is written to it. So `check f 2>> f` gives its usual report and exit code, but no summary or message.
+
 `sample` makes up a file with errors planted in it. With `--key`, it lists those errors instead. `--seed N` gives another file.
 
     tmp/stocktake sample 5000000 --errors 100 > tmp/labels.txt
@@ -38,7 +40,7 @@ Build it with `stet build -o tmp/stocktake`, and then:
 
 The stocktake's lines come in file order, and then the missing labels in the list's order. `maybe line 2` names the first mistyped or malformed line that's one slip from the label: one byte changed, dropped or added, or two neighbors swapped. **It's only a hint: the label stays missing,** and one line may be named for several labels.
 
-It exits with 0 if there's nothing to report, and otherwise with 1. Failures have `check`'s messages and exit codes, and either file may be unreadable, change or be standard output. A stocktake that's empty, or wasn't read to its end, gives no `missing` lines. It also exits with 2, and prints no report or summary, if:
+It exits with 0 if there's nothing to report, and otherwise with 1. Failures have `check`'s messages and exit codes, and either file may be unreadable, change, or be standard output or standard error. A stocktake that's empty, or wasn't read to its end, gives no `missing` lines. It also exits with 2, and prints no report or summary, if:
 - the list is empty, or has a line that has a lone CR, isn't a good label or repeats an earlier one. The message names the first such line, with the first of those reasons. A lone CR is one with no LF straight after it, as in a sheet that was saved with CR line endings
 - the list and the stocktake are the same regular file, by any name or on standard input
 
@@ -79,9 +81,9 @@ The sums for 4006381333 are 179 and 114, which leave 3 and 4, so its label is 40
 - A repeated label passes `check`, and so does `000000000000`, since their check digits match.
 - A change during the check is noticed by the file's size and modification time. One that keeps both is missed, and may give a report on a mix of the two versions.
 - The program asks /dev/stdout which file its output is. Where the system can't say, the check goes ahead. Nor can it see the file behind a pipe, as in `cat f | stocktake check >> f`.
-- Where two lists were joined with no line ending between them, the second one's first label can pass as part of a place, and is then never reported missing.
+- It asks /dev/stderr in the same way. Where the system can't say, or the command line is wrong, the summary or message is written as usual, even into the stocktake or the list.
 - `reconcile` can't tell that a stocktake is a copy of the list, or was piped from it, so that can still look like a perfect count.
-- Where standard error goes isn't checked, so `check f 2>> f` adds the summary or a message to f.
+- Where two lists were joined with no line ending between them, the second one's first label can pass as part of a place, and is then never reported missing.
 
 ## Speed
 

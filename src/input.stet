@@ -74,6 +74,14 @@ pub fn is_standard_output(file: read io.File?) -> Bool {
   input.is_same_file(output)
 }
 
+// This goes by the name, or by standard input if there's none, so it works for a file that's never
+// opened. Only a regular file counts, and it's false if the system can't say.
+pub fn is_standard_error(path: Path?) -> Bool {
+  input = (io.stat(path else "/dev/stdin") catch _ { none }) else return false
+  errors = (io.stat("/dev/stderr") catch _ { none }) else return false
+  input.kind is :file and input.is_same_file(errors)
+}
+
 pub fn is_same_regular_file(first: read io.File?, second: read io.File?) -> Bool {
   one = stat_of(first) else return false
   other = stat_of(second) else return false

@@ -45,6 +45,27 @@ const exit_bad_input = 2
 const exit_output_lost = 3
 const exit_output_closed = 141  // What a shell shows for a program that SIGPIPE ended
 
+// What goes to standard error. It's dropped if that's one of the files that the command reads.
+type Messages { are_dropped: Bool }
+
+fn Messages.summarize(self, summary: Str) {
+  if not @are_dropped { io.print_error(summary) }
+}
+
+fn Messages.report_error(self, exit_code: u8, message: Str) -> u8 {
+  if @are_dropped { return exit_code }
+  io.report(exit_code, "stocktake: {system.unquoted_line(message)}")
+}
+
+fn Command.reads_standard_error(self) -> Bool {
+  match self {
+    :check(options) => input.is_standard_error(options.file?.path())
+    :reconcile(options) =>
+      input.is_standard_error(options.list.path()) or input.is_standard_error(options.file?.path())
+    :sample(_) => false
+  }
+}
+
 spec fn exit_code_for(file: [u8], has_heading: Bool) -> Int {
   lines = rules.below_heading(file, has_heading)
   if lines.size == 0 { return 2 }
@@ -56,7 +77,7 @@ spec fn is_clean(file: [u8], has_heading: Bool) -> Bool {
   lines.size >= 1 and rules.good_count(lines) == lines.size
 }
 
-fn check(options: Check) -> u8 {
+fn check(options: Check, messages: Messages) -> u8 {
   claim if succeeds {
     input.print_report returned _ and every input.print_report(_, _, _) returned report {
       result == exit_code_for(report.text, report.has_heading)
@@ -69,9 +90,11 @@ fn check(options: Check) -> u8 {
   claim before io.print_error(_) { input.print_report returned _ }
 
   counts = input.print_report(options.file?.path(), options.heading).counts
-  if counts.lines() == 0 { return report_error(exit_bad_input, "the input is empty") }
+  if counts.lines() == 0 {
+    return messages.report_error(exit_bad_input, "the input is empty")
+  }
 
-  io.print_error(counts.summary())
+  messages.summarize(counts.summary())
   if counts.good == counts.lines() { 0 } else { exit_found_failures }
 }
 
@@ -79,7 +102,7 @@ spec fn exit_code_against(list: [List<u8>], typed: [List<u8>]) -> Int {
   if typed.size == 0 { 2 } else if stock_rules.is_perfect(list, typed) { 0 } else { 1 }
 }
 
-fn reconcile(options: Reconcile) -> u8 {
+fn reconcile(options: Reconcile, messages: Messages) -> u8 {
   claim if succeeds {
     reconciler.print_report returned _ and every reconciler.print_report(_, _, _) returned tally {
       result == exit_code_against(tally.stock.lines, tally.typed)
@@ -92,9 +115,11 @@ fn reconcile(options: Reconcile) -> u8 {
 
   headings = Headings { list: options.list_heading, typed: options.heading }
   tally = reconciler.print_report(options.list.path(), options.file?.path(), headings)
-  if tally.counts.lines() == 0 { return report_error(exit_bad_input, "the input is empty") }
+  if tally.counts.lines() == 0 {
+    return messages.report_error(exit_bad_input, "the input is empty")
+  }
 
-  io.print_error(tally.summary())
+  messages.summarize(tally.summary())
   if tally.is_perfect() { 0 } else { exit_found_failures }
 }
 
@@ -118,10 +143,6 @@ fn print_sample(options: Sample) -> u8 {
   0
 }
 
-fn report_error(exit_code: u8, message: Str) -> u8 {
-  io.report(exit_code, "stocktake: {system.unquoted_line(message)}")
-}
-
 fn main() -> u8 {
   // A file that wasn't read to its end, or a report that was lost, never looks like a result.
   claim if result <= 1 { input.print_report never failed }
@@ -140,19 +161,27 @@ fn main() -> u8 {
     result == exit_code_against(tally.stock.lines, tally.typed)
   }
 
+  // Once the command line is understood, nothing goes to a standard error that's one of the inputs.
+  claim never uses Log except [cli.report, io.print_error, io.report]
+  claim before cli.report(_) { cli.read failed _ }
+  claim before io.print_error(_) { last Command.reads_standard_error returned false }
+  claim before io.report(_, _) { last Command.reads_standard_error returned false }
+
   command = cli.read<Command>("stocktake") catch e { return cli.report(e) }
+  messages = Messages { are_dropped: command.reads_standard_error() }
   match command {
-    :check(options) => check(options)
-    :reconcile(options) => reconcile(options)
+    :check(options) => check(options, messages)
+    :reconcile(options) => reconcile(options, messages)
     :sample(options) => print_sample(options)
   } catch failure {
     match failure {
-      Unreadable(unreadable) => report_error(exit_bad_input, "{unreadable.cause}")
-      InputIsOutput(_) => report_error(exit_bad_input, "the input is also the output")
-      InputIsList(_) => report_error(exit_bad_input, "the input is also the stock list")
-      stock.Refusal(refusal) => report_error(exit_bad_input, refusal.message())
+      Unreadable(unreadable) => messages.report_error(exit_bad_input, "{unreadable.cause}")
+      InputIsOutput(_) => messages.report_error(exit_bad_input, "the input is also the output")
+      InputIsList(_) => messages.report_error(exit_bad_input, "the input is also the stock list")
+      stock.Refusal(refusal) => messages.report_error(exit_bad_input, refusal.message())
       io.Error { reason: :closed, .. } => exit_output_closed
-      io.Error(cause) => report_error(exit_output_lost, "the output is incomplete: {cause}")
+      io.Error(cause) =>
+        messages.report_error(exit_output_lost, "the output is incomplete: {cause}")
     }
   }
 }
