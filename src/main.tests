@@ -531,3 +531,30 @@ test "a first line with a lone CR is never skipped, however far along that is" (
   line = concat([start, "\r", after, "400683133334"]).replace("\n", "?")
   with_tool(() => expect_nothing_skipped(line, line, ending))
 }
+
+test "a place is shown whole and in its own letters, but a stocktake's line isn't" with scenarios {
+  with_tool(() => {
+    list = """
+      400638133334,Warehouse North, Aisle 12, Rack 4, Shelf 3
+      755361038567,Kühlraum 2
+      999658040070,Склад 4, 倉庫 📦
+      446342387940,A\t"B"\\\u{1b}\u{7f}\u{85}é
+
+      """
+
+    stdout = """
+      line 1: "400683133334" mistyped: the check digits don't match
+      line 2: "K\\xc3\\xbchl" malformed: stray character in column 1
+      missing: "400638133334" at "Warehouse North, Aisle 12, Rack 4, Shelf 3", maybe line 1
+      missing: "755361038567" at "Kühlraum 2"
+      missing: "999658040070" at "Склад 4, 倉庫 📦"
+      missing: "446342387940" at "A\\x09\\x22B\\x22\\x5c\\x1b\\x7f\\xc2\\x85é"
+
+      """
+
+    findings = "0 found, 0 repeated, 0 unlisted, 1 mistyped, 1 malformed"
+    stderr = "2 lines: {findings}; 4 listed, 4 missing\n"
+    expect run_reconcile(list, "400683133334\nKühl\n")
+      == CommandResult { exit_code: 1, stdout, stderr }
+  })
+}
