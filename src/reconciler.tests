@@ -119,6 +119,58 @@ test "a place or a line is cut at the same byte, whatever ends it" {
   expect_plain_outcome("400638133334", line)
 }
 
+// A place is made of these. The characters are near each end of each size of UTF-8.
+type Edge = Int where 0 <= it < 8
+
+type Piece =
+  | character(Char)
+  | near_edge(Edge, i8)
+  | cut_off(Char)
+  | bytes(List<u8>)
+  | run(PlaceSize)
+
+const edges = [0x20, 0x7f, 0xa0, 0x800, 0xd800, 0xe000, 0x10000, 0x110000]
+
+fn Piece.text(self) -> List<u8> {
+  match self {
+    :character(character) => copy "{character}".bytes
+    :near_edge(edge, step) => {
+      point = Char.of(u32(edges[edge] + step % 3)) else return []
+      copy "{point}".bytes
+    }
+    :cut_off(character) => copy "{character}".bytes[..character.utf8_size() - 1]
+    :bytes(bytes) => bytes
+    :run(size) => copy "x".repeat(size).bytes
+  }
+}
+
+fn is_control(character: Char) -> Bool { Int(character) is 0..0x20 | 0x7f..=0x9f }
+
+test "any place can be read back whole, and only what has to be is escaped" (pieces: List<Piece>) {
+  place = concat(["A", pieces.flat_map(piece => piece.text()).filter(byte => not "\r\n".has(byte))])
+  _ = outcome_of(concat(["000000000000\n400638133334,", place, "\r\n"]), "000000000000")
+  start = `missing: "400638133334" at "`
+  expect Stdout.out.starts_with(start) and Stdout.out.ends_with("\"\n")
+  shown = Stdout.out[start.size..Stdout.out.size - 2].utf8() else panic("it should be UTF-8")
+  expect not shown.chars.any(character => character == '"' or is_control(character))
+
+  var read_back = List<u8>()
+  for at, text in shown.split('\\').list() {
+    if at > 0 {
+      if place.decode_char(read_back.size) is some((escaped, _)) {
+        expect escaped is '"' | '\\' or is_control(escaped)
+      }
+
+      expect text.starts_with("x")
+      read_back.push(u8(text[1..3].parse_digits(16) else panic("it should be hexadecimal")))
+    }
+
+    read_back.extend(if at > 0 { text[3..] } else { text })
+  }
+
+  expect read_back == place
+}
+
 // Each of these takes more than one read.
 const long_list = "400638133334,{"A".repeat(5000)}\n755361038567,B\n999658040070\n"
 const long_count = "400683133334\n755361038567\n{"x".repeat(5000)}\n755361038567\n"
