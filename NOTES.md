@@ -18,7 +18,7 @@
 - Lines end in LF or CR LF, and the last needs no ending. In a stocktake, a CR anywhere else is part of the line.
 - Nothing is trimmed or skipped: a blank line is malformed, and so is a label with a space beside it. The exceptions are a UTF-8 byte-order mark at the start of the file, and the one heading that `--heading` skips.
 - A malformed line gets one reason. That's the first stray character among its first 12 bytes if there is one, and otherwise its length.
-- The report shows a line's first 32 bytes, followed by `...` if there are more. Quotes, backslashes and bytes that aren't printable ASCII are shown as `\xNN`.
+- The report shows a stocktake line's first 32 bytes, followed by `...` if there are more. Quotes, backslashes and bytes that aren't printable ASCII are shown as `\xNN`.
 - The report doesn't give the check digits that would match, since the mistake may be anywhere in the label, and copying them in would hide it.
 - If reading fails partway, the failures that have been printed stay, and there's no summary. A file that's saved, cut short or added to during the check, even while the report waits in a pager, counts as a failed read. The message is "it has changed since it was read", and nothing that was read after the change is reported. One that's renamed, removed or replaced by a rename is still checked as it was.
 - A closed output pipe, as with `| head`, ends the program quietly with 141.

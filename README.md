@@ -40,6 +40,8 @@ If standard error is the file that's being checked, by any name or link or on st
 
 The stocktake's lines come in file order, and then the missing labels in the list's order. `maybe line 2` names the first mistyped or malformed line that's one slip from the label: one byte changed, dropped or added, or two neighbors swapped. **It's only a hint: the label stays missing,** and one line may be named for several labels.
 
+A place is shown whole, with its UTF-8 characters as they are. Each byte of a quote, a backslash, a control character (below U+0020, or U+007F to U+009F) or anything that isn't valid UTF-8 is shown as `\xNN`.
+
 It exits with 0 if there's nothing to report, and otherwise with 1. Failures have `check`'s messages and exit codes, and either file may be unreadable, change, or be standard output or standard error. A stocktake that's empty, or wasn't read to its end, gives no `missing` lines. It also exits with 2, and prints no report or summary, if:
 - the list is empty, or has a line that has a lone CR, isn't a good label or repeats an earlier one. The message names the first such line, with the first of those reasons. A lone CR is one with no LF straight after it, as in a sheet that was saved with CR line endings
 - the list and the stocktake are the same regular file, by any name or on standard input

@@ -461,15 +461,15 @@ pub fn quote(line: [u8], edit quoted: List<u8>) {
   for done, byte in line.first_items(shown_size) {
     invariant quoted == old quoted + line.first_items(shown_size)[..done].flat_map(rules.shown)
 
-    if needs_escape(byte) {
-      quoted.extend(['\\', 'x', hex_digits[byte / 16], hex_digits[byte % 16]])
-    } else {
-      quoted.push(byte)
-    }
+    if needs_escape(byte) { escape(byte, edit quoted) } else { quoted.push(byte) }
   }
 
   quoted.push('"')
   if line.size > shown_size { quoted.extend("...") }
+}
+
+pub inline fn escape(byte: u8, edit quoted: List<u8>) {
+  quoted.extend(['\\', 'x', hex_digits[byte / 16], hex_digits[byte % 16]])
 }
 
 inline fn needs_escape(byte: u8) -> Bool {

@@ -1,19 +1,14 @@
-// Reads a stocktake or a stock list one line at a time, in memory that doesn't grow with either.
+// Reads a stocktake or a stock list one line at a time, in memory that only grows with a place.
 import io
 import system
-import ./checker
+import ./checker { is_enough_of, kept_size }
 import ./crs { Crs, crs_of }
 import ./input { Watch, byte_order_mark, without_mark }
 import ./label
 import ./rules { lines_of }
 
-// Only the start of a line matters. At most, that's a label, a comma and the start of a place.
-const kept_size = label.size + 1 + checker.kept_size
-
-// The last byte that's kept of a longer line is dropped if it's a CR.
-pub spec fn is_start_of(line: [u8], whole: [u8]) -> Bool {
-  line.is_prefix_of(whole) and line.size >= min(whole.size, kept_size - 1)
-}
+// Only the start of a line matters, unless it's a stock list's and goes on to a place.
+pub fn has_place(line: [u8]) -> Bool { line.get(label.size) == ',' }
 
 pub type LineReader {
   reader: io.Reader,
@@ -55,8 +50,9 @@ pub fn LineReader.new(file: read io.File?) -> LineReader {
   LineReader { reader, watch }
 }
 
-// Moves on to the next line, or returns false if there is none.
-pub fn LineReader.advance(edit self) -> Bool {
+// Moves on to the next line, or returns false if there is none. With `keeps_place`, a line that has
+// a place is kept whole.
+pub fn LineReader.advance(edit self, keeps_place: Bool = false) -> Bool {
   claim @name() == (old self).name()
   claim if succeeds {
     io.Reader.fill never failed and Watch.fail_if_changed never failed
@@ -64,8 +60,10 @@ pub fn LineReader.advance(edit self) -> Bool {
 
   claim if succeeds and (old self).has_line_ready() { result }
   claim if succeeds and result {
-    is_start_of(@line, @whole) and @has_lone_cr == @whole.has('\r')
+    is_enough_of(@line, @whole) and @has_lone_cr == @whole.has('\r')
   }
+
+  claim if succeeds and result and keeps_place and has_place(@line) { @line == @whole }
 
   claim every contents: List<u8> {
     if succeeds and io.holds(@name(), contents) {
@@ -79,7 +77,8 @@ pub fn LineReader.advance(edit self) -> Bool {
   @whole = proof_only([])
   loop {
     invariant @reader.name == old @reader.name and @reader.end == system.no_limit
-    invariant @line == @whole.first_items(kept_size) and not @whole.has('\n')
+    invariant @line == if keeps_place and has_place(@line) { @whole } else { checker.kept(@whole) }
+    invariant not @whole.has('\n')
     invariant @reader.position() == start + @whole.size and seen == crs_of(@whole)
     invariant if (old self).has_line_ready() { @reader.buffered().has('\n') }
     invariant every contents: List<u8> {
@@ -100,7 +99,9 @@ pub fn LineReader.advance(edit self) -> Bool {
     (more, after) = @reader.buffered().cut('\n')
     proof cut_is(@reader.buffered(), '\n')
     is_ended = after is not none
-    @line.extend(more.first_items(kept_size - @line.size))
+    front = more.first_items(max(kept_size - @line.size, 0))
+    @line.extend(front)
+    if keeps_place and has_place(@line) { @line.extend(more[front.size..]) }
     seen = seen.followed_by(Crs(more))
     proof crs.pieces_join(@whole, more)
     @whole = proof_only(@whole + more)

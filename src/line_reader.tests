@@ -4,9 +4,9 @@ import ./plain { Stretch }
 
 with Fs, Disk, FileInfo, FileControl = FakeDisk.new(), Stdin = FakeStdin.new("")
 
-fn all_lines(file: read io.File?) -> List<List<u8>> {
+fn all_lines(file: read io.File?, keeps_place: Bool = false) -> List<List<u8>> {
   var lines = LineReader.new(file), all = List<List<u8>>()
-  while lines.advance() { all.push(lines.line) }
+  while lines.advance(keeps_place) { all.push(lines.line) }
   all
 }
 
@@ -23,7 +23,17 @@ test "line endings and a byte-order mark are dropped" {
 }
 
 test "only the start of a long line is kept" {
-  expect read_back("a".repeat(200_000) + "\nb") == ["a".repeat(47), "b"]
+  expect read_back("a".repeat(200_000) + "\nb") == ["a".repeat(34), "b"]
+}
+
+test "a line with a place is kept whole if that's asked for, wherever a pipe cuts it" {
+  (placed, other) = ("400638133334," + "a".repeat(50), "4006381333340," + "a".repeat(50))
+  keeps_place = each(false, true)
+  text = "{placed}\r\n{other}\n"
+  for at, piece in text.bytes.chunks(each(1..=70)).list() { Stdin.after(1ms * (at + 1), piece) }
+
+  expect all_lines(none, keeps_place).map(line => line.utf8_lossy())
+    == [if keeps_place { "{placed}" } else { "{placed[..34]}" }, "{other[..34]}"]
 }
 
 test "the lines start as the plain ones do, in whatever pieces a pipe gives them" (
@@ -34,9 +44,9 @@ test "the lines start as the plain ones do, in whatever pieces a pipe gives them
   text = plain.file_of(stretches, seed)
   for at, bytes in text.chunks(Int(piece) + 1).list() { Stdin.after(1ms * (at + 1), bytes) }
 
-  // A report depends on a label, a comma, 32 bytes of a place and whether there's another.
-  expect all_lines(none).map(line => copy line.first_items(46))
-    == plain.lines(text).map(line => copy line.first_items(46))
+  // A report depends on 32 bytes of a line, and whether there's another.
+  expect all_lines(none).map(line => copy line.first_items(33))
+    == plain.lines(text).map(line => copy line.first_items(33))
 }
 
 test "a lone CR is noticed however far along it is, wherever a pipe cuts its line" {

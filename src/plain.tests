@@ -37,6 +37,24 @@ fn quoted(line: [u8]) -> Text {
   if line.size > 32 { "\"{text}\"..." } else { "\"{text}\"" }
 }
 
+fn shown_place(place: [u8]) -> Text {
+  var text = "", at = 0
+  while at < place.size {
+    size = [1, 2, 3, 4].first_where(size => place[at..].first_items(size).utf8() is not none) else 1
+    bytes = place[at..at + size]
+    is_control = bytes[0] < 32 or bytes[0] == 127 or (bytes is [0xc2, second] and second < 0xa0)
+    if bytes.utf8() is some(character) and not is_control and not `"\`.contains(character) {
+      text.add(character)
+    } else {
+      for byte in bytes { text.add("\\x{Int(byte).hex(2)}") }
+    }
+
+    at += size
+  }
+
+  text
+}
+
 pub fn lines(file: [u8]) -> List<List<u8>> {
   var all = List<List<u8>>()
   parts = file.split('\n').list()
@@ -210,7 +228,7 @@ pub fn reconcile(
 
     counts.increment("missing")
     report.add("missing: {quoted(listed[at])}")
-    if line.size > 13 { report.add(" at {quoted(line[13..])}") }
+    if line.size > 13 { report.add(" at \"{shown_place(line[13..])}\"") }
     hint = typed.find_where(other => verdict(other) is not none and is_one_slip(listed[at], other))
     if hint is some(index) { report.add(", maybe line {index + top_row}") }
     report.add("\n")

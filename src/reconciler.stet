@@ -99,7 +99,7 @@ fn read_list(edit lines: LineReader, has_heading: Bool) -> StockList {
 
   var list = StockList.new()
   spec var done: [List<u8>] = []
-  while lines.advance() {
+  while lines.advance(keeps_place: true) {
     invariant lines.name() == (old lines).name() and has_listed(list, done, has_heading)
     invariant every contents: List<u8> {
       if io.holds(lines.name(), contents) {

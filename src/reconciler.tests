@@ -113,7 +113,7 @@ test "a label where the list's heading should be can't be listed again" {
   expect outcome_of(list, "", Headings { list: true }) fails Refusal.duplicate(2, 1)
 }
 
-test "a place or a line is cut at the same byte, whatever ends it" {
+test "a place is whole, and a line is cut at the same byte, whatever ends it" {
   line = "400638133334," + "x".repeat(each(0..40)) + each("", "\r", "\n", "\r\n", "\r\r\n", "\ry\n")
   expect_plain_outcome(line, line)
   expect_plain_outcome("400638133334", line)

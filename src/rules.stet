@@ -29,7 +29,11 @@ pub spec fn quoted(line: [u8]) -> [u8] {
 pub spec fn is_printable(byte: u8) -> Bool { 32 <= byte <= 126 and byte != '"' and byte != '\\' }
 
 pub spec fn shown(byte: u8) -> List<u8> {
-  if is_printable(byte) { [byte] } else { ['\\', 'x', hex_digit(byte / 16), hex_digit(byte % 16)] }
+  if is_printable(byte) { [byte] } else { escaped(byte) }
+}
+
+pub spec fn escaped(byte: u8) -> List<u8> {
+  ['\\', 'x', hex_digit(byte / 16), hex_digit(byte % 16)]
 }
 
 spec fn hex_digit(value: u8) -> u8 {

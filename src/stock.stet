@@ -1,8 +1,8 @@
 // The shop's stock list: the labels that should be on the shelves, and where.
-import ./checker
+import ./checker { is_enough_of }
 import ./heading
 import ./label { Digits }
-import ./line_reader { is_start_of }
+import ./line_reader { has_place }
 import ./stock_rules { is_good_list, is_listed, label_in, place_in }
 
 pub type Refusal =
@@ -20,7 +20,7 @@ pub fn Refusal.message(self) -> Text {
   }
 }
 
-// The labels are in the list's order. Each has the start of its place, which may be empty.
+// The labels are in the list's order. Each has its place, which may be empty.
 pub type StockList {
   pub readonly places: Map<Digits, List<u8>> = Map(),
   pub readonly skipped: Size = 0,                                  // 1 after a heading
@@ -29,9 +29,7 @@ pub type StockList {
   claim @places.size == @lines.size and is_good_list(@lines)
   claim every line in @lines { not line.has('\r') }
   claim every at in 0..@lines.size { @places.key_at(at) == label_in(@lines[at]) }
-  claim every at in 0..@lines.size {
-    checker.is_enough_of(@places.value_at(at), place_in(@lines[at]))
-  }
+  claim every at in 0..@lines.size { @places.value_at(at) == place_in(@lines[at]) }
 
 pub fn StockList.new() -> StockList {
   claim result.skipped == 0 and result.lines == []
@@ -52,7 +50,8 @@ pub fn StockList.skip_heading(edit self) {
 
 // Adds the list's next line, which comes without its line ending.
 pub fn StockList.add(edit self, line: [u8], has_lone_cr: Bool, whole: ProofOnly<List<u8>>) {
-  proved require is_start_of(line, whole), has_lone_cr == whole.has('\r')
+  proved require is_enough_of(line, whole), has_lone_cr == whole.has('\r')
+  proved require not has_place(line) or line == whole
   claim succeeds
     == (not has_lone_cr
       and label.is_label(label_in(whole))
@@ -81,15 +80,12 @@ pub fn StockList.add(edit self, line: [u8], has_lone_cr: Bool, whole: ProofOnly<
   digits = label.digits_of(text)
   if @places.position(digits) is some(at) { fail Refusal.duplicate(number, @skipped + at + 1) }
 
-  @places[digits] = (place else []).first_items(checker.kept_size)
+  @places[digits] = place else []
   @lines = proof_only(@lines + [whole])
 }
 
 proof fn start_is_enough(line: [u8], whole: [u8]) {
-  require is_start_of(line, whole)
+  require is_enough_of(line, whole), line.get(12) != ',' or line == whole
   claim label.is_label(label_in(line)) == label.is_label(label_in(whole))
-  claim if label.is_label(label_in(whole)) {
-    label_in(line) == label_in(whole)
-      and checker.is_enough_of(checker.kept(place_in(line)), place_in(whole))
-  }
+  claim if label.is_label(label_in(whole)) { line == whole }
 }

@@ -78,7 +78,12 @@ pub spec fn missing_entry(listed: [u8], skipped: Int, typed: [List<u8>]) -> [u8]
 
   if typed.has(label_in(listed)) { return [] }
 
-  place = if place_in(listed).size == 0 { [] } else { " at \"" + rules.quoted(place_in(listed)) }
+  place = if place_in(listed).size == 0 {
+    []
+  } else {
+    " at \"" + shown_place(place_in(listed)) + "\""
+  }
+
   hint = if first_slip(typed, label_in(listed)) is some(at) {
     ", maybe line " + signed_decimal(skipped + at + 1)
   } else {
@@ -86,6 +91,22 @@ pub spec fn missing_entry(listed: [u8], skipped: Int, typed: [List<u8>]) -> [u8]
   }
 
   "missing: \"" + label_in(listed) + "\"" + place + hint + "\n"
+}
+
+// How a place is shown, between its quotes.
+pub spec fn shown_place(place: [u8]) -> [u8] {
+  opaque
+
+  decreases place.size
+
+  if place.size == 0 { return [] }
+  if not utf8_whole(place, 0) { return rules.escaped(place[0]) + shown_place(place[1..]) }
+
+  size = utf8_width(place[0])
+  point = utf8_point(place, 0)
+  is_escaped = point == '"' or point == '\\' or point < 0x20 or 0x7f <= point <= 0x9f
+  (if is_escaped { place[..size].flat_map(rules.escaped) } else { place[..size] })
+    + shown_place(place[size..])
 }
 
 pub spec fn first_slip(typed: [List<u8>], meant: [u8]) -> Int? {

@@ -4,6 +4,7 @@ part proofs/tallies
 import ./checker { is_enough_of }
 import ./heading
 import ./label { Digits }
+import ./places
 import ./report
 import ./rules
 import ./slips
@@ -158,10 +159,10 @@ pub fn Tally.report_if_missing(self, at: Size, edit text: List<u8>) {
   text.extend(digits)
   text.push('"')
   place = @stock.places.value_at(at)
-  proof checker.start_is_enough(place, stock_rules.place_in(@stock.lines[at]))
   if not place.is_empty() {
     text.extend(" at \"")
-    checker.quote(place, edit text)
+    places.show(place, edit text)
+    text.push('"')
   }
 
   if @hints.get(digits) is some(number) { text.extend(", maybe line {number}") }

@@ -23,7 +23,7 @@ test "a repeat doesn't make up for a label that was skipped" {
   ]
 }
 
-test "an unlisted label is never called repeated, and a place is quoted and cut" {
+test "an unlisted label is never called repeated, and a place is quoted whole" {
   listed = [
     `400638133334,Bay 4, shelf "B"`,
     "755361038567,Cold store 2, aisle 14, rack 7, top shelf",
@@ -40,7 +40,7 @@ test "an unlisted label is never called repeated, and a place is quoted and cut"
     `line 5: "084362283477" repeated: first on line 2`,
     `line 6: "400638133334,Bay 4" malformed: too long`,
     `missing: "400638133334" at "Bay 4, shelf \x22B\x22"`,
-    `missing: "755361038567" at "Cold store 2, aisle 14, rack 7, "...`,
+    `missing: "755361038567" at "Cold store 2, aisle 14, rack 7, top shelf"`,
     `missing: "999658040070"`,
     "6 lines: 1 found, 2 repeated, 2 unlisted, 0 mistyped, 1 malformed; 4 listed, 3 missing",
   ]
