@@ -472,6 +472,6 @@ pub inline fn escape(byte: u8, edit quoted: List<u8>) {
   quoted.extend(['\\', 'x', hex_digits[byte / 16], hex_digits[byte % 16]])
 }
 
-inline fn needs_escape(byte: u8) -> Bool {
+pub inline fn needs_escape(byte: u8) -> Bool {
   (byte < ' ') | (byte > '~') | (byte == '"') | (byte == '\\')
 }

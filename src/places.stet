@@ -2,6 +2,8 @@
 import ./checker
 import ./stock_rules { shown_place }
 
+const last_control = 0x9f  // Every character above this is shown as it is.
+
 // Adds all of the place, without quotes around it.
 pub fn show(place: [u8], edit text: List<u8>) {
   claim text == old text + shown_place(place)
@@ -11,17 +13,16 @@ pub fn show(place: [u8], edit text: List<u8>) {
     invariant at <= place.size
     invariant text + shown_place(place[at..]) == old text + shown_place(place)
 
-    if place.decode_char(at) is some((character, size)) and not needs_escape(character) {
+    if not checker.needs_escape(place[at]) {
+      text.push(place[at])  // Most places are plain ASCII, which needs no decoding.
+      at += 1
+    } else if place.decode_char(at) is some((character, size)) and Int(character) > last_control {
       text.extend(place[at..at + size])
       at += size
     } else {
-      // Any other bytes of a character are invalid without it.
+      // Any other bytes of a character are invalid without this one, so they're escaped in turn.
       checker.escape(place[at], edit text)
       at += 1
     }
   }
-}
-
-fn needs_escape(character: Char) -> Bool {
-  character is '"' | '\\' or Int(character) is 0..0x20 | 0x7f..=0x9f
 }
