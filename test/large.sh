@@ -76,3 +76,10 @@ grep -q '^3 lines: 1 good, 1 mistyped, 1 malformed$' summary
 { head -c 100000000 /dev/zero; echo; cat labels; } > headed
 check --heading headed
 cmp report shifted
+
+# But it isn't one if there's a lone CR at its far end.
+{ head -c 100000000 /dev/zero; printf '\r400683133334\r\n400638133334\n'; } > headed
+check --heading headed
+grep -q '^2 lines: 1 good, 0 mistyped, 1 malformed$' summary
+cat headed | check --heading
+grep -q '^2 lines: 1 good, 0 mistyped, 1 malformed$' summary

@@ -37,3 +37,14 @@ awk -F '"' '
     if (hint < 1 || hint > line[$2]) { print "a wrong hint: " $0; exit 1 }
   }
 ' planted report
+
+# A place of 30 MB is shown whole, and a lone CR at the far end of it is still noticed.
+yes 'Kühlraum 2' | head -n 2500000 | tr '\n' ' ' > place
+echo 000000000000 > typed
+{ printf '000000000000\n400638133334,'; cat place; printf '\r\n'; } > stock
+"$PROGRAM" reconcile stock typed > report 2> summary || [ $? = 1 ]
+{ printf 'missing: "400638133334" at "'; cat place; echo '"'; } | cmp - report
+
+{ printf '400638133334,'; cat place; printf '\r000000000000\n'; } > stock
+"$PROGRAM" reconcile stock typed > report 2>&1 || [ $? = 2 ]
+echo 'stocktake: stock list line 1: has a CR without an LF' | cmp - report
