@@ -5,6 +5,7 @@ part proofs/findings, proofs/parts
 import masks
 import ./batch { Notes, Stride, Suspects }
 import ./crs { Crs, crs_of }
+import ./heading
 import ./label
 import ./rules { Outcome, ended_outcomes, goods, unended }
 
@@ -74,32 +75,70 @@ pub spec fn unpacked(failures: [Failure], quoted: [u8]) -> [Outcome] {
 
 // As much as matters of a line that arrives in pieces.
 pub type Fragment {
-  pub readonly bytes: List<u8> = [],  // Its start
-  pub readonly crs: Crs = :no_bytes,  // Those in all of it
+  bytes: List<u8> = [],  // Its start
+  crs: Crs = :no_bytes,
+  pub readonly whole: ProofOnly<List<u8>> = proof_only([]),
 } where bytes.size <= kept_size
+  claim @bytes == kept(@whole) and @crs == crs_of(@whole)
 
 pub spec fn kept(line: [u8]) -> [u8] { line.first_items(kept_size) }
 
-pub spec fn Fragment.is_of(self, line: [u8]) -> Bool {
-  @bytes == kept(line) and @crs == crs_of(line)
+pub fn Fragment.new() -> Fragment {
+  claim result.whole == []
+
+  Fragment {}
 }
 
-pub fn Fragment.new() -> Fragment { Fragment {} }
+pub fn Fragment.is_empty(self) -> Bool {
+  claim result == (@whole.size == 0)
 
-fn Fragment.add(edit self, more: [u8]) { @extend(more, Crs(more)) }
+  @bytes.is_empty()
+}
 
-pub fn Fragment.append(edit self, more: Fragment) { @extend(more.bytes, more.crs) }
+fn Fragment.add(edit self, more: [u8]) {
+  claim @whole == old @whole + more
 
-fn Fragment.extend(edit self, start: [u8], more_crs: Crs) {
-  claim @bytes == kept(old @bytes + start) and @crs == (old @crs).followed_by(more_crs)
+  proof kept_grows(@whole, more)
+  @bytes.extend(more.first_items(kept_size - @bytes.size))
+  @crs = @crs.followed_by(Crs(more))
+  @whole = proof_only(@whole + more)
+}
 
-  @bytes.extend(start.first_items(kept_size - @bytes.size))
-  @crs = @crs.followed_by(more_crs)
+pub fn Fragment.append(edit self, more: Fragment) {
+  claim @whole == old @whole + more.whole
+
+  proof kept_grows(@whole, more.whole)
+  @bytes.extend(more.bytes.first_items(kept_size - @bytes.size))
+  @crs = @crs.followed_by(more.crs)
+  @whole = proof_only(@whole + more.whole)
 }
 
 fn Fragment.clear(edit self) {
+  claim @whole == []
+
   @bytes.clear()
   @crs = :no_bytes
+  @whole = proof_only([])
+}
+
+// The line without its line ending, once all of it has arrived. `is_ended` says that an LF did too.
+pub spec fn Fragment.line(self, is_ended: Bool) -> [u8] {
+  if is_ended { rules.without_cr(@whole) } else { @whole }
+}
+
+// Returns the start of that line.
+pub fn Fragment.start(self, is_ended: Bool) -> [u8] {
+  claim rules.outcome(result) == rules.outcome(@line(is_ended))
+
+  proof kept_is_enough(@whole)
+  if is_ended { without_cr(@bytes) } else { @bytes }
+}
+
+pub fn Fragment.can_be_heading(self, is_ended: Bool) -> Bool {
+  claim result == rules.can_be_heading(@line(is_ended))
+
+  proof fragment_is_enough(@whole)
+  heading.can_be_skipped(@start(is_ended), @crs.has_lone_cr(is_ended))
 }
 
 pub type Part {
@@ -109,9 +148,9 @@ pub type Part {
   pub readonly text: ProofOnly<List<u8>> = proof_only([]),  // All of the part so far
 }
   claim (@head is not none) == @text.has('\n')
-  claim if @head is some(first) { first.is_of(@text.cut('\n').0) }
+  claim if @head is some(first) { first.whole == @text.cut('\n').0 }
   claim @findings.outcomes() == ended_outcomes(after_first_line(@text))
-  claim @tail.is_of(unended(@text))
+  claim @tail.whole == unended(@text)
 
 pub spec fn after_first_line(text: [u8]) -> [u8] { text.cut('\n').1 else [] }
 
@@ -136,13 +175,11 @@ pub fn Part.add(edit self, piece: [u8]) {
   (first, after) = piece.cut('\n')
   proof piece_is_added(@text, piece)
   @tail.add(first)
-  proof kept_grows(unended(@text), first)
   proof labels_take_room(after_first_line(@text + piece))
   @text = proof_only(@text + piece)
   some(rest) = after else return
 
-  proof kept_is_enough(unended(old @text) + first)
-  if @head is none { @head = @tail } else { @findings.check_line(without_cr(@tail.bytes)) }
+  if @head is none { @head = @tail } else { @findings.check_line(@tail.start(is_ended: true)) }
   @tail.clear()
   @tail.add(rest[@findings.check_ended(rest)..])
 }

@@ -6,6 +6,8 @@ import ./rules
 pub type Crs = no_bytes | no_cr | cr_at_end | lone_cr
 
 pub spec fn crs_of(bytes: [u8]) -> Crs {
+  opaque
+
   if bytes.size == 0 { return :no_bytes }
   if rules.without_cr(bytes).has('\r') { return :lone_cr }
   if bytes.has('\r') { :cr_at_end } else { :no_cr }

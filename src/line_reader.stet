@@ -60,7 +60,7 @@ pub fn LineReader.advance(edit self, keeps_place: Bool = false) -> Bool {
 
   claim if succeeds and (old self).has_line_ready() { result }
   claim if succeeds and result {
-    is_enough_of(@line, @whole) and @has_lone_cr == @whole.has('\r')
+    is_enough_of(@line, @whole) and @has_lone_cr == rules.has_lone_cr(@whole)
   }
 
   claim if succeeds and result and keeps_place and has_place(@line) { @line == @whole }

@@ -1,5 +1,6 @@
 // Reads a stock list and a stocktake, and prints the report on how they differ.
 import io
+import ./checker
 import ./input { InputIsOutput, Unreadable, Watch }
 import ./line_reader { LineReader }
 import ./rules
@@ -108,6 +109,7 @@ fn read_list(edit lines: LineReader, has_heading: Bool) -> StockList {
     }
 
     spec done = done + [lines.whole]
+    proof stock.start_shows_a_heading(lines.line, lines.whole)
     if has_heading and list.can_be_heading(lines.line, lines.has_lone_cr) {
       list.skip_heading()
     } else {
@@ -149,6 +151,11 @@ fn print_lines(take list: StockList, edit lines: LineReader, has_heading: Bool) 
       }
     }
 
+    prove counted.can_be_heading(lines.line, lines.has_lone_cr)
+        == (done.size == 0 and rules.can_be_heading(lines.whole)) by {
+      checker.start_is_enough(lines.line, lines.whole)
+    }
+
     spec done = done + [lines.whole]
     if has_heading and counted.can_be_heading(lines.line, lines.has_lone_cr) {
       counted.skip_heading()
@@ -181,6 +188,8 @@ fn print_missing(counted: Tally) {
 }
 
 fn flush(edit text: List<u8>) {
+  claim if succeeds { io.printed() == old text and text == [] }
+
   input.print(text)
   text.clear()
 }

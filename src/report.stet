@@ -2,7 +2,6 @@
 part proofs/listing, proofs/numbers
 
 import ./checker { Findings, Fragment, Part, Reason }
-import ./heading
 import ./rules { Outcome, below_heading, ended_outcomes, goods, heading_lines }
 
 pub data Counts { good: Size = 0, mistyped: Size = 0, malformed: Size = 0 }
@@ -58,7 +57,7 @@ pub type Report {
   claim @skipped <= ended_outcomes(@text).size
   claim @written == rules.entries(@skipped, ended_outcomes(@text)[@skipped..])
   claim @counts.are_of(ended_outcomes(@text)[@skipped..])
-  claim @unfinished.is_of(rules.unended(@text))
+  claim @unfinished.whole == rules.unended(@text)
 
 // A report that has been written to its end.
 pub type Finished {
@@ -88,19 +87,21 @@ pub fn Report.add<E>(edit self, part: Part, write: fn([u8]) fails E) {
   buffer.reserve(buffer_size)
   spec var done = ended_outcomes(@text)
   proof checker.texts_join(@text, part.text)
-  proof checker.kept_grows(rules.unended(@text), part.text.cut('\n').0)
+  proof rules.top_line_stays(@text, part.text)
   if part.head is some(head) {
     line.append(head)
-    proof checker.kept_is_enough(rules.unended(@text) + part.text.cut('\n').0)
-    joined = checker.without_cr(line.bytes)
-    may_skip = @has_heading and heading.can_be_skipped(joined, line.crs.has_lone_cr(is_ended: true))
-    listing.add_line(joined, may_skip, proof_only(done), edit buffer, write)
-    spec done = done + [rules.outcome(joined)]
+    listing.add_line(line, true, @has_heading, proof_only(done), edit buffer, write)
+    spec done = done + [rules.outcome(line.line(true))]
     line = Fragment.new()
   }
 
+  spec all = @text + part.text
+  prove done + part.findings.outcomes() == ended_outcomes(all)
+  prove all.has('\n') == (@text.has('\n') or part.text.has('\n'))
+  prove listing.skipped == if all.has('\n') { heading_lines(all, @has_heading) } else { 0 }
+  prove listing.skipped <= done.size
+  prove done[listing.skipped..] + part.findings.outcomes() == ended_outcomes(all)[listing.skipped..]
   listing.add(part.findings, proof_only(done[listing.skipped..]), edit buffer, write)
-  prove done + part.findings.outcomes() == ended_outcomes(@text + part.text)
   listing.flush(edit buffer, write)
   line.append(part.tail)
   self = Report {
@@ -119,13 +120,20 @@ pub fn Report.finish<E>(take self, write: fn([u8]) fails E) -> Finished {
 
   var listing = Listing { skipped: @skipped, counts: @counts, written: @written }
   var buffer = List<u8>()
-  if not @unfinished.bytes.is_empty() {
-    proof checker.kept_is_enough(rules.unended(@text))
-    Fragment { bytes, crs } = @unfinished
-    may_skip = @has_heading and heading.can_be_skipped(bytes, crs.has_lone_cr(is_ended: false))
-    listing.add_line(bytes, may_skip, proof_only(ended_outcomes(@text)), edit buffer, write)
+  proof rules.top_line_stays(@text, [])
+  if not @unfinished.is_empty() {
+    listing.add_line(
+      @unfinished,
+      false,
+      @has_heading,
+      proof_only(ended_outcomes(@text)),
+      edit buffer,
+      write,
+    )
   }
 
+  prove listing.skipped == heading_lines(@text, @has_heading)
+  prove listing.lists(buffer, below_heading(@text, @has_heading))
   listing.flush(edit buffer, write)
   Finished {
     has_heading: @has_heading,
@@ -149,27 +157,34 @@ fn Listing.flush<E>(edit self, edit buffer: List<u8>, write: fn([u8]) fails E) {
   buffer.clear()
 }
 
-// Adds a line from the edge of a part, which is where the file's first line always is. That line is
-// skipped if it may be.
+// Adds a line from the edge of a part, which is where the file's first line always is.
 fn Listing.add_line<E>(
   edit self,
-  line: [u8],
-  may_skip: Bool,
+  fragment: Fragment,
+  is_ended: Bool,
+  has_heading: Bool,
   earlier: ProofOnly<List<Outcome>>,
   edit buffer: List<u8>,
   write: fn([u8]) fails E,
 ) {
   proved require @skipped <= earlier.size and @lists(buffer, earlier[@skipped..])
+
+  spec line = fragment.line(is_ended)
   claim if succeeds {
-    @skipped == old @skipped + Int(may_skip and earlier.size == 0)
+    @skipped == old @skipped + Int(has_heading and earlier.size == 0 and rules.can_be_heading(line))
       and @lists(buffer, (earlier + [rules.outcome(line)])[@skipped..])
   }
 
   is_first = @skipped + @counts.lines() == 0
-  if may_skip and is_first {
+  if has_heading and is_first and fragment.can_be_heading(is_ended) {
     @skipped = 1
   } else {
-    @add(Findings.of_line(line), proof_only(earlier[@skipped..]), edit buffer, write)
+    @add(
+      Findings.of_line(fragment.start(is_ended)),
+      proof_only(earlier[@skipped..]),
+      edit buffer,
+      write,
+    )
   }
 }
 

@@ -120,13 +120,25 @@ pub spec fn report_on(file: [u8]) -> [u8] { entries(0, outcomes(file)) }
 
 // A first line like this is never a heading.
 pub spec fn is_like_label(text: [u8]) -> Bool {
+  opaque
+
+  claim if result { text.size <= 13 }
+
   11 <= text.size <= 13 and text.count(byte => '0' <= byte <= '9') >= 11
 }
 
 // The line comes without its line ending, so any CR in it is a lone one.
-pub spec fn can_be_heading(line: [u8]) -> Bool { not is_like_label(line) and not line.has('\r') }
+pub spec fn has_lone_cr(line: [u8]) -> Bool {
+  opaque
+
+  line.has('\r')
+}
+
+pub spec fn can_be_heading(line: [u8]) -> Bool { not is_like_label(line) and not has_lone_cr(line) }
 
 pub spec fn top_line(file: [u8]) -> [u8] {
+  opaque
+
   if file.has('\n') { without_cr(file.cut('\n').0) } else { file }
 }
 

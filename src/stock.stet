@@ -3,6 +3,7 @@ import ./checker { is_enough_of }
 import ./heading
 import ./label { Digits }
 import ./line_reader { has_place }
+import ./rules
 import ./stock_rules { is_good_list, is_listed, label_in, place_in }
 
 pub type Refusal =
@@ -27,7 +28,7 @@ pub type StockList {
   pub readonly lines: ProofOnly<List<List<u8>>> = proof_only([]),  // All the other lines
 }
   claim @places.size == @lines.size and is_good_list(@lines)
-  claim every line in @lines { not line.has('\r') }
+  claim every line in @lines { not rules.has_lone_cr(line) }
   claim every at in 0..@lines.size { @places.key_at(at) == label_in(@lines[at]) }
   claim every at in 0..@lines.size { @places.value_at(at) == place_in(@lines[at]) }
 
@@ -50,7 +51,7 @@ pub fn StockList.skip_heading(edit self) {
 
 // Adds the list's next line, which comes without its line ending.
 pub fn StockList.add(edit self, line: [u8], has_lone_cr: Bool, whole: ProofOnly<List<u8>>) {
-  proved require is_enough_of(line, whole), has_lone_cr == whole.has('\r')
+  proved require is_enough_of(line, whole), has_lone_cr == rules.has_lone_cr(whole)
   proved require not has_place(line) or line == whole
   claim succeeds
     == (not has_lone_cr
@@ -88,4 +89,9 @@ proof fn start_is_enough(line: [u8], whole: [u8]) {
   require is_enough_of(line, whole), line.get(12) != ',' or line == whole
   claim label.is_label(label_in(line)) == label.is_label(label_in(whole))
   claim if label.is_label(label_in(whole)) { line == whole }
+}
+
+pub proof fn start_shows_a_heading(line: [u8], whole: [u8]) {
+  require is_enough_of(line, whole)
+  claim rules.is_like_label(label_in(line)) == rules.is_like_label(label_in(whole))
 }

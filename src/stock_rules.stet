@@ -32,7 +32,7 @@ pub spec fn heading_lines(lines: [List<u8>], has_heading: Bool) -> Int {
 
 pub spec fn list_heading_lines(lines: [List<u8>], has_heading: Bool) -> Int {
   first = lines.first() else return 0
-  if has_heading and not rules.is_like_label(label_in(first)) and not first.has('\r') {
+  if has_heading and not rules.is_like_label(label_in(first)) and not rules.has_lone_cr(first) {
     1
   } else {
     0

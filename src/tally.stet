@@ -57,11 +57,15 @@ pub fn Tally.new(take stock: StockList) -> Tally {
 
 // Whether the next line could be a heading.
 pub fn Tally.can_be_heading(self, line: [u8], has_lone_cr: Bool) -> Bool {
+  claim result
+    == (@skipped + @typed.size == 0 and not has_lone_cr and not rules.is_like_label(line))
+
   @skipped + @counts.lines() == 0 and heading.can_be_skipped(line, has_lone_cr)
 }
 
 pub fn Tally.skip_heading(edit self) {
   proved require @typed == []
+  claim @skipped == 1 and @typed == [] and identical(@stock, old @stock)
 
   @skipped = 1
 }

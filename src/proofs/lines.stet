@@ -62,6 +62,22 @@ pub proof fn lines_carry(text: [u8], more: [u8]) {
   }
 }
 
+// A text's top line is settled by its first LF.
+pub proof fn top_line_stays(text: [u8], more: [u8]) {
+  claim text.has('\n') == (ended_outcomes(text).size > 0)
+  claim if text.has('\n') {
+    top_line(text + more) == top_line(text)
+  } else {
+    unended(text) == text and top_line(text) == text
+  }
+
+  claim if not text.has('\n') and more.has('\n') {
+    top_line(text + more) == without_cr(text + more.cut('\n').0)
+  }
+
+  if text.has('\n') { prove (text + more).find('\n') == text.find('\n') }
+}
+
 pub proof fn quoted_is_short(line: [u8]) {
   claim quoted(line).size <= 4 * 32 + 4
 

@@ -29,9 +29,19 @@ pub proof fn start_is_enough(start: [u8], line: [u8]) {
   require is_enough_of(start, line)
   claim label.problem_of(start) == label.problem_of(line)
   claim rules.quoted(start) == rules.quoted(line)
+  claim rules.is_like_label(start) == rules.is_like_label(line)
   claim start == line or start.size > shown_size
 
   if line.size <= shown_size { prove start == line }
+}
+
+// What's kept of a line is enough to tell whether it can be a heading.
+pub proof fn fragment_is_enough(line: [u8]) {
+  claim rules.is_like_label(kept(line)) == rules.is_like_label(line)
+  claim rules.is_like_label(rules.without_cr(kept(line)))
+    == rules.is_like_label(rules.without_cr(line))
+  claim crs_of(line).has_lone_cr(false) == rules.has_lone_cr(line)
+  claim crs_of(line).has_lone_cr(true) == rules.has_lone_cr(rules.without_cr(line))
 }
 
 proof fn long_lines_agree(a: [u8], b: [u8]) {

@@ -68,3 +68,15 @@ pub proof fn both_commands_skip_the_same_lines(file: [u8], has_heading: Bool) {
 
   rules.outcomes_are_of_lines(file)
 }
+
+// Whatever a place holds, it can't close its own quotes or forge a line of the report.
+pub proof fn a_shown_place_has_no_quote_or_ascii_control(place: [u8]) {
+  decreases place.size
+  claim every byte in shown_place(place) { byte >= 32 and byte != 127 and byte != '"' }
+
+  if place.size > 0 {
+    a_shown_place_has_no_quote_or_ascii_control(
+      place[if utf8_whole(place, 0) { utf8_width(place[0]) } else { 1 }..]
+    )
+  }
+}
