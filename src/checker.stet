@@ -98,7 +98,6 @@ pub fn Fragment.is_empty(self) -> Bool {
 fn Fragment.add(edit self, more: [u8]) {
   claim @whole == old @whole + more
 
-  proof kept_grows(@whole, more)
   @bytes.extend(more.first_items(kept_size - @bytes.size))
   @crs = @crs.followed_by(Crs(more))
   @whole = proof_only(@whole + more)
@@ -107,7 +106,6 @@ fn Fragment.add(edit self, more: [u8]) {
 pub fn Fragment.append(edit self, more: Fragment) {
   claim @whole == old @whole + more.whole
 
-  proof kept_grows(@whole, more.whole)
   @bytes.extend(more.bytes.first_items(kept_size - @bytes.size))
   @crs = @crs.followed_by(more.crs)
   @whole = proof_only(@whole + more.whole)

@@ -15,11 +15,6 @@ pub proof fn with_lf(text: [u8]) {
   claim unended(text + ['\n']) == []
 }
 
-pub proof fn one_line(line: [u8]) {
-  require not line.has('\n')
-  claim ended_outcomes(line + ['\n']) == [outcome(without_cr(line))]
-}
-
 pub proof fn lines_join(whole: [u8], more: [u8]) {
   require is_whole(whole)
   claim ended_outcomes(whole + more) == ended_outcomes(whole) + ended_outcomes(more)
@@ -74,8 +69,6 @@ pub proof fn top_line_stays(text: [u8], more: [u8]) {
   claim if not text.has('\n') and more.has('\n') {
     top_line(text + more) == without_cr(text + more.cut('\n').0)
   }
-
-  if text.has('\n') { prove (text + more).find('\n') == text.find('\n') }
 }
 
 pub proof fn quoted_is_short(line: [u8]) {
@@ -93,7 +86,6 @@ pub proof fn outcomes_are_of_lines(file: [u8]) {
   (first, after) = file.cut('\n')
   if after is some(rest) {
     outcomes_are_of_lines(rest)
-    one_line(first)
     lines_join(first + ['\n'], rest)
   }
 }

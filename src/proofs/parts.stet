@@ -1,14 +1,6 @@
 // Why a file may be cut into parts and pieces anywhere.
 part of checker
 
-pub proof fn kept_grows(line: [u8], more: [u8]) {
-  claim kept(kept(line) + more) == kept(line + more)
-  claim kept(kept(line) + kept(more)) == kept(line + more)
-  claim crs_of(line).followed_by(crs_of(more)) == crs_of(line + more)
-
-  crs.pieces_join(line, more)
-}
-
 // What's kept of a line has the whole line's outcome.
 pub proof fn kept_is_enough(line: [u8]) {
   claim rules.outcome(kept(line)) == rules.outcome(line)
@@ -31,8 +23,6 @@ pub proof fn start_is_enough(start: [u8], line: [u8]) {
   claim rules.quoted(start) == rules.quoted(line)
   claim rules.is_like_label(start) == rules.is_like_label(line)
   claim start == line or start.size > shown_size
-
-  if line.size <= shown_size { prove start == line }
 }
 
 // What's kept of a line is enough to tell whether it can be a heading.
@@ -128,9 +118,5 @@ proof fn labels_take_room(text: [u8]) {
   claim 13 * rules.good_count(ended_outcomes(text)) <= text.size
 
   (first, after) = text.cut('\n')
-  if after is some(rest) {
-    labels_take_room(rest)
-    rules.one_line(first)
-    rules.lines_join(first + ['\n'], rest)
-  }
+  if after is some(rest) { labels_take_room(rest) }
 }

@@ -43,7 +43,6 @@ pub proof fn a_good_label_is_never_listed(
     == report_on(before) + entries(number_after(before), outcomes(after))
 
   line = good_label + ending[..ending.size - 1]
-  prove without_cr(line) == good_label
   each_line_has_its_place(before, line, after)
 }
 

@@ -65,8 +65,6 @@ pub proof fn a_label_is_never_skipped(file: [u8], meant: [u8]) {
 
 pub proof fn both_commands_skip_the_same_lines(file: [u8], has_heading: Bool) {
   claim heading_lines(rules.lines_of(file), has_heading) == rules.heading_lines(file, has_heading)
-
-  rules.outcomes_are_of_lines(file)
 }
 
 // Whatever a place holds, it can't close its own quotes or forge a line of the report.
