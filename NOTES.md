@@ -1,5 +1,8 @@
 # Notes
 
+## Open questions
+- **May the runtime's own message go into the stocktake?** If the program crashes, or is refused memory or a thread, Stet's runtime says so on standard error, even if that's one of the inputs. The program can only hold back its own messages, so README.md gives this as one more limit on rule 8.
+
 ## Rules that must always hold
 1. A label with one wrong digit is always caught. So is one with two, which covers a swapped pair.
 2. I'm never sent back to a label that I typed correctly.
@@ -26,3 +29,4 @@
 - Nothing in a stock list is trimmed or skipped either. A blank line, a heading that `--list-heading` doesn't skip or a space before the comma is "not a good label", and a place of one space is a place.
 - If `reconcile` has several reasons to refuse, it gives the first of these: a file can't be opened (the list first), either is the output, they're the same file, the list is unreadable, bad or empty, and the stocktake is unreadable or empty.
 - `reconcile` watches each file for changes from its first read until the stocktake's last line has been reported, so a list that's saved after it was read still counts as a failed read. Once the `missing` lines have begun, a change is ignored, and the report is finished for the files as they were.
+- Standard error is compared with the files that the command line names once, before they're opened. A file that's renamed after that still isn't written to.

@@ -83,7 +83,7 @@ The sums for 4006381333 are 179 and 114, which leave 3 and 4, so its label is 40
 - A repeated label passes `check`, and so does `000000000000`, since their check digits match.
 - A change during the check is noticed by the file's size and modification time. One that keeps both is missed, and may give a report on a mix of the two versions.
 - The program asks /dev/stdout which file its output is. Where the system can't say, the check goes ahead. Nor can it see the file behind a pipe, as in `cat f | stocktake check >> f`.
-- It asks /dev/stderr in the same way. Where the system can't say, or the command line is wrong, the summary or message is written as usual, even into the stocktake or the list.
+- It asks /dev/stderr in the same way. Where the system can't say, or the command line is wrong, the summary or message is written as usual, even into the stocktake or the list. So is the language runtime's own message, if the program crashes or is refused memory or a thread.
 - `reconcile` can't tell that a stocktake is a copy of the list, or was piped from it, so that can still look like a perfect count.
 - Where two lists were joined with no line ending between them, the second one's first label can pass as part of a place, and is then never reported missing.
 
@@ -109,6 +109,7 @@ For both `check` and `reconcile`, these are only tested:
 - That the command line is understood, the right files are opened, a missing one is refused, and usable ones aren't.
 - That a change to a file is noticed, and that the message says so. The proofs suppose that no file changes.
 - That a file is refused if it's also standard output, or is both the list and the stocktake (test/own_output.sh and test/reconcile_files.sh). It's proved that comparisons are made before any of the report is written, but not that they're of the right files or give the right answer.
+- That standard error is compared with the right files, and that the answer is right (test/own_errors.sh). It's proved that no summary or message is written unless that comparison said no, or the command line was wrong.
 - That the summary shows each count in its place.
 
 ### check and sample
@@ -119,7 +120,8 @@ Proved:
 - **The report matches a check of one line at a time, byte for byte,** for the text that was read: the same lines, in order, with the same numbers, quoted text and reasons. The three counts that go into the summary are right too, so every line but a skipped heading is counted exactly once. That holds however the text is cut into parts, and covers the vector code with and without AVX-512.
 - **A line passes exactly when it's twelve digits that follow the rule in "The labels",** and is called malformed exactly when it isn't twelve digits.
 - **A label with one or two wrong characters never passes,** which covers any swapped pair. Wherever it is in a file, a label with one or two wrong digits is listed under its own line's number, a good label never is, and no line hides those after it (src/proofs/promises.stet).
-- **`--heading` only stops the report from calling line 1 malformed.** That's the one exception to the two points above: a label there with a stray character or the wrong length goes unreported. The rest of the report stays, with the same line numbers. Without the option, no line is skipped.
+- **`--heading` only stops the report from calling line 1 malformed.** That's the one exception to the two points above: a label there with two stray characters, or one that's two bytes short, can go unreported. The rest of the report stays, with the same line numbers. Without the option, no line is skipped.
+- **A line that's a label, or one slip from one, is never skipped,** and nor is a line with a lone CR.
 - A quoted line has only printable ASCII.
 - If the check of a pipe, or of a file of up to 512 KB, gets as far as its summary, it has covered every byte but a byte-order mark. For a larger file, that's proved of each part by itself.
 - Once the report is written, `check` exits with 0 if it checked at least one label and every line was good, with 2 if there were no lines, and otherwise with 1. A skipped heading isn't one of those lines. If a read or a write of the report failed, it exits with neither 0 nor 1, and prints no summary.
@@ -145,8 +147,9 @@ src/stock_rules.stet says what the report has to be. These are proved of a run t
 - **Every listed label is either found on exactly one line or reported missing exactly once,** and a hint never makes it found (src/proofs/stock_promises.stet).
 - **It exits with 0 exactly when every listed label was typed once, and nothing else was,** and otherwise with 1.
 - **A line is called mistyped or malformed exactly when `check` calls it so,** in the same words.
-- **Only a file's first line is ever skipped,** and never if it's twelve digits, with or without a place in the list.
-- The list had only good labels, each of them once.
+- **Only a file's first line is ever skipped,** and never if it has a lone CR, or has the shape in "Headings". Told that a stocktake has a heading, it skips just what `check` does.
+- The list had only good labels, each of them once, and no lone CR.
+- A place is shown whole, with just the escapes that are given above, so it can't close its quotes or start a line.
 - The counts of found, repeated, unlisted, mistyped and malformed lines are right, and so is the number of listed labels.
 
 These are proved of a run that stops early:
