@@ -1,32 +1,29 @@
 # Notes
 
-## Open questions
-- **May the runtime's own message go into the stocktake?** If the program crashes, or is refused memory or a thread, Stet's runtime says so on standard error, even if that's one of the inputs. The program can only hold back its own messages, so README.md gives this as one more limit on rule 8.
-
 ## Rules that must always hold
+Each holds within the limits in README.md.
+
 1. A label with one wrong digit is always caught. So is one with two, which covers a swapped pair.
 2. I'm never sent back to a label that I typed correctly.
-3. The failures are exactly those that checking one label at a time would find, in file order and with the right line numbers. Every line number that I'm given is that line's row in my sheet, so a heading is line 1.
-4. A line of the wrong length, or with a stray character, is reported as malformed unless it's the heading, and the lines after it are still checked.
-5. A file that wasn't read to its end, or a report that was lost, never looks like a clean stocktake.
-6. Five million labels take seconds at most, and no longer with a heading than without. So does reconciling them, in any order and with one in fifty wrong, with a list of five million. Memory may grow with the list, but not with the stocktake.
-7. `check` exits with 0 only if it checked at least one label, and every line but the heading was good.
-8. No report, summary or message is written into the stocktake or the stock list, within README.md's limits.
-9. Every listed label is either found on exactly one line or reported missing exactly once, never both. A hint never makes a label found.
-10. `reconcile` exits with 0 only if I typed every listed label exactly once, and nothing else but the heading.
-11. `reconcile` calls a line mistyped or malformed exactly when `check` does.
-12. A stocktake line that's a label, or one slip from one, is never skipped, and both commands skip the same lines.
+3. The failures are exactly those that checking one label at a time would find, in file order. A line of the wrong length, or with a stray character, is reported as malformed unless it's the heading, and the lines after it are still checked.
+4. Every line number that I'm given is that line's row in my sheet, so a heading is line 1.
+5. A stocktake line that's a label, or one slip from one, is never skipped.
+6. Both commands skip the same lines of a stocktake, and call the same ones mistyped or malformed.
+7. Every listed label is either found on exactly one line or reported missing exactly once, never both. A hint never makes a label found.
+8. Exiting with 0 means that at least one label was checked, and every line but the heading was good. For `reconcile`, it also means that I typed every listed label exactly once, and no other.
+9. A file that wasn't read to its end, or a report that was lost, never looks like a clean stocktake.
+10. No report, summary or message is written into the stocktake or the stock list.
+11. Five million labels take seconds at most, and no longer with a heading than without. So does reconciling them, in any order and with one in fifty wrong, with a list of five million. Memory may grow with the list, but not with the stocktake.
 
 ## Other rules
 - Lines end in LF or CR LF, and the last needs no ending. In a stocktake, a CR anywhere else is part of the line.
-- Nothing is trimmed or skipped: a blank line is malformed, and so is a label with a space beside it. The exceptions are a UTF-8 byte-order mark at the start of the file, and the one heading that `--heading` skips.
+- Nothing in either file is trimmed or skipped, but for a UTF-8 byte-order mark at its start and the one heading that its option skips. So a blank line, or a label with a space beside it, is malformed in a stocktake and "not a good label" in a list. A place of one space is a place.
 - A malformed line gets one reason. That's the first stray character among its first 12 bytes if there is one, and otherwise its length.
 - The report shows a stocktake line's first 32 bytes, followed by `...` if there are more. Quotes, backslashes and bytes that aren't printable ASCII are shown as `\xNN`.
 - The report doesn't give the check digits that would match, since the mistake may be anywhere in the label, and copying them in would hide it.
 - If reading fails partway, the failures that have been printed stay, and there's no summary. A file that's saved, cut short or added to during the check, even while the report waits in a pager, counts as a failed read. The message is "it has changed since it was read", and nothing that was read after the change is reported. One that's renamed, removed or replaced by a rename is still checked as it was.
+- `reconcile` watches each file for changes from its first read until the stocktake's last line has been reported, so a list that's saved after it was read still counts as a failed read. Once the `missing` lines have begun, a change is ignored, and the report is finished for the files as they were.
+- If `reconcile` has several reasons to refuse, it gives the first of these: a file can't be opened (the list first), either is the output, they're the same file, the list is unreadable, bad or empty, and the stocktake is unreadable or empty.
+- Standard error is compared with the files that the command line names once, before they're opened. A file that's renamed after that still isn't written to.
 - A closed output pipe, as with `| head`, ends the program quietly with 141.
 - A sample has exactly `--errors` bad lines, each with one mistake: a wrong, dropped or doubled digit, two neighbors swapped, or a stray character. Its true labels depend only on the seed, which is 1 by default.
-- Nothing in a stock list is trimmed or skipped either. A blank line, a heading that `--list-heading` doesn't skip or a space before the comma is "not a good label", and a place of one space is a place.
-- If `reconcile` has several reasons to refuse, it gives the first of these: a file can't be opened (the list first), either is the output, they're the same file, the list is unreadable, bad or empty, and the stocktake is unreadable or empty.
-- `reconcile` watches each file for changes from its first read until the stocktake's last line has been reported, so a list that's saved after it was read still counts as a failed read. Once the `missing` lines have begun, a change is ignored, and the report is finished for the files as they were.
-- Standard error is compared with the files that the command line names once, before they're opened. A file that's renamed after that still isn't written to.
