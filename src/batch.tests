@@ -25,7 +25,7 @@ fn scanned(text: [u8], stride: Stride) -> (Size, List<List<u8>>) {
   (found.size, lines)
 }
 
-test "passes every good label, in full batches and in a last one that isn't" {
+test "a scan passes every good label, in full batches and in a last one that isn't" {
   ending = each(Ending.all)
   for count in 0..=70 {
     text = good_labels(count, ending)
@@ -33,7 +33,7 @@ test "passes every good label, in full batches and in a last one that isn't" {
   }
 }
 
-test "finds a changed byte, in any lane and any column" {
+test "a batch finds a changed byte, in any lane and any column" {
   ending = each(Ending.all)
   stride = stride_of(ending)
   var rng = random.new(1), text = good_labels(lanes + 8, ending)
@@ -53,7 +53,7 @@ test "finds a changed byte, in any lane and any column" {
 }
 
 // All of this label's terms are 0, as are those of many stray bytes, so the sums can't catch these.
-test "finds every byte that's out of place" {
+test "a batch finds every byte that's out of place" {
   ending = each(Ending.all)
   line = "000000000000{ending.text}"
   for column, right in line.bytes {
@@ -75,7 +75,7 @@ test "only one pair of check digits passes, even with the largest sums" {
   }
 }
 
-test "carries on after a failure, and after a line of another length" {
+test "a scan carries on after a failure, and after a line of another length" {
   ending = each(Ending.all)
   good = good_labels(5, ending)
   bad = ["400683133334", "40063813333", "4006381333344", ""].map(line => concat([
@@ -86,7 +86,7 @@ test "carries on after a failure, and after a line of another length" {
   expect scanned(text, stride_of(ending)) == (text.size, bad)
 }
 
-test "stops when its notes are full" {
+test "a scan stops when its notes are full" {
   // Each of these takes two notes, and the first line puts them out of step with the limit.
   pair = "400683133334\n40063813333\n"
   text = each("", "400638133334\n4\n") + pair.repeat(most_notes)

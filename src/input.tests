@@ -38,7 +38,7 @@ test "the report is in order, whichever core finishes first" {
   expect outcome == plain.check(mixed)
 }
 
-test "whatever goes wrong, the report is either whole, or a true start of it and a failure" {
+test "whatever goes wrong on the cores, the report is whole, or a true start of it and a failure" {
   expected = plain.check(mixed)
   outcome = simulate(() => outcome_of(mixed, Sizes { part: 20, piece: 8 })) catch _ {
     expect expected.report.starts_with(Stdout.out)
@@ -48,7 +48,7 @@ test "whatever goes wrong, the report is either whole, or a true start of it and
   expect outcome == expected
 }
 
-test "the same goes for a file that's small enough to read in order" {
+test "whatever goes wrong with a small file, the report is whole, or a true start and a failure" {
   file = mixed + "400638133334\n".repeat(400) + mixed  // This takes more than one read.
   expected = plain.check(file)
   outcome = simulate(() => outcome_of(file, Sizes {})) catch _ {
@@ -101,7 +101,7 @@ test "a file that's emptied while it's read doesn't pass as clean" {
   }
 }
 
-test "nor does one that's cut short under the cores, and the failures so far stay printed" {
+test "a file that's cut short under the cores is a failed read, and its failures stay printed" {
   Fs.files["labels"] = copy "400683133334\n".repeat(5).bytes
   file = io.open("labels")
   expect check_on_cores(file, 1300, Watch.new(file), false, Sizes {
@@ -112,7 +112,7 @@ test "nor does one that's cut short under the cores, and the failures so far sta
   expect Stdout.out == plain.check("400683133334\n".repeat(4)).report
 }
 
-test "nor does one that grows, since it isn't read to its end" {
+test "a file that grows under the cores is a failed read, since it isn't read to its end" {
   Fs.files["labels"] = copy "400638133334\n".repeat(5).bytes
   file = io.open("labels")
   watch = Watch.new(file)

@@ -77,7 +77,7 @@ test "a byte-order mark is only skipped at the start of the file" with scenarios
   })
 }
 
-test "the command prints what the plain check finds" (stretches: List<Stretch>, seed: Int)
+test "check prints what the plain check finds" (stretches: List<Stretch>, seed: Int)
     with scenarios {
   // The good labels in front take the file past the size of the first read.
   file = concat(["400638133334\n".repeat(310), plain.file_of(stretches, seed)])
@@ -97,7 +97,7 @@ test "a file that can't be read exits with 2, and has no summary" with scenarios
   })
 }
 
-test "a reader that goes away ends the tool with 141" with scenarios {
+test "a reader that goes away ends check with 141" with scenarios {
   with_tool(() => {
     process = start_command("check in")
     process.close_output()
@@ -289,7 +289,7 @@ test "reconcile numbers the lines below a heading from 2" with scenarios {
   })
 }
 
-test "--heading doesn't skip the list's" with scenarios {
+test "--heading doesn't skip the list's heading" with scenarios {
   with_tool(() => {
     expect run_reconcile("Label,Place\n400638133334,A-12\n", "Label\n400638133334\n", "--heading")
       == refused("stock list line 1: not a good label")
@@ -343,7 +343,7 @@ test "the list alone may have a heading" with scenarios {
   })
 }
 
-test "--list-heading doesn't skip the stocktake's" with scenarios {
+test "--list-heading doesn't skip the stocktake's heading" with scenarios {
   with_tool(() => {
     list = "Label,Place\n400638133334,A-12\n"
     findings = "1 found, 0 repeated, 0 unlisted, 0 mistyped, 1 malformed"
@@ -463,7 +463,7 @@ test "a label is never skipped, with any slip or none" (
   with_tool(() => expect_nothing_skipped(line, listed, ending))
 }
 
-test "nor is any line of 11 to 13 bytes with 11 digits, but one just outside that is"
+test "a first line of 11 to 13 bytes with 11 digits is kept, and one just outside that is skipped"
     with scenarios {
   (digits, others) = (each(10..=14), each(0..=3))
   line = "?".repeat(others) + "7".repeat(digits)

@@ -65,7 +65,7 @@ test "a line of any length may be cut anywhere" {
   }
 }
 
-test "a line inside a part may be cut anywhere too" {
+test "a line inside a part may be cut anywhere" {
   for size in [0, 11, 12, 13, 31, 32, 33, 34, 35] {
     for ending in ["\n", "\r\n", "\r\r\n", "\r0\n", "\r", ""] {
       file = "\n" + "0".repeat(size) + ending
@@ -109,7 +109,7 @@ test "a line of any length among labels gets the plain check's reason" {
   }
 }
 
-test "so does one with a stray character anywhere, or two short lines in a label's place" {
+test "a stray character or LF in any column among labels gets the plain check's reason" {
   ending = each(Ending.all)
   size = each(11, 12, 13, 14)
   good = "400638133334{ending.text}"
