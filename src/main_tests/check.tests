@@ -80,3 +80,57 @@ test "a reader that goes away ends check with 141" with scenarios {
     expect process.wait_for_exit(1m) == 141
   })
 }
+
+test "check finds the failures in long runs of labels, with LF and then CR LF" with scenarios {
+  good = [
+    "530878613504", "599602448902", "066560085851", "028568017734", "823755418599", "328634837604",
+    "954310884426",
+  ]
+
+  bad = Map.of_pairs([
+    (17, "400683133334"),
+    (18, "40063813333"),
+    (999, "4006381333340"),
+    (1000, "400683133334"),
+    (1001, "40063813333O"),
+  ])
+
+  var typed = ""
+  for number in 1..=1040 {
+    typed.add(bad.get(number) else good[(number - 1) % good.size])
+    typed.add(if number <= 500 { "\n" } else { "\r\n" })
+  }
+
+  with_tool(() => {
+    stdout = """
+      line 17: "400683133334" mistyped: the check digits don't match
+      line 18: "40063813333" malformed: too short
+      line 999: "4006381333340" malformed: too long
+      line 1000: "400683133334" mistyped: the check digits don't match
+      line 1001: "40063813333O" malformed: stray character in column 12
+
+      """
+
+    stderr = "1,040 lines: 1,035 good, 2 mistyped, 3 malformed\n"
+    write_file("typed", typed)
+    expect run_command("check typed") == CommandResult { exit_code: 1, stdout, stderr }
+  })
+}
+
+test "check shows a line's first 32 bytes, with escapes and nothing trimmed" with scenarios {
+  with_tool(() => {
+    sevens = "7".repeat(32)
+    input = "{sevens}\r\n{sevens}7\n4006\"38\\13\t3\n400638133334 \n400638133334\r"
+    stdout = """
+      line 1: "{sevens}" malformed: too long
+      line 2: "{sevens}"... malformed: too long
+      line 3: "4006\\x2238\\x5c13\\x093" malformed: stray character in column 5
+      line 4: "400638133334 " malformed: too long
+      line 5: "400638133334\\x0d" malformed: too long
+
+      """
+
+    stderr = "5 lines: 0 good, 0 mistyped, 5 malformed\n"
+    expect run_command("check", input: input) == CommandResult { exit_code: 1, stdout, stderr }
+  })
+}

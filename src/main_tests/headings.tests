@@ -266,3 +266,25 @@ test "a first line with a lone CR is never skipped, however far along that is" (
   line = concat([start, "\r", after, "400683133334"]).replace("\n", "?")
   with_tool(() => expect_nothing_skipped(line, line, ending))
 }
+
+test "a lone CR in the stocktake's heading doesn't keep the list's from being skipped"
+    with scenarios {
+  with_tool(() => {
+    place = "Warehouse North, Aisle 12, Rack 4, Shelf 3"
+    heading = "Label number,Place on the shelves, by aisle and rack"
+    write_file("stock", "{heading}\r\n400638133334,A-12\r\n755361038567,{place}\r\n")
+    input = "2027 count, bay 4: labels as read from the shelves\r400638133334\r\n755361038576\n"
+    stdout = """
+      line 1: "2027 count, bay 4: labels as rea"... malformed: stray character in column 5
+      line 2: "755361038576" mistyped: the check digits don't match
+      missing: "400638133334" at "A-12"
+      missing: "755361038567" at "{place}", maybe line 2
+
+      """
+
+    findings = "0 found, 0 repeated, 0 unlisted, 1 mistyped, 1 malformed"
+    stderr = "2 lines: {findings}; 2 listed, 2 missing\n"
+    expect run_command("reconcile --heading --list-heading stock", input: input)
+      == CommandResult { exit_code: 1, stdout, stderr }
+  })
+}

@@ -49,6 +49,20 @@ test "reconcile needs two different files, whatever they hold" with scenarios {
   })
 }
 
+test "a good list can't be its own stocktake" with scenarios {
+  with_tool(() => {
+    write_file("stock", "400638133334\n")
+    expect run_command("reconcile stock ./stock") == refused("the input is also the stock list")
+  })
+}
+
+test "a missing stocktake is refused before a bad list is" with scenarios {
+  with_tool(() => {
+    write_file("stock", "hello\n")
+    expect run_command("reconcile stock typed") == refused(`"typed": no such file or folder`)
+  })
+}
+
 // An empty stocktake
 
 test "an input with no lines is refused" with scenarios {
@@ -127,5 +141,13 @@ test "a list's refusals count its heading as line 1" with scenarios {
   with_tool(() => {
     expect run_reconcile("Label,Place\n{rows}", "400638133334\n", "--list-heading")
       == refused(message)
+  })
+}
+
+test "a list of just a heading is empty" with scenarios {
+  with_tool(() => {
+    write_file("stock", "Label,Place\r\n")
+    expect run_command("reconcile --list-heading stock", input: "400638133334\n")
+      == refused("the stock list is empty")
   })
 }
