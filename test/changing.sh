@@ -1,6 +1,6 @@
 #!/bin/sh
-# Changes a file while the built program, $PROGRAM, is checking it.
-set -eu
+# Changes a file while the built program is checking it.
+. "$(dirname "$0")/helpers.sh"
 
 repeated() { yes "$2" | head -n "$1"; }
 
@@ -16,14 +16,7 @@ labels() {
 check_during() {
   cp original labels
   touch -t 202001010000 labels  # The disk's clock may not tick before the change.
-  { code=0; eval "$1" 2> summary || code=$?; echo $code > code; } |
-    { IFS= read -r first; eval "$2"; printf '%s\n' "$first"; cat; } > report
-}
-
-give_up() {
-  echo "$1, during $2: exit code $(cat code), $(cat summary), and the report ends with:"
-  tail -n 2 report
-  exit 1
+  run_into_pager "$1" "$2"
 }
 
 # What's printed has to be true of the file as it was, and mustn't look like a result. Mending the
@@ -38,8 +31,8 @@ expect_changes_noticed() {
     'echo 400683133334 >> labels'
   do
     check_during "$1" "$change"
-    if [ "$(cat code) $(cat summary)" != "2 $message" ]; then give_up "$1" "$change"; fi
-    head -c "$(wc -c < report)" expected | cmp - report
+    expect_exit 2 "$message"
+    head -c "$(wc -c < out)" expected | expect_same out -
   done
 }
 
@@ -47,14 +40,17 @@ expect_changes_noticed() {
 expect_renames_ignored() {
   for change in 'mv labels moved' 'rm labels' 'echo 4006 > saved; mv saved labels'; do
     check_during "$1" "$change"
-    if [ "$(cat code)" != 1 ] || ! cmp -s summary expected_summary; then give_up "$1" "$change"; fi
-    cmp expected report
+    expect_exit 1 "$summary"
+    expect_same out expected
   done
 }
 
 try_changes() {
   cp original labels
-  eval "$1" > expected 2> expected_summary || [ $? = 1 ]
+  run "$1"
+  expect_exit 1
+  cp out expected
+  summary=$(cat err)
   expect_changes_noticed "$1" "$2"
   expect_renames_ignored "$1"
 }
@@ -64,10 +60,10 @@ try_changes() {
 ln -sf labels link
 for good in 5000 20000 2000000; do
   labels $good > original
-  try_changes '"$PROGRAM" check labels' labels
-  try_changes '"$PROGRAM" check link' link
-  try_changes '"$PROGRAM" check < labels' 'standard input'
-  try_changes '"$PROGRAM" check /dev/stdin < labels' /dev/stdin
-  try_changes '"$PROGRAM" check <> labels' 'standard input'
-  try_changes '{ read -r heading; "$PROGRAM" check; } < labels' 'standard input'
+  try_changes 'check labels' labels
+  try_changes 'check link' link
+  try_changes 'check < labels' 'standard input'
+  try_changes 'check /dev/stdin < labels' /dev/stdin
+  try_changes 'check <> labels' 'standard input'
+  try_changes '{ read -r heading; check; } < labels' 'standard input'
 done

@@ -1,55 +1,50 @@
 #!/bin/sh
-# Runs the built program, $PROGRAM, at full size.
-set -eu
+# Has the built program check files at full size.
+. "$(dirname "$0")/helpers.sh"
 
-# Checks a file or standard input, which has failures, and saves the report and the summary.
-check() {
-  code=0
-  "$PROGRAM" check "$@" > report 2> summary || code=$?
-  [ "$code" = 1 ] || { echo "expected exit code 1, but got $code: $(cat summary)"; exit 1; }
+# The command that ran last has to have found just the failures in the file $1.
+expect_failures() {
+  expect_exit 1
+  expect_same out "$1"
 }
 
 # Five million labels take seconds at most, and just the planted errors are reported.
-"$PROGRAM" sample 5000000 --errors 50000 > labels
-"$PROGRAM" sample 5000000 --errors 50000 --key | cut -d '"' -f 1,2 > planted
+sample 5000000 --errors 50000 > labels
+sample 5000000 --errors 50000 --key | cut -d '"' -f 1,2 > planted
 [ "$(wc -l < planted)" -eq 50000 ]
-started=$(date +%s)
-check < labels
-seconds=$(($(date +%s) - started))
-[ "$seconds" -le 5 ] || { echo "five million labels took $seconds seconds"; exit 1; }
-cut -d '"' -f 1,2 report | cmp - planted
-grep -q '^5,000,000 lines: 4,950,000 good' summary
+run_within 5 'check < labels'
+expect_exit 1
+cut -d '"' -f 1,2 out | expect_same - planted
+grep -q '^5,000,000 lines: 4,950,000 good' err
 
 # The report is the same with CR LF, and through a pipe.
-mv report expected
-awk '{ printf "%s\r\n", $0 }' labels | check
-cmp report expected
+cp out expected
+with_crlf() { awk '{ printf "%s\r\n", $0 }' labels; }
+run 'with_crlf | check'
+expect_failures expected
 
 # And from a file with CR LF and a byte-order mark, on one core or several.
-{ printf '\357\273\277'; awk '{ printf "%s\r\n", $0 }' labels; } > marked
+{ printf '\357\273\277'; with_crlf; } > marked
 for cores in 1 3; do
-  (export STET_CORES=$cores; check marked)
-  cmp report expected
+  run "(export STET_CORES=$cores; check marked)"
+  expect_failures expected
 done
 
 # Below a heading, each failure is one row further down, from a file or through a pipe.
 { echo Label; cat labels; } > headed
 awk -F : -v OFS=: '{ $1 = "line " substr($1, 6) + 1 } 1' expected > shifted
-started=$(date +%s)
-check --heading headed
-seconds=$(($(date +%s) - started))
-[ "$seconds" -le 5 ] || { echo "with a heading, they took $seconds seconds"; exit 1; }
-cmp report shifted
-grep -q '^5,000,000 lines: 4,950,000 good' summary
-cat headed | check --heading
-cmp report shifted
+run_within 5 'check --heading headed'
+expect_failures shifted
+grep -q '^5,000,000 lines: 4,950,000 good' err
+run 'cat headed | check --heading'
+expect_failures shifted
 
 # The cores stop if the report can't be written, and quietly if its reader has gone.
-{ "$PROGRAM" check labels 2> summary || echo $? > code; } | head -n 1 > /dev/null
-[ "$(cat code summary)" = 141 ]
+run_into_head 'check labels'
+expect_exit 141 ''
 if [ -w /dev/full ]; then
-  "$PROGRAM" check labels > /dev/full 2> summary || echo $? > code
-  [ "$(cat code)" = 3 ]
+  run 'check labels > /dev/full'
+  expect_exit 3
 fi
 
 # A plain check in another language finds the same lines. Every third line gets random check
@@ -65,21 +60,23 @@ awk '{
   if (length($0) != 12 || /[^0-9]/ || substr($0, 11, 1) + 0 != first % 11 ||
       substr($0, 12, 1) + 0 != second % 11) print "line " NR
 }' scrambled > expected
-check < scrambled
-cut -d : -f 1 report | cmp - expected
+run 'check < scrambled'
+expect_exit 1
+cut -d : -f 1 out | expect_same - expected
 
 # Checking carries on after a line of 100 MB.
-{ head -c 100000000 /dev/zero; printf '\n400638133334\n400638133343\n'; } | check
-grep -q '^3 lines: 1 good, 1 mistyped, 1 malformed$' summary
+huge_line() { head -c 100000000 /dev/zero; }
+{ huge_line; printf '\n400638133334\n400638133343\n'; } | run check
+expect_exit 1 '3 lines: 1 good, 1 mistyped, 1 malformed'
 
 # A heading may be that long too.
-{ head -c 100000000 /dev/zero; echo; cat labels; } > headed
-check --heading headed
-cmp report shifted
+{ huge_line; echo; cat labels; } > headed
+run 'check --heading headed'
+expect_failures shifted
 
 # But it isn't one if there's a lone CR at its far end.
-{ head -c 100000000 /dev/zero; printf '\r400683133334\r\n400638133334\n'; } > headed
-check --heading headed
-grep -q '^2 lines: 1 good, 0 mistyped, 1 malformed$' summary
-cat headed | check --heading
-grep -q '^2 lines: 1 good, 0 mistyped, 1 malformed$' summary
+{ huge_line; printf '\r400683133334\r\n400638133334\n'; } > headed
+for command in 'check --heading headed' 'cat headed | check --heading'; do
+  run "$command"
+  expect_exit 1 '2 lines: 1 good, 0 mistyped, 1 malformed'
+done

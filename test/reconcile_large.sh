@@ -1,28 +1,22 @@
 #!/bin/sh
-# Has the built program, $PROGRAM, reconcile five million lines with a list in another order.
-set -eu
-export LC_ALL=C
+# Has the built program reconcile five million lines with a list in another order.
+. "$(dirname "$0")/helpers.sh"
 
 # A sample has a few labels twice, so the list is a little shorter, and some lines are repeats.
-"$PROGRAM" sample 5000000 | sort -u | sed 's/$/,Aisle 1/' > stock
-"$PROGRAM" sample 5000000 --errors 100000 > typed
-"$PROGRAM" sample 5000000 --errors 100000 --key > planted
-
-started=$(date +%s)
-code=0
-"$PROGRAM" reconcile stock typed > report 2> summary || code=$?
-seconds=$(($(date +%s) - started))
-[ "$code" = 1 ] || { echo "expected exit code 1, but got $code: $(cat summary)"; exit 1; }
+sample 5000000 | sort -u | sed 's/$/,Aisle 1/' > stock
+sample 5000000 --errors 100000 > typed
+sample 5000000 --errors 100000 --key > planted
 
 # It takes about 4 seconds, but the other scripts are running too.
-[ "$seconds" -le 30 ] || { echo "five million labels took $seconds seconds"; exit 1; }
-
+run_within 30 'reconcile stock typed'
 findings='4,898,517 found, 1,483 repeated, 0 unlisted, 36,416 mistyped, 63,584 malformed'
-echo "5,000,000 lines: $findings; 4,998,460 listed, 99,943 missing" | diff - summary
+expect_exit 1 "5,000,000 lines: $findings; 4,998,460 listed, 99,943 missing"
+cp out report
 
 # The wrong lines are exactly as `check` prints them.
-"$PROGRAM" check typed > failures 2> summary || [ $? = 1 ]
-grep -E ' (mistyped|malformed): ' report | cmp - failures
+run 'check typed'
+expect_exit 1
+grep -E ' (mistyped|malformed): ' report | expect_same - out
 
 # The missing labels are those that no line has.
 sort typed > sorted
@@ -42,9 +36,10 @@ awk -F '"' '
 yes 'Kühlraum 2' | head -n 2500000 | tr '\n' ' ' > place
 echo 000000000000 > typed
 { printf '000000000000\n400638133334,'; cat place; printf '\r\n'; } > stock
-"$PROGRAM" reconcile stock typed > report 2> summary || [ $? = 1 ]
-{ printf 'missing: "400638133334" at "'; cat place; echo '"'; } | cmp - report
+run 'reconcile stock typed'
+expect_exit 1
+{ printf 'missing: "400638133334" at "'; cat place; echo '"'; } | expect_same out -
 
 { printf '400638133334,'; cat place; printf '\r000000000000\n'; } > stock
-"$PROGRAM" reconcile stock typed > report 2>&1 || [ $? = 2 ]
-echo 'stocktake: stock list line 1: has a CR without an LF' | cmp - report
+run 'reconcile stock typed'
+expect_refused 'stock list line 1: has a CR without an LF'

@@ -2,8 +2,7 @@
 # Runs each copy of the vector code that this processor can: AVX-512, AVX2 and SSE. The proofs and
 # the other tests are about the source, and $PROGRAM is usually a development build, which has no
 # vector instructions. So this makes an optimized build, and compares its reports with $PROGRAM's.
-set -eu
-export LC_ALL=C
+. "$(dirname "$0")/helpers.sh"
 
 here=$PWD
 (cd "$(dirname "$0")/.." && stet build -o "$here/optimized") > build.log 2>&1 ||
@@ -27,27 +26,25 @@ changed_labels() {
   }'
 }
 
-{ "$PROGRAM" sample 200000 --errors 4000; "$PROGRAM" sample 50000 --errors 50000; } > sample
+{ sample 200000 --errors 4000; sample 50000 --errors 50000; } > sampled
 {
-  cat sample
-  awk '{ printf "%s\r\n", $0 }' sample
+  cat sampled
+  awk '{ printf "%s\r\n", $0 }' sampled
   changed_labels '\n'
   changed_labels '\r\n' | tr '\001' '\000'  # Not every awk can print a NUL.
 } > labels
 
-"$PROGRAM" check labels > expected 2>&1 || [ $? = 1 ]
-./optimized check labels > report 2>&1 || [ $? = 1 ]
-cmp report expected
+run 'check labels > expected 2>&1'
+expect_exit 1
+run './optimized check labels > report 2>&1'
+expect_exit 1
+expect_same report expected
 
-skip() {
-  echo "only this processor's own copy was run, since $1" > "${SKIP_FILE:-/dev/stderr}"
-  exit 0
-}
-
-[ "$(uname -sm)" = 'Linux x86_64' ] || skip "this isn't Linux on x86-64"
+only_one="only this processor's own copy was run"
+[ "$(uname -sm)" = 'Linux x86_64' ] || skip "$only_one, since this isn't Linux on x86-64"
 gdb -nx -batch -ex run --args ./optimized --help 2>&1 | grep -q 'exited normally' ||
-  skip "gdb can't run a program here"
-nm optimized > symbols || skip "there's no nm"
+  skip "$only_one, since gdb can't run a program here"
+nm optimized > symbols || skip "$only_one, since there's no nm"
 
 # Each copy of check_run passes the call on to the next if the processor lacks its instructions.
 # Stet has no setting to hide those, so gdb keeps only some bits of what the runtime found out. The
