@@ -1,34 +1,29 @@
 #!/bin/sh
-# Sends the standard error of the built program, $PROGRAM, to a file that it's reading.
-set -eu
+# Sends the standard error of the built program to a file that it's reading.
+. "$(dirname "$0")/helpers.sh"
 
-check() { "$PROGRAM" check "$@"; }
-reconcile() { "$PROGRAM" reconcile "$@"; }
-
-# Runs the command $1 with a fresh copy of `original` in f, and saves its exit code and output in $2.
-run() {
+run_on_fresh_copy() {
   cp original f
-  code=0
-  eval "$1" > "$2" || code=$?
-  echo "exit code $code" >> "$2"
+  run "$1"
 }
 
 # With the redirection $2, the command $1 has to leave f alone, and give its usual output and exit
 # code.
 expect_kept() {
-  run "$1 2> err" expected
-  run "$1 $2" result
-  cmp -s original f || { echo "$1 $2 changed the file, which ends with: $(tail -n 1 f)"; exit 1; }
-  cmp -s expected result || { echo "$1 $2 ended with: $(tail -n 2 result)"; exit 1; }
+  run_on_fresh_copy "$1"
+  cp out usual_out
+  usual_code=$(cat code)
+  run_on_fresh_copy "$1 $2"
+  expect_same f original
+  expect_same out usual_out
+  expect_exit "$usual_code"
 }
 
 printf '400638133334\n755361038567' > good
 printf '400638133334\n400683133334' > mistyped
-"$PROGRAM" sample 50000 --errors 100 > large  # The cores read this one.
+sample 50000 --errors 100 > large  # The cores read this one.
 : > empty
-: > f
-ln -s f symbolic
-ln f hard
+make_linked_file
 mkdir folder
 
 # Whichever summary or message there would be.
@@ -78,20 +73,22 @@ for command in 'check f' 'reconcile good f'; do
   expect_kept "{ $command | { head -n 1; mv f moved; cat > rest; mv moved f; } > first; }" '2>> f'
 
   cp original f
-  { $command 2>> f || echo $? > code; } | { head -n 1; echo 4006 >> f; cat; } > rest
-  [ "$(cat code) $(tail -n 1 f)" = '2 4006' ]
+  run_into_pager "$command 2>> f" 'echo 4006 >> f'
+  expect_exit 2
+  [ "$(tail -n 1 f)" = 4006 ]
 done
 
 # Any other file is still written to: a copy, or a standard input that isn't the stocktake.
 cp good original
 for command in 'check twin' 'check twin < f' 'reconcile twin good < f' 'reconcile twin missing'; do
   cp -p good twin
-  run "$command 2> err" expected
-  run "$command 2>> f" result
+  run_on_fresh_copy "$command"
   [ -s err ]
-  cat original err | cmp - f
+  cat original err > expected
+  run_on_fresh_copy "$command 2>> f"
+  expect_same f expected
 done
 
 # So is this one, if the command line is wrong.
-run 'check f --wrong 2>> f' result
-grep -q -e --wrong f
+run_on_fresh_copy 'check f --wrong 2>> f'
+expect_text f --wrong
