@@ -8,32 +8,17 @@ import ./crs { Crs, crs_of }
 import ./heading
 import ./label
 import ./rules { Outcome, ended_outcomes, goods, unended }
-
-// The report shows this many bytes of a line.
-const shown_size = 32
+import ./wording { Reason, problem_for, reason_for }
 
 // A line's problem and its report only depend on its start: what's shown, one byte to tell that
 // there's more, and one that may turn out to be the CR of a line ending.
-pub const kept_size = shown_size + 2
+pub const kept_size = wording.shown_size + 2
 
 // A part can't be larger, since a Failure counts good labels in 16 bits.
 pub const max_part_size = 0xffff * (label.size + 1)
 
 // A part starts with room for this many failures, and grows if it has more.
 const usual_failures = 1024
-
-// A label.Problem in one byte. For a stray character, it's the position of that character.
-pub type Reason = u8 where it <= too_long
-
-pub const too_short: u8 = label.size
-pub const mistyped: u8 = too_short + 1
-pub const too_long: u8 = too_short + 2
-
-pub spec fn problem_for(reason: Reason) -> label.Problem {
-  if reason == too_short { return :too_short }
-  if reason == mistyped { return :wrong_check_digits }
-  if reason == too_long { :too_long } else { :stray_character(reason + 1) }
-}
 
 pub data Failure {
   good_before: u16,  // The good labels between the last failure and this one
@@ -395,7 +380,7 @@ inline fn printable_size(start: [u8; 16]) -> Int {
   claim 0 <= result <= 16 and (result == 16 or not rules.is_printable(start[result]))
   claim every at in 0..result { rules.is_printable(start[at]) }
 
-  escapes = masks.bitmask_x16(at => needs_escape(start[at]))
+  escapes = masks.bitmask_x16(at => wording.needs_escape(start[at]))
   escapes.trailing_zeros()
 }
 
@@ -412,7 +397,7 @@ inline fn digit_count(start: [u8; 16]) -> Int {
 const simple_reasons = make_simple_reasons()
 
 fn make_simple_reasons() -> [[Reason; 17]; 17] {
-  var reasons: [[Reason; 17]; 17] = [[mistyped; 17]; 17]
+  var reasons: [[Reason; 17]; 17] = [[wording.mistyped; 17]; 17]
   for size in 0..=16 {
     for digits in 0..=size {
       if label.problem("0".repeat(digits) + "?".repeat(size - digits)) is some(problem) {
@@ -452,7 +437,7 @@ fn Findings.check_line(edit self, line: [u8]) {
   some(problem) = label.problem(line) else return @add_good(1)
 
   size_before = @quoted.size
-  quote(line, edit @quoted)
+  wording.quote(line, edit @quoted)
   proof rules.quoted_is_short(line)
   push_failure(edit @failures, edit @good_after, @quoted.size - size_before, reason_for(problem))
   proof failure_is_added(
@@ -461,15 +446,6 @@ fn Findings.check_line(edit self, line: [u8]) {
     @failures[@failures.size - 1],
     rules.quoted(line),
   )
-}
-
-pub fn reason_for(problem: label.Problem) -> Reason {
-  match problem {
-    :stray_character(column) => u8(column - 1)
-    :too_short => too_short
-    :wrong_check_digits => mistyped
-    :too_long => too_long
-  }
 }
 
 inline fn Findings.add_good(edit self, count: Size) {
@@ -484,29 +460,4 @@ inline fn Findings.add_good(edit self, count: Size) {
 inline fn push_failure(edit failures: List<Failure>, edit good: Size, size: Int, reason: Reason) {
   failures.push(Failure { good_before: u16(good), quoted_size: u8(size), reason })
   good = 0
-}
-
-const hex_digits = "0123456789abcdef"
-
-// Escapes all but printable ASCII, so that a stray byte can be seen, and can't control a terminal.
-// The opening quote is left to the report.
-pub fn quote(line: [u8], edit quoted: List<u8>) {
-  claim quoted == old quoted + rules.quoted(line)
-
-  for done, byte in line.first_items(shown_size) {
-    invariant quoted == old quoted + line.first_items(shown_size)[..done].flat_map(rules.shown)
-
-    if needs_escape(byte) { escape(byte, edit quoted) } else { quoted.push(byte) }
-  }
-
-  quoted.push('"')
-  if line.size > shown_size { quoted.extend("...") }
-}
-
-pub inline fn escape(byte: u8, edit quoted: List<u8>) {
-  quoted.extend(['\\', 'x', hex_digits[byte / 16], hex_digits[byte % 16]])
-}
-
-pub inline fn needs_escape(byte: u8) -> Bool {
-  (byte < ' ') | (byte > '~') | (byte == '"') | (byte == '\\')
 }

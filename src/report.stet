@@ -1,8 +1,9 @@
 // Joins the parts of a file in order, numbers their failures, and writes a line for each.
 part proofs/listing, proofs/numbers
 
-import ./checker { Findings, Fragment, Part, Reason }
+import ./checker { Findings, Fragment, Part }
 import ./rules { Outcome, below_heading, ended_outcomes, goods, heading_lines }
+import ./wording
 
 pub data Counts { good: Size = 0, mistyped: Size = 0, malformed: Size = 0 }
 
@@ -23,27 +24,6 @@ pub fn Counts.summary(self) -> Text {
 // The report is written when a buffer of this size may have no room for another line.
 const buffer_size = 64 * 1024
 const longest_line = 256
-
-// The end of a line of the report. It's padded, so that copying it needs no branch on its size.
-data Verdict { padded: [u8; 48], size: Int where 0 <= it <= 48 }
-
-const verdicts = List.filled_by(checker.too_long + 1, reason => verdict_for(u8(reason)))
-
-fn verdict_for(reason: Reason) -> Verdict {
-  words = if reason == checker.mistyped {
-    " mistyped: the check digits don't match\n"
-  } else if reason == checker.too_short {
-    " malformed: too short\n"
-  } else if reason == checker.too_long {
-    " malformed: too long\n"
-  } else {
-    " malformed: stray character in column {reason + 1}\n"
-  }
-
-  var padded = [u8(0); 48]
-  padded[..words.size].copy_from(words)
-  Verdict { padded, size: words.size }
-}
 
 pub type Report {
   pub readonly has_heading: Bool,
@@ -215,7 +195,7 @@ fn Listing.add<E>(
 
     proof next_failure(findings, index, at)
     spec found = Outcome {
-      problem: checker.problem_for(failure.reason),
+      problem: wording.problem_for(failure.reason),
       quoted: findings.quoted[at..at + failure.quoted_size],
     }
 
@@ -223,11 +203,11 @@ fn Listing.add<E>(
     spec done = done + goods(failure.good_before) + [found]
 
     number += Int(failure.good_before) + 1
-    mistyped += Int(failure.reason == checker.mistyped)
+    mistyped += Int(failure.reason == wording.mistyped)
     numbering.start_line(number, edit buffer)
-    extend_short(edit buffer, findings.quoted[at..], failure.quoted_size, 16)
+    wording.extend_short(edit buffer, findings.quoted[at..], failure.quoted_size, 16)
     at += failure.quoted_size
-    extend_verdict(edit buffer, failure.reason)
+    wording.extend_verdict(edit buffer, failure.reason)
     prove @written + buffer == rules.entries(@skipped, done)
     if buffer.size > buffer_size - longest_line { @flush(edit buffer, write) }
   }
@@ -240,14 +220,6 @@ fn Listing.add<E>(
   @counts.good += number - first_number - findings.failures.size + findings.good_after
   @counts.mistyped += mistyped
   @counts.malformed += findings.failures.size - mistyped
-}
-
-pub inline fn extend_verdict(edit text: List<u8>, reason: Reason) {
-  claim text == old text + rules.verdict(checker.problem_for(reason))
-
-  verdict = verdicts[reason]
-  proof verdicts_are_right(reason)
-  extend_short(edit text, verdict.padded, verdict.size, 48)
 }
 
 // Failures that are near each other share all but the last three digits of their line numbers, so
@@ -293,20 +265,6 @@ inline fn Numbering.start_line(edit self, number: Int, edit text: List<u8>) {
   }
 
   proof last_three_digits(number)
-  extend_short(edit text, @lead, @lead_size, 16)
-  extend_short(edit text, last_digits.of[number - @thousand], 6, 8)
-}
-
-// Appends the first `size` bytes of `from`. It's quicker to copy a fixed `width` and drop the rest.
-inline fn extend_short(edit text: List<u8>, from: [u8], size: Size, width: Size) {
-  proved require size <= from.size
-  claim text == old text + from[..size]
-
-  if size <= width <= from.size {
-    end = text.size + size
-    text.extend(from[..width])
-    text.truncate(end)
-  } else {
-    text.extend(from[..size])
-  }
+  wording.extend_short(edit text, @lead, @lead_size, 16)
+  wording.extend_short(edit text, last_digits.of[number - @thousand], 6, 8)
 }

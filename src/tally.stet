@@ -5,11 +5,11 @@ import ./checker { is_enough_of }
 import ./heading
 import ./label { Digits }
 import ./places
-import ./report
 import ./rules
 import ./slips
 import ./stock { StockList }
 import ./stock_rules { first_slip, is_listed, is_one_slip, label_in }
+import ./wording
 
 pub data Counts {
   found: Size = 0,
@@ -139,14 +139,14 @@ fn extend_entry(edit text: List<u8>, number: Int, line: [u8], finding: Finding) 
     }
     :wrong(problem) => {
       start_entry(edit text, number, line)
-      report.extend_verdict(edit text, checker.reason_for(problem))
+      wording.extend_verdict(edit text, wording.reason_for(problem))
     }
   }
 }
 
 fn start_entry(edit text: List<u8>, number: Int, line: [u8]) {
   text.extend("line {number}: \"")
-  checker.quote(line, edit text)
+  wording.quote(line, edit text)
 }
 
 pub fn Tally.listed(self) -> Size { @stock.places.size }

@@ -74,11 +74,11 @@ proof fn table_is_right(size: Int, digits: Int) {
     == if digits < min(size, 12) {
       digits
     } else if size < 12 {
-      Int(too_short)
+      Int(wording.too_short)
     } else if size > 12 {
-      Int(too_long)
+      Int(wording.too_long)
     } else {
-      Int(mistyped)
+      Int(wording.mistyped)
     }
 }
 

@@ -5,13 +5,6 @@ pub proof fn counts_add_up(all: [Outcome]) {
   claim rules.good_count(all) + rules.mistyped_count(all) + rules.malformed_count(all) == all.size
 }
 
-proof fn verdicts_are_right(reason: Reason) {
-  claim verdicts[reason].padded[..verdicts[reason].size]
-      == rules.verdict(checker.problem_for(reason)) by {
-    cases reason
-  }
-}
-
 proof fn next_failure(findings: Findings, index: Int, at: Int) {
   require 0 <= index < findings.failures.size, at == checker.quoted_size(findings.failures[..index])
 
@@ -23,7 +16,7 @@ proof fn next_failure(findings: Findings, index: Int, at: Int) {
   claim checker.unpacked(findings.failures[..index + 1], findings.quoted[..end])
     == checker.unpacked(findings.failures[..index], findings.quoted[..at])
       + goods(failure.good_before)
-      + [Outcome { problem: checker.problem_for(failure.reason), quoted: findings.quoted[at..end] }]
+      + [Outcome { problem: wording.problem_for(failure.reason), quoted: findings.quoted[at..end] }]
 }
 
 proof fn goods_are_not_entered(skipped: Int, done: [Outcome], count: Int) {

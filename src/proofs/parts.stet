@@ -14,7 +14,7 @@ pub proof fn kept_is_enough(line: [u8]) {
 
 // `start` has all that's shown of the line, and one byte more if there is one.
 pub spec fn is_enough_of(start: [u8], line: [u8]) -> Bool {
-  start.is_prefix_of(line) and start.size >= min(line.size, shown_size + 1)
+  start.is_prefix_of(line) and start.size >= min(line.size, wording.shown_size + 1)
 }
 
 pub proof fn start_is_enough(start: [u8], line: [u8]) {
@@ -22,7 +22,7 @@ pub proof fn start_is_enough(start: [u8], line: [u8]) {
   claim label.problem_of(start) == label.problem_of(line)
   claim rules.quoted(start) == rules.quoted(line)
   claim rules.is_like_label(start) == rules.is_like_label(line)
-  claim start == line or start.size > shown_size
+  claim start == line or start.size > wording.shown_size
 }
 
 // What's kept of a line is enough to tell whether it can be a heading.
