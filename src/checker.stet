@@ -4,15 +4,10 @@ part proofs/findings, proofs/parts
 
 import masks
 import ./batch { Notes, Stride, Suspects }
-import ./crs { Crs, crs_of }
-import ./heading
+import ./fragments { Fragment, Line, without_cr }
 import ./label
 import ./rules { Outcome, ended_outcomes, goods, unended }
 import ./wording { Reason, problem_for, reason_for }
-
-// A line's problem and its report only depend on its start: what's shown, one byte to tell that
-// there's more, and one that may turn out to be the CR of a line ending.
-pub const kept_size = wording.shown_size + 2
 
 // A part can't be larger, since a Failure counts good labels in 16 bits.
 pub const max_part_size = 0xffff * (label.size + 1)
@@ -58,76 +53,10 @@ pub spec fn unpacked(failures: [Failure], quoted: [u8]) -> [Outcome] {
     + [Outcome { problem: problem_for(last.reason), quoted: quoted[start..] }]
 }
 
-// As much as matters of a line that arrives in pieces.
-pub type Fragment {
-  bytes: List<u8> = [],  // Its start
-  crs: Crs = :no_bytes,
-  pub readonly whole: ProofOnly<List<u8>> = proof_only([]),
-} where bytes.size <= kept_size
-  claim @bytes == kept(@whole) and @crs == crs_of(@whole)
-
-pub spec fn kept(line: [u8]) -> [u8] { line.first_items(kept_size) }
-
-pub fn Fragment.new() -> Fragment {
-  claim result.whole == []
-
-  Fragment {}
-}
-
-pub fn Fragment.is_empty(self) -> Bool {
-  claim result == (@whole.size == 0)
-
-  @bytes.is_empty()
-}
-
-fn Fragment.add(edit self, more: [u8]) {
-  claim @whole == old @whole + more
-
-  @bytes.extend(more.first_items(kept_size - @bytes.size))
-  @crs = @crs.followed_by(Crs(more))
-  @whole = proof_only(@whole + more)
-}
-
-pub fn Fragment.append(edit self, more: Fragment) {
-  claim @whole == old @whole + more.whole
-
-  @bytes.extend(more.bytes.first_items(kept_size - @bytes.size))
-  @crs = @crs.followed_by(more.crs)
-  @whole = proof_only(@whole + more.whole)
-}
-
-fn Fragment.clear(edit self) {
-  claim @whole == []
-
-  @bytes.clear()
-  @crs = :no_bytes
-  @whole = proof_only([])
-}
-
-// The line without its line ending, once all of it has arrived. `is_ended` says that an LF did too.
-pub spec fn Fragment.line(self, is_ended: Bool) -> [u8] {
-  if is_ended { rules.without_cr(@whole) } else { @whole }
-}
-
-// Returns the start of that line.
-pub fn Fragment.start(self, is_ended: Bool) -> [u8] {
-  claim rules.outcome(result) == rules.outcome(@line(is_ended))
-
-  proof kept_is_enough(@whole)
-  if is_ended { without_cr(@bytes) } else { @bytes }
-}
-
-pub fn Fragment.can_be_heading(self, is_ended: Bool) -> Bool {
-  claim result == rules.can_be_heading(@line(is_ended))
-
-  proof fragment_is_enough(@whole)
-  heading.can_be_skipped(@start(is_ended), @crs.has_lone_cr(is_ended))
-}
-
 pub type Part {
   pub readonly head: Fragment? = none,  // What comes before the first LF, if there's an LF
   pub readonly findings: Findings = Findings {},
-  pub readonly tail: Fragment = Fragment {},                // What comes after the last LF
+  pub readonly tail: Fragment = Fragment.new(),             // What comes after the last LF
   pub readonly text: ProofOnly<List<u8>> = proof_only([]),  // All of the part so far
 }
   claim (@head is not none) == @text.has('\n')
@@ -162,7 +91,14 @@ pub fn Part.add(edit self, piece: [u8]) {
   @text = proof_only(@text + piece)
   some(rest) = after else return
 
-  if @head is none { @head = @tail } else { @findings.check_line(@tail.start(is_ended: true)) }
+  if @head is none {
+    @head = @tail
+  } else {
+    line = @tail.line(is_ended: true)
+    proof fragments.start_is_enough(line.kept, line.whole)
+    @findings.check_line(line.kept)
+  }
+
   @tail.clear()
   @tail.add(rest[@findings.check_ended(rest)..])
 }
@@ -230,18 +166,12 @@ fn stride_at(text: [u8]) -> Stride? {
   }
 }
 
-pub fn without_cr(line: [u8]) -> [u8] {
-  claim result == rules.without_cr(line)
-
-  line.strip_suffix("\r") else line
-}
-
-// Checks one line, which comes without its line ending.
-pub fn Findings.of_line(line: [u8]) -> Findings {
-  claim result.outcomes() == [rules.outcome(line)]
+pub fn Findings.of_line(line: Line) -> Findings {
+  claim result.outcomes() == [rules.outcome(line.whole)]
 
   var findings = Findings {}
-  findings.check_line(line)
+  proof fragments.start_is_enough(line.kept, line.whole)
+  findings.check_line(line.kept)
   findings
 }
 

@@ -1,8 +1,8 @@
 // Reads a stocktake or a stock list one line at a time, in memory that only grows with a place.
 import io
 import system
-import ./checker { is_enough_of, kept_size }
 import ./crs { Crs, crs_of }
+import ./fragments { is_enough_of, kept_size }
 import ./input { Watch, byte_order_mark, without_mark }
 import ./label
 import ./rules { lines_of }
@@ -77,7 +77,8 @@ pub fn LineReader.advance(edit self, keeps_place: Bool = false) -> Bool {
   @whole = proof_only([])
   loop {
     invariant @reader.name == old @reader.name and @reader.end == system.no_limit
-    invariant @line == if keeps_place and has_place(@line) { @whole } else { checker.kept(@whole) }
+    invariant @line
+      == if keeps_place and has_place(@line) { @whole } else { fragments.kept_of(@whole) }
     invariant not @whole.has('\n')
     invariant @reader.position() == start + @whole.size and seen == crs_of(@whole)
     invariant if (old self).has_line_ready() { @reader.buffered().has('\n') }
@@ -114,7 +115,7 @@ pub fn LineReader.advance(edit self, keeps_place: Bool = false) -> Bool {
       }
 
       proof rules.first_line(@whole)
-      @line.truncate(checker.without_cr(@line).size)
+      @line.truncate(fragments.without_cr(@line).size)
       @has_lone_cr = seen.has_lone_cr(is_ended: true)
       @whole = proof_only(rules.without_cr(@whole))
       return true

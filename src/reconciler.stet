@@ -1,6 +1,6 @@
 // Reads a stock list and a stocktake, and prints the report on how they differ.
 import io
-import ./checker
+import ./fragments
 import ./input { InputIsOutput, Unreadable, Watch }
 import ./line_reader { LineReader }
 import ./rules
@@ -153,7 +153,7 @@ fn print_lines(take list: StockList, edit lines: LineReader, has_heading: Bool) 
 
     prove counted.can_be_heading(lines.line, lines.has_lone_cr)
         == (done.size == 0 and rules.can_be_heading(lines.whole)) by {
-      checker.start_is_enough(lines.line, lines.whole)
+      fragments.start_is_enough(lines.line, lines.whole)
     }
 
     spec done = done + [lines.whole]

@@ -1,7 +1,9 @@
 // Joins the parts of a file in order, numbers their failures, and writes a line for each.
 part proofs/listing, proofs/numbers
 
-import ./checker { Findings, Fragment, Part }
+import ./checker { Findings, Part }
+import ./fragments { Fragment, Line }
+import ./heading
 import ./rules { Outcome, below_heading, ended_outcomes, goods, heading_lines }
 import ./wording
 
@@ -62,17 +64,18 @@ pub fn Report.add<E>(edit self, part: Part, write: fn([u8]) fails E) {
   claim @has_heading == old @has_heading
 
   var listing = Listing { skipped: @skipped, counts: @counts, written: @written }
-  var line = copy @unfinished
+  var unfinished = copy @unfinished
   var buffer = List<u8>()
   buffer.reserve(buffer_size)
   spec var done = ended_outcomes(@text)
   proof checker.texts_join(@text, part.text)
   proof rules.top_line_stays(@text, part.text)
   if part.head is some(head) {
-    line.append(head)
-    listing.add_line(line, true, @has_heading, proof_only(done), edit buffer, write)
-    spec done = done + [rules.outcome(line.line(true))]
-    line = Fragment.new()
+    unfinished.append(head)
+    line = unfinished.line(is_ended: true)
+    listing.add_line(line, @has_heading, proof_only(done), edit buffer, write)
+    spec done = done + [rules.outcome(line.whole)]
+    unfinished.clear()
   }
 
   spec all = @text + part.text
@@ -83,12 +86,12 @@ pub fn Report.add<E>(edit self, part: Part, write: fn([u8]) fails E) {
   prove done[listing.skipped..] + part.findings.outcomes() == ended_outcomes(all)[listing.skipped..]
   listing.add(part.findings, proof_only(done[listing.skipped..]), edit buffer, write)
   listing.flush(edit buffer, write)
-  line.append(part.tail)
+  unfinished.append(part.tail)
   self = Report {
     has_heading: @has_heading,
     skipped: listing.skipped,
     counts: listing.counts,
-    unfinished: line,
+    unfinished,
     text: proof_only(@text + part.text),
     written: listing.written,
   }
@@ -102,14 +105,8 @@ pub fn Report.finish<E>(take self, write: fn([u8]) fails E) -> Finished {
   var buffer = List<u8>()
   proof rules.top_line_stays(@text, [])
   if not @unfinished.is_empty() {
-    listing.add_line(
-      @unfinished,
-      false,
-      @has_heading,
-      proof_only(ended_outcomes(@text)),
-      edit buffer,
-      write,
-    )
+    line = @unfinished.line(is_ended: false)
+    listing.add_line(line, @has_heading, proof_only(ended_outcomes(@text)), edit buffer, write)
   }
 
   prove listing.skipped == heading_lines(@text, @has_heading)
@@ -140,8 +137,7 @@ fn Listing.flush<E>(edit self, edit buffer: List<u8>, write: fn([u8]) fails E) {
 // Adds a line from the edge of a part, which is where the file's first line always is.
 fn Listing.add_line<E>(
   edit self,
-  fragment: Fragment,
-  is_ended: Bool,
+  line: Line,
   has_heading: Bool,
   earlier: ProofOnly<List<Outcome>>,
   edit buffer: List<u8>,
@@ -149,22 +145,19 @@ fn Listing.add_line<E>(
 ) {
   proved require @skipped <= earlier.size and @lists(buffer, earlier[@skipped..])
 
-  spec line = fragment.line(is_ended)
   claim if succeeds {
-    @skipped == old @skipped + Int(has_heading and earlier.size == 0 and rules.can_be_heading(line))
-      and @lists(buffer, (earlier + [rules.outcome(line)])[@skipped..])
+    @skipped
+        == old @skipped
+          + Int(has_heading and earlier.size == 0 and rules.can_be_heading(line.whole))
+      and @lists(buffer, (earlier + [rules.outcome(line.whole)])[@skipped..])
   }
 
   is_first = @skipped + @counts.lines() == 0
-  if has_heading and is_first and fragment.can_be_heading(is_ended) {
+  proof fragments.start_is_enough(line.kept, line.whole)
+  if has_heading and is_first and heading.can_be_skipped(line.kept, line.has_lone_cr) {
     @skipped = 1
   } else {
-    @add(
-      Findings.of_line(fragment.start(is_ended)),
-      proof_only(earlier[@skipped..]),
-      edit buffer,
-      write,
-    )
+    @add(Findings.of_line(line), proof_only(earlier[@skipped..]), edit buffer, write)
   }
 }
 

@@ -1,5 +1,5 @@
 // The shop's stock list: the labels that should be on the shelves, and where.
-import ./checker { is_enough_of }
+import ./fragments { is_enough_of }
 import ./heading
 import ./label { Digits }
 import ./line_reader { has_place }

@@ -1,7 +1,7 @@
 // Ticks a stocktake's lines off against the stock list, and words the report on what's left over.
 part proofs/tallies
 
-import ./checker { is_enough_of }
+import ./fragments { is_enough_of }
 import ./heading
 import ./label { Digits }
 import ./places
@@ -79,7 +79,7 @@ pub fn Tally.add(edit self, line: [u8], whole: ProofOnly<List<u8>>, edit text: L
 
   number = @skipped + @counts.lines() + 1
   finding = @finding_for(line)
-  proof checker.start_is_enough(line, whole)
+  proof fragments.start_is_enough(line, whole)
   extend_entry(edit text, number, line, finding)
   match finding {
     :found(position) => @found_on[position] = number

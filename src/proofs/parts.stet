@@ -1,46 +1,6 @@
 // Why a file may be cut into parts and pieces anywhere.
 part of checker
 
-// What's kept of a line has the whole line's outcome.
-pub proof fn kept_is_enough(line: [u8]) {
-  claim rules.outcome(kept(line)) == rules.outcome(line)
-  claim rules.outcome(rules.without_cr(kept(line))) == rules.outcome(rules.without_cr(line))
-
-  if line.size > kept_size {
-    long_lines_agree(kept(line), line)
-    long_lines_agree(rules.without_cr(kept(line)), rules.without_cr(line))
-  }
-}
-
-// `start` has all that's shown of the line, and one byte more if there is one.
-pub spec fn is_enough_of(start: [u8], line: [u8]) -> Bool {
-  start.is_prefix_of(line) and start.size >= min(line.size, wording.shown_size + 1)
-}
-
-pub proof fn start_is_enough(start: [u8], line: [u8]) {
-  require is_enough_of(start, line)
-  claim label.problem_of(start) == label.problem_of(line)
-  claim rules.quoted(start) == rules.quoted(line)
-  claim rules.is_like_label(start) == rules.is_like_label(line)
-  claim start == line or start.size > wording.shown_size
-}
-
-// What's kept of a line is enough to tell whether it can be a heading.
-pub proof fn fragment_is_enough(line: [u8]) {
-  claim rules.is_like_label(kept(line)) == rules.is_like_label(line)
-  claim rules.is_like_label(rules.without_cr(kept(line)))
-    == rules.is_like_label(rules.without_cr(line))
-  claim crs_of(line).has_lone_cr(false) == rules.has_lone_cr(line)
-  claim crs_of(line).has_lone_cr(true) == rules.has_lone_cr(rules.without_cr(line))
-}
-
-proof fn long_lines_agree(a: [u8], b: [u8]) {
-  require a.size > 32, b.size > 32, every at in 0..32 { a[at] == b[at] }
-  claim rules.outcome(a) == rules.outcome(b)
-
-  prove a.first_items(32) == b.first_items(32)
-}
-
 // The line that starts at `at` is the next one to end, if any does.
 proof fn next_line(text: [u8], at: Int) {
   require is_line_start(text, at)
