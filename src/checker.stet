@@ -56,13 +56,13 @@ pub spec fn unpacked(failures: [Failure], quoted: [u8]) -> [Outcome] {
 pub type Part {
   pub readonly head: Fragment? = none,  // What comes before the first LF, if there's an LF
   pub readonly findings: Findings = Findings {},
-  pub readonly tail: Fragment = Fragment.new(),             // What comes after the last LF
+  pub readonly tail: Fragment = Fragment.new(:stocktake),   // What comes after the last LF
   pub readonly text: ProofOnly<List<u8>> = proof_only([]),  // All of the part so far
 }
   claim (@head is not none) == @text.has('\n')
   claim if @head is some(first) { first.whole == @text.cut('\n').0 }
   claim @findings.outcomes() == ended_outcomes(after_first_line(@text))
-  claim @tail.whole == unended(@text)
+  claim @tail.whole == unended(@text) and @tail.source is :stocktake
 
 pub spec fn after_first_line(text: [u8]) -> [u8] { text.cut('\n').1 else [] }
 
@@ -95,7 +95,7 @@ pub fn Part.add(edit self, piece: [u8]) {
     @head = @tail
   } else {
     line = @tail.line(is_ended: true)
-    proof fragments.start_is_enough(line.kept, line.whole)
+    proof fragments.start_is_enough(line)
     @findings.check_line(line.kept)
   }
 
@@ -170,7 +170,7 @@ pub fn Findings.of_line(line: Line) -> Findings {
   claim result.outcomes() == [rules.outcome(line.whole)]
 
   var findings = Findings {}
-  proof fragments.start_is_enough(line.kept, line.whole)
+  proof fragments.start_is_enough(line)
   findings.check_line(line.kept)
   findings
 }

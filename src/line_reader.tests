@@ -4,9 +4,9 @@ import ./plain { Stretch }
 
 with Fs, Disk, FileInfo, FileControl = FakeDisk.new(), Stdin = FakeStdin.new("")
 
-fn all_lines(file: read io.File?, keeps_place: Bool = false) -> List<List<u8>> {
-  var lines = LineReader.new(file), all = List<List<u8>>()
-  while lines.advance(keeps_place) { all.push(lines.line) }
+fn all_lines(file: read io.File?, source: Source = :stocktake) -> List<List<u8>> {
+  var lines = LineReader.new(file, source), all = List<List<u8>>()
+  while lines.advance() { all.push(lines.line().kept) }
   all
 }
 
@@ -26,14 +26,14 @@ test "only the start of a long line is kept" {
   expect read_back("a".repeat(200_000) + "\nb") == ["a".repeat(34), "b"]
 }
 
-test "a line with a place is kept whole if that's asked for, wherever a pipe cuts it" {
+test "a line with a place is only kept whole in a stock list, wherever a pipe cuts it" {
   (placed, other) = ("400638133334," + "a".repeat(50), "4006381333340," + "a".repeat(50))
-  keeps_place = each(false, true)
+  source = each(Source.all)
   text = "{placed}\r\n{other}\n"
   for at, piece in text.bytes.chunks(each(1..=70)).list() { Stdin.after(1ms * (at + 1), piece) }
 
-  expect all_lines(none, keeps_place).map(line => line.utf8_lossy())
-    == [if keeps_place { "{placed}" } else { "{placed[..34]}" }, "{other[..34]}"]
+  expect all_lines(none, source).map(line => line.utf8_lossy())
+    == [if source is :stock_list { "{placed}" } else { "{placed[..34]}" }, "{other[..34]}"]
 }
 
 test "the lines start as the plain ones do, in whatever pieces a pipe gives them" (
@@ -56,16 +56,16 @@ test "a lone CR is noticed however far along it is, wherever a pipe cuts its lin
     if not piece.is_empty() { Stdin.after(1ms * (at + 1), piece) }
   }
 
-  var lines = LineReader.new(none)
+  var lines = LineReader.new(none, :stocktake)
   for line in plain.lines(text) {
-    expect lines.advance() and lines.has_lone_cr == line.has('\r')
+    expect lines.advance() and lines.line().has_lone_cr == line.has('\r')
   }
 }
 
 test "a file that's cut short or added to isn't read to an end" {
   Fs.files["labels"] = copy "400638133334\n".repeat(1000).bytes
   file = io.open("labels")
-  var lines = LineReader.new(file)
+  var lines = LineReader.new(file, :stocktake)
   Fs.files["labels"] = copy "400638133334\n".repeat(each(0, 500, 1001)).bytes
   while lines.has_line_ready() { expect lines.advance() }
   expect lines.advance() fails Unreadable { cause: io.Error { reason: :changed, .. } }

@@ -1,6 +1,5 @@
 // Reads a stock list and a stocktake, and prints the report on how they differ.
 import io
-import ./fragments
 import ./input { InputIsOutput, Unreadable, Watch }
 import ./line_reader { LineReader }
 import ./rules
@@ -61,7 +60,7 @@ pub fn print_report(list_path: Path, typed_path: Path?, headings: Headings) -> T
 
   // Nothing is read or written until both files have been compared with the output and each other.
   claim before io.write_stdout(_) { LineReader.new returned _ }
-  claim before LineReader.new(_) {
+  claim before LineReader.new(_, _) {
     input.is_standard_output.calls.size == 2
       and not (input.is_standard_output returned true)
       and input.is_same_regular_file returned false
@@ -75,9 +74,9 @@ pub fn print_report(list_path: Path, typed_path: Path?, headings: Headings) -> T
 
   if input.is_same_regular_file(list_file, typed_file) { fail InputIsList {} }
 
-  var listed = LineReader.new(list_file)
+  var listed = LineReader.new(list_file, :stock_list)
   list = read_list(edit listed, headings.list)
-  var typed = LineReader.new(typed_file)
+  var typed = LineReader.new(typed_file, :stocktake)
   spec name = typed.name()
   counted = print_lines(list, edit typed, headings.typed)
   prove covers_file(counted, name, headings.typed)
@@ -88,6 +87,7 @@ pub fn print_report(list_path: Path, typed_path: Path?, headings: Headings) -> T
 }
 
 fn read_list(edit lines: LineReader, has_heading: Bool) -> StockList {
+  proved require lines.source() is :stock_list
   claim if succeeds {
     io.Reader.fill never failed and Watch.fail_if_changed never failed
   }
@@ -100,21 +100,18 @@ fn read_list(edit lines: LineReader, has_heading: Bool) -> StockList {
 
   var list = StockList.new()
   spec var done: [List<u8>] = []
-  while lines.advance(keeps_place: true) {
+  while lines.advance() {
     invariant lines.name() == (old lines).name() and has_listed(list, done, has_heading)
+    invariant lines.source() is :stock_list
     invariant every contents: List<u8> {
       if io.holds(lines.name(), contents) {
         done + lines.lines_left(contents) == (old lines).lines_left(contents)
       }
     }
 
-    spec done = done + [lines.whole]
-    proof stock.start_shows_a_heading(lines.line, lines.whole)
-    if has_heading and list.can_be_heading(lines.line, lines.has_lone_cr) {
-      list.skip_heading()
-    } else {
-      list.add(lines.line, lines.has_lone_cr, lines.whole)
-    }
+    line = lines.line()
+    spec done = done + [line.whole]
+    if has_heading and list.can_be_heading(line) { list.skip_heading() } else { list.add(line) }
   }
 
   if list.places.is_empty() { fail Refusal.empty }
@@ -122,6 +119,7 @@ fn read_list(edit lines: LineReader, has_heading: Bool) -> StockList {
 }
 
 fn print_lines(take list: StockList, edit lines: LineReader, has_heading: Bool) -> Tally {
+  proved require lines.source() is :stocktake
   claim if succeeds {
     io.Reader.fill never failed and Watch.fail_if_changed never failed
   }
@@ -141,7 +139,7 @@ fn print_lines(take list: StockList, edit lines: LineReader, has_heading: Bool) 
   spec var done: [List<u8>] = []
   while lines.advance() {
     invariant lines.name() == (old lines).name() and identical(counted.stock, old list)
-    invariant has_counted(counted, done, has_heading)
+    invariant has_counted(counted, done, has_heading) and lines.source() is :stocktake
     invariant text.is_empty() or lines.has_line_ready()
     invariant io.printed() is some(out)
       and out + text == stock_rules.entries(counted.stock.lines, counted.skipped, counted.typed)
@@ -151,16 +149,12 @@ fn print_lines(take list: StockList, edit lines: LineReader, has_heading: Bool) 
       }
     }
 
-    prove counted.can_be_heading(lines.line, lines.has_lone_cr)
-        == (done.size == 0 and rules.can_be_heading(lines.whole)) by {
-      fragments.start_is_enough(lines.line, lines.whole)
-    }
-
-    spec done = done + [lines.whole]
-    if has_heading and counted.can_be_heading(lines.line, lines.has_lone_cr) {
+    line = lines.line()
+    spec done = done + [line.whole]
+    if has_heading and counted.can_be_heading(line) {
       counted.skip_heading()
     } else {
-      counted.add(lines.line, lines.whole, edit text)
+      counted.add(line, edit text)
     }
 
     if not lines.has_line_ready() { flush(edit text) }

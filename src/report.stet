@@ -31,7 +31,7 @@ pub type Report {
   pub readonly has_heading: Bool,
   skipped: Size = 0,  // 1 after a heading, which has a number but isn't counted
   counts: Counts = Counts {},
-  unfinished: Fragment = Fragment.new(),  // The start of a line whose end hasn't arrived
+  unfinished: Fragment = Fragment.new(:stocktake),  // The start of a line whose end hasn't arrived
   pub readonly text: ProofOnly<List<u8>> = proof_only([]),  // All the parts so far
   written: ProofOnly<List<u8>> = proof_only([]),
 }
@@ -39,7 +39,7 @@ pub type Report {
   claim @skipped <= ended_outcomes(@text).size
   claim @written == rules.entries(@skipped, ended_outcomes(@text)[@skipped..])
   claim @counts.are_of(ended_outcomes(@text)[@skipped..])
-  claim @unfinished.whole == rules.unended(@text)
+  claim @unfinished.whole == rules.unended(@text) and @unfinished.source is :stocktake
 
 // A report that has been written to its end.
 pub type Finished {
@@ -143,6 +143,7 @@ fn Listing.add_line<E>(
   edit buffer: List<u8>,
   write: fn([u8]) fails E,
 ) {
+  proved require line.source is :stocktake
   proved require @skipped <= earlier.size and @lists(buffer, earlier[@skipped..])
 
   claim if succeeds {
@@ -153,8 +154,7 @@ fn Listing.add_line<E>(
   }
 
   is_first = @skipped + @counts.lines() == 0
-  proof fragments.start_is_enough(line.kept, line.whole)
-  if has_heading and is_first and heading.can_be_skipped(line.kept, line.has_lone_cr) {
+  if has_heading and is_first and heading.can_be_skipped(line) {
     @skipped = 1
   } else {
     @add(Findings.of_line(line), proof_only(earlier[@skipped..]), edit buffer, write)

@@ -1,8 +1,7 @@
 // The shop's stock list: the labels that should be on the shelves, and where.
-import ./fragments { is_enough_of }
+import ./fragments { Line }
 import ./heading
 import ./label { Digits }
-import ./line_reader { has_place }
 import ./rules
 import ./stock_rules { is_good_list, is_listed, label_in, place_in }
 
@@ -39,8 +38,8 @@ pub fn StockList.new() -> StockList {
 }
 
 // Whether the next line could be a heading.
-pub fn StockList.can_be_heading(self, line: [u8], has_lone_cr: Bool) -> Bool {
-  @skipped + @places.size == 0 and heading.can_be_skipped(line.cut(',').0, has_lone_cr)
+pub fn StockList.can_be_heading(self, line: Line) -> Bool {
+  @skipped + @places.size == 0 and heading.can_be_skipped(line)
 }
 
 pub fn StockList.skip_heading(edit self) {
@@ -49,49 +48,37 @@ pub fn StockList.skip_heading(edit self) {
   @skipped = 1
 }
 
-// Adds the list's next line, which comes without its line ending.
-pub fn StockList.add(edit self, line: [u8], has_lone_cr: Bool, whole: ProofOnly<List<u8>>) {
-  proved require is_enough_of(line, whole), has_lone_cr == rules.has_lone_cr(whole)
-  proved require not has_place(line) or line == whole
+// Adds the list's next line.
+pub fn StockList.add(edit self, line: Line) {
+  proved require line.source is :stock_list
   claim succeeds
-    == (not has_lone_cr
-      and label.is_label(label_in(whole))
-      and not is_listed(old @lines, label_in(whole)))
-  claim if succeeds { @lines == old @lines + [whole] }
+    == (not line.has_lone_cr
+      and label.is_label(label_in(line.whole))
+      and not is_listed(old @lines, label_in(line.whole)))
+  claim if succeeds { @lines == old @lines + [line.whole] }
   claim @skipped == old @skipped
 
   // A refusal names rows of the sheet, whose first is any heading.
   spec row = old @skipped + (old @lines).size + 1
-  claim if has_lone_cr { fails Refusal.lone_cr(_) }
+  claim if line.has_lone_cr { fails Refusal.lone_cr(_) }
   claim if fails Refusal.lone_cr(named) { named == row }
   claim if fails Refusal.bad_label(named) { named == row }
   claim if fails Refusal.duplicate(named, first) {
     named == row
       and @skipped < first < row
-      and label_in(@lines[first - @skipped - 1]) == label_in(whole)
+      and label_in(@lines[first - @skipped - 1]) == label_in(line.whole)
   }
 
   number = @skipped + @places.size + 1
-  if has_lone_cr { fail Refusal.lone_cr(number) }  // What follows it may be another label.
+  if line.has_lone_cr { fail Refusal.lone_cr(number) }  // What follows it may be another label.
 
-  (text, place) = line.cut(',')
-  proof start_is_enough(line, whole)
+  (text, place) = line.kept.cut(',')
+  proof fragments.start_is_enough(line)
   if label.problem(text) is not none { fail Refusal.bad_label(number) }
 
   digits = label.digits_of(text)
   if @places.position(digits) is some(at) { fail Refusal.duplicate(number, @skipped + at + 1) }
 
   @places[digits] = place else []
-  @lines = proof_only(@lines + [whole])
-}
-
-proof fn start_is_enough(line: [u8], whole: [u8]) {
-  require is_enough_of(line, whole), line.get(12) != ',' or line == whole
-  claim label.is_label(label_in(line)) == label.is_label(label_in(whole))
-  claim if label.is_label(label_in(whole)) { line == whole }
-}
-
-pub proof fn start_shows_a_heading(line: [u8], whole: [u8]) {
-  require is_enough_of(line, whole)
-  claim rules.is_like_label(label_in(line)) == rules.is_like_label(label_in(whole))
+  @lines = proof_only(@lines + [line.whole])
 }

@@ -1,6 +1,8 @@
+import ./fragments { whole_line }
+
 fn places(lines: [Str]) -> List<Text> {
   var stock = StockList.new()
-  for line in lines { stock.add(line, line.has('\r'), proof_only(line.bytes)) }
+  for line in lines { stock.add(whole_line(:stock_list, line)) }
   stock.places.map((digits, place) => "{digits.utf8_lossy()}: {place.utf8_lossy()}")
 }
 

@@ -1,7 +1,7 @@
 // Ticks a stocktake's lines off against the stock list, and words the report on what's left over.
 part proofs/tallies
 
-import ./fragments { is_enough_of }
+import ./fragments { Line }
 import ./heading
 import ./label { Digits }
 import ./places
@@ -56,11 +56,10 @@ pub fn Tally.new(take stock: StockList) -> Tally {
 }
 
 // Whether the next line could be a heading.
-pub fn Tally.can_be_heading(self, line: [u8], has_lone_cr: Bool) -> Bool {
-  claim result
-    == (@skipped + @typed.size == 0 and not has_lone_cr and not rules.is_like_label(line))
+pub fn Tally.can_be_heading(self, line: Line) -> Bool {
+  claim result == (@skipped + @typed.size == 0 and heading.is_skippable(line))
 
-  @skipped + @counts.lines() == 0 and heading.can_be_skipped(line, has_lone_cr)
+  @skipped + @counts.lines() == 0 and heading.can_be_skipped(line)
 }
 
 pub fn Tally.skip_heading(edit self) {
@@ -70,25 +69,24 @@ pub fn Tally.skip_heading(edit self) {
   @skipped = 1
 }
 
-// Takes the stocktake's next line, without its line ending, and adds any report on it to `text`.
-pub fn Tally.add(edit self, line: [u8], whole: ProofOnly<List<u8>>, edit text: List<u8>) {
-  proved require is_enough_of(line, whole)
-  claim @typed == old @typed + [whole] and identical(@stock, old @stock)
+// Takes the stocktake's next line, and adds any report on it to `text`.
+pub fn Tally.add(edit self, line: Line, edit text: List<u8>) {
+  claim @typed == old @typed + [line.whole] and identical(@stock, old @stock)
   claim @skipped == old @skipped
-  claim text == old text + stock_rules.entry(@stock.lines, @skipped, old @typed, whole)
+  claim text == old text + stock_rules.entry(@stock.lines, @skipped, old @typed, line.whole)
 
   number = @skipped + @counts.lines() + 1
-  finding = @finding_for(line)
-  proof fragments.start_is_enough(line, whole)
-  extend_entry(edit text, number, line, finding)
+  finding = @finding_for(line.kept)
+  proof fragments.start_is_enough(line)
+  extend_entry(edit text, number, line.kept, finding)
   match finding {
     :found(position) => @found_on[position] = number
-    :wrong(_) => add_hints(edit @hints, @stock, number, line)
+    :wrong(_) => add_hints(edit @hints, @stock, number, line.kept)
     :repeated(_) | :unlisted => {}
   }
 
   @counts.add(finding)
-  @typed = proof_only(@typed + [whole])
+  @typed = proof_only(@typed + [line.whole])
 }
 
 fn Tally.finding_for(self, line: [u8]) -> Finding {

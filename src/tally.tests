@@ -1,10 +1,12 @@
+import ./fragments { whole_line }
+
 // The lines of the report, and then the summary.
 fn reconciled(listed: [Str], typed: [Str]) -> List<Text> {
   var list = StockList.new(), text = List<u8>()
-  for line in listed { list.add(line, false, proof_only(line.bytes)) }
+  for line in listed { list.add(whole_line(:stock_list, line)) }
 
   var tally = Tally.new(list)
-  for line in typed { tally.add(line, proof_only(line.bytes), edit text) }
+  for line in typed { tally.add(whole_line(:stocktake, line), edit text) }
   for at in 0..tally.listed() { tally.report_if_missing(at, edit text) }
   expect tally.is_perfect() == text.is_empty()
   (text.utf8_lossy() + tally.summary()).lines().map(line => "{line}")
