@@ -1,10 +1,39 @@
-// Which first lines a heading option may skip. It may have been given by mistake.
+// Skips a file's first line if it's a heading. The option may have been given by mistake.
 import ./fragments { Line }
 import ./label
 import ./rules
 import ./stock_rules { label_in }
 
-pub spec fn is_skippable(line: Line) -> Bool {
+// What's known of a file's heading. One that's skipped has a line number, but isn't counted.
+pub table Heading | lines: Size {
+  expected        | 0  // The option was given, and the first line is still to come.
+  skipped         | 1
+  absent          | 0
+}
+
+pub fn Heading.new(has_heading: Bool) -> Heading {
+  if has_heading { :expected } else { :absent }
+}
+
+// Has to be asked about the file's first line, and returns false for any later one.
+pub fn Heading.skips(edit self, line: Line) -> Bool {
+  claim self == (old self).after(line) and result == (old self).would_skip(line)
+
+  if self is not :expected { return false }
+
+  self = if can_be_skipped(line) { :skipped } else { :absent }
+  self is :skipped
+}
+
+pub spec fn Heading.would_skip(self, line: Line) -> Bool {
+  self is :expected and is_skippable(line)
+}
+
+pub spec fn Heading.after(self, line: Line) -> Heading {
+  if self is :skipped or @would_skip(line) { :skipped } else { :absent }
+}
+
+spec fn is_skippable(line: Line) -> Bool {
   match line.source {
     :stocktake => rules.can_be_heading(line.whole)
     :stock_list =>

@@ -20,14 +20,14 @@ spec fn lines_in(contents: [u8]) -> [List<u8>] { rules.lines_of(input.without_ma
 
 // The stock list has all of a file's lines but its heading.
 spec fn has_listed(list: StockList, lines: [List<u8>], has_heading: Bool) -> Bool {
-  list.skipped == stock_rules.list_heading_lines(lines, has_heading)
-    and list.lines == lines[list.skipped..]
+  list.heading.lines == stock_rules.list_heading_lines(lines, has_heading)
+    and list.lines == lines[list.heading.lines..]
 }
 
 // The tally has all of a stocktake's lines but its heading.
 spec fn has_counted(counted: Tally, lines: [List<u8>], has_heading: Bool) -> Bool {
-  counted.skipped == stock_rules.heading_lines(lines, has_heading)
-    and counted.typed == lines[counted.skipped..]
+  counted.heading.lines == stock_rules.heading_lines(lines, has_heading)
+    and counted.typed == lines[counted.heading.lines..]
 }
 
 // The same, for the lines of that file, unless it changed.
@@ -41,7 +41,7 @@ spec fn covers_file(counted: Tally, name: Str, has_heading: Bool) -> Bool {
 pub fn print_report(list_path: Path, typed_path: Path?, headings: Headings) -> Tally {
   claim never uses files except [files.read]
   claim if succeeds {
-    io.printed() == stock_rules.report_on(result.stock.lines, result.skipped, result.typed)
+    io.printed() == stock_rules.report_on(result.stock.lines, result.heading.lines, result.typed)
   }
 
   claim every contents: List<u8> {
@@ -98,20 +98,20 @@ fn read_list(edit lines: LineReader, has_heading: Bool) -> StockList {
     }
   }
 
-  var list = StockList.new()
+  var list = StockList.new(has_heading)
   spec var done: [List<u8>] = []
   while lines.advance() {
     invariant lines.name() == (old lines).name() and has_listed(list, done, has_heading)
     invariant lines.source() is :stock_list
+    invariant (list.heading is :expected) == (has_heading and done.size == 0)
     invariant every contents: List<u8> {
       if io.holds(lines.name(), contents) {
         done + lines.lines_left(contents) == (old lines).lines_left(contents)
       }
     }
 
-    line = lines.line()
-    spec done = done + [line.whole]
-    if has_heading and list.can_be_heading(line) { list.skip_heading() } else { list.add(line) }
+    spec done = done + [lines.line().whole]
+    list.add(lines.line())
   }
 
   if list.places.is_empty() { fail Refusal.empty }
@@ -126,7 +126,7 @@ fn print_lines(take list: StockList, edit lines: LineReader, has_heading: Bool) 
 
   claim if succeeds { identical(result.stock, old list) }
   claim if succeeds {
-    io.printed() == stock_rules.entries(result.stock.lines, result.skipped, result.typed)
+    io.printed() == stock_rules.entries(result.stock.lines, result.heading.lines, result.typed)
   }
 
   claim every contents: List<u8> {
@@ -135,28 +135,24 @@ fn print_lines(take list: StockList, edit lines: LineReader, has_heading: Bool) 
     }
   }
 
-  var counted = Tally.new(list), text = List<u8>()
+  var counted = Tally.new(list, has_heading), text = List<u8>()
   spec var done: [List<u8>] = []
   while lines.advance() {
     invariant lines.name() == (old lines).name() and identical(counted.stock, old list)
     invariant has_counted(counted, done, has_heading) and lines.source() is :stocktake
+    invariant (counted.heading is :expected) == (has_heading and done.size == 0)
     invariant text.is_empty() or lines.has_line_ready()
     invariant io.printed() is some(out)
-      and out + text == stock_rules.entries(counted.stock.lines, counted.skipped, counted.typed)
+      and out + text
+        == stock_rules.entries(counted.stock.lines, counted.heading.lines, counted.typed)
     invariant every contents: List<u8> {
       if io.holds(lines.name(), contents) {
         done + lines.lines_left(contents) == (old lines).lines_left(contents)
       }
     }
 
-    line = lines.line()
-    spec done = done + [line.whole]
-    if has_heading and counted.can_be_heading(line) {
-      counted.skip_heading()
-    } else {
-      counted.add(line, edit text)
-    }
-
+    spec done = done + [lines.line().whole]
+    counted.add(lines.line(), edit text)
     if not lines.has_line_ready() { flush(edit text) }
   }
 
@@ -165,14 +161,18 @@ fn print_lines(take list: StockList, edit lines: LineReader, has_heading: Bool) 
 
 fn print_missing(counted: Tally) {
   claim if succeeds {
-    io.printed() == stock_rules.missing_entries(counted.stock.lines, counted.skipped, counted.typed)
+    io.printed()
+      == stock_rules.missing_entries(counted.stock.lines, counted.heading.lines, counted.typed)
   }
 
   var text = List<u8>()
   for at in 0..counted.listed() {
     invariant io.printed() is some(out)
-      and out + text
-        == stock_rules.missing_entries(counted.stock.lines[..at], counted.skipped, counted.typed)
+      and out + text == stock_rules.missing_entries(
+        counted.stock.lines[..at],
+        counted.heading.lines,
+        counted.typed,
+      )
 
     counted.report_if_missing(at, edit text)
     if text.size >= buffer_size { flush(edit text) }

@@ -1,7 +1,7 @@
 import ./fragments { whole_line }
 
 fn places(lines: [Str]) -> List<Text> {
-  var stock = StockList.new()
+  var stock = StockList.new(has_heading: false)
   for line in lines { stock.add(whole_line(:stock_list, line)) }
   stock.places.map((digits, place) => "{digits.utf8_lossy()}: {place.utf8_lossy()}")
 }

@@ -2,7 +2,7 @@
 part proofs/tallies
 
 import ./fragments { Line }
-import ./heading
+import ./heading { Heading }
 import ./label { Digits }
 import ./places
 import ./rules
@@ -38,44 +38,45 @@ pub type Tally {
   pub readonly stock: StockList,
   found_on: List<Int?>,             // The number of the first line that has each listed label
   hints: Map<Digits, Int> = Map(),  // The first wrong line that's one slip from a listed label
-  pub readonly skipped: Size = 0,   // 1 after a heading, which has a number but isn't counted
+  pub readonly heading: Heading,
   pub readonly counts: Counts = Counts {},
   pub readonly typed: ProofOnly<List<List<u8>>> = proof_only([]),  // All the other lines so far
 }
-  claim are_first_lines(@found_on, @stock.lines, @skipped, @typed)
-  claim are_first_slips(@hints, @stock, @skipped, @typed)
+  claim if @heading is :expected { @typed == [] }
+  claim are_first_lines(@found_on, @stock.lines, @heading.lines, @typed)
+  claim are_first_slips(@hints, @stock, @heading.lines, @typed)
   claim @counts.are_of(@stock.lines, @typed)
   claim @counts.found == @found_on.count(number => number is not none)
   claim (@counts.found == @typed.size) == has_no_extras(@stock.lines, @typed)
 
-pub fn Tally.new(take stock: StockList) -> Tally {
-  claim result.skipped == 0 and result.typed == [] and identical(result.stock, old stock)
+pub fn Tally.new(take stock: StockList, has_heading: Bool) -> Tally {
+  claim result.heading == Heading.new(has_heading) and result.typed == []
+  claim identical(result.stock, old stock)
 
   found_on: List<Int?> = List.filled(stock.places.size, none)
-  Tally { stock, found_on }
-}
-
-// Whether the next line could be a heading.
-pub fn Tally.can_be_heading(self, line: Line) -> Bool {
-  claim result == (@skipped + @typed.size == 0 and heading.is_skippable(line))
-
-  @skipped + @counts.lines() == 0 and heading.can_be_skipped(line)
-}
-
-pub fn Tally.skip_heading(edit self) {
-  proved require @typed == []
-  claim @skipped == 1 and @typed == [] and identical(@stock, old @stock)
-
-  @skipped = 1
+  Tally { stock, found_on, heading: Heading.new(has_heading) }
 }
 
 // Takes the stocktake's next line, and adds any report on it to `text`.
 pub fn Tally.add(edit self, line: Line, edit text: List<u8>) {
-  claim @typed == old @typed + [line.whole] and identical(@stock, old @stock)
-  claim @skipped == old @skipped
-  claim text == old text + stock_rules.entry(@stock.lines, @skipped, old @typed, line.whole)
+  claim @heading == (old @heading).after(line) and identical(@stock, old @stock)
+  claim if (old @heading).would_skip(line) {
+    @typed == old @typed and text == old text
+  } else {
+    @typed == old @typed + [line.whole]
+      and text == old text + stock_rules.entry(@stock.lines, @heading.lines, old @typed, line.whole)
+  }
 
-  number = @skipped + @counts.lines() + 1
+  if not @heading.skips(line) { @tick_off(line, edit text) }
+}
+
+fn Tally.tick_off(edit self, line: Line, edit text: List<u8>) {
+  proved require @heading is not :expected
+  claim @typed == old @typed + [line.whole] and identical(@stock, old @stock)
+  claim @heading == old @heading
+  claim text == old text + stock_rules.entry(@stock.lines, @heading.lines, old @typed, line.whole)
+
+  number = @heading.lines + @counts.lines() + 1
   finding = @finding_for(line.kept)
   proof fragments.start_is_enough(line)
   extend_entry(edit text, number, line.kept, finding)
@@ -90,7 +91,7 @@ pub fn Tally.add(edit self, line: Line, edit text: List<u8>) {
 }
 
 fn Tally.finding_for(self, line: [u8]) -> Finding {
-  claim result.is_true_of(line, @stock.lines, @skipped, @typed)
+  claim result.is_true_of(line, @stock.lines, @heading.lines, @typed)
 
   if label.problem(line) is some(problem) { return :wrong(problem) }
 
@@ -152,7 +153,7 @@ pub fn Tally.listed(self) -> Size { @stock.places.size }
 // Adds a line to `text` if the label at this position in the list hasn't been found.
 pub fn Tally.report_if_missing(self, at: Size, edit text: List<u8>) {
   require at < @listed()
-  claim text == old text + stock_rules.missing_entry(@stock.lines[at], @skipped, @typed)
+  claim text == old text + stock_rules.missing_entry(@stock.lines[at], @heading.lines, @typed)
 
   if @found_on[at] is not none { return }
 

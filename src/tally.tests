@@ -2,10 +2,10 @@ import ./fragments { whole_line }
 
 // The lines of the report, and then the summary.
 fn reconciled(listed: [Str], typed: [Str]) -> List<Text> {
-  var list = StockList.new(), text = List<u8>()
+  var list = StockList.new(has_heading: false), text = List<u8>()
   for line in listed { list.add(whole_line(:stock_list, line)) }
 
-  var tally = Tally.new(list)
+  var tally = Tally.new(list, has_heading: false)
   for line in typed { tally.add(whole_line(:stocktake, line), edit text) }
   for at in 0..tally.listed() { tally.report_if_missing(at, edit text) }
   expect tally.is_perfect() == text.is_empty()
