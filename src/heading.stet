@@ -42,7 +42,7 @@ spec fn is_skippable(line: Line) -> Bool {
 }
 
 // Skipping a line mustn't lose a label, whether that's the line itself or comes after a lone CR.
-pub fn can_be_skipped(line: Line) -> Bool {
+fn can_be_skipped(line: Line) -> Bool {
   claim result == is_skippable(line)
 
   proof fragments.start_is_enough(line)

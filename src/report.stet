@@ -3,7 +3,7 @@ part proofs/listing, proofs/numbers
 
 import ./checker { Findings, Part }
 import ./fragments { Fragment, Line }
-import ./heading
+import ./heading { Heading }
 import ./rules { Outcome, below_heading, ended_outcomes, goods, heading_lines }
 import ./wording
 
@@ -29,16 +29,15 @@ const longest_line = 256
 
 pub type Report {
   pub readonly has_heading: Bool,
-  skipped: Size = 0,  // 1 after a heading, which has a number but isn't counted
-  counts: Counts = Counts {},
+  listing: Listing,
   unfinished: Fragment = Fragment.new(:stocktake),  // The start of a line whose end hasn't arrived
   pub readonly text: ProofOnly<List<u8>> = proof_only([]),  // All the parts so far
-  written: ProofOnly<List<u8>> = proof_only([]),
 }
-  claim @skipped == if @text.has('\n') { heading_lines(@text, @has_heading) } else { 0 }
-  claim @skipped <= ended_outcomes(@text).size
-  claim @written == rules.entries(@skipped, ended_outcomes(@text)[@skipped..])
-  claim @counts.are_of(ended_outcomes(@text)[@skipped..])
+  claim (@listing.heading is :expected) == (@has_heading and not @text.has('\n'))
+  claim @listing.heading.lines
+    == if @text.has('\n') { heading_lines(@text, @has_heading) } else { 0 }
+  claim @listing.heading.lines <= ended_outcomes(@text).size
+  claim @listing.lists([], ended_outcomes(@text)[@listing.heading.lines..])
   claim @unfinished.whole == rules.unended(@text) and @unfinished.source is :stocktake
 
 // A report that has been written to its end.
@@ -55,7 +54,7 @@ pub type Finished {
 pub fn Report.new(has_heading: Bool) -> Report {
   claim result.text == [] and result.has_heading == has_heading
 
-  Report { has_heading }
+  Report { has_heading, listing: Listing { heading: Heading.new(has_heading) } }
 }
 
 // Writes the failures among the lines that end in the file's next part.
@@ -63,53 +62,40 @@ pub fn Report.add<E>(edit self, part: Part, write: fn([u8]) fails E) {
   claim if succeeds { @text == old @text + part.text }
   claim @has_heading == old @has_heading
 
-  var listing = Listing { skipped: @skipped, counts: @counts, written: @written }
-  var unfinished = copy @unfinished
+  // These are copies, so that the Report's claims still hold if a write fails partway.
+  var listing = @listing, unfinished = copy @unfinished
   var buffer = List<u8>()
   buffer.reserve(buffer_size)
-  spec var done = ended_outcomes(@text)
+  spec all = @text + part.text
   proof checker.texts_join(@text, part.text)
   proof rules.top_line_stays(@text, part.text)
   if part.head is some(head) {
     unfinished.append(head)
-    line = unfinished.line(is_ended: true)
-    listing.add_line(line, @has_heading, proof_only(done), edit buffer, write)
-    spec done = done + [rules.outcome(line.whole)]
+    listing.add_line(unfinished.line(is_ended: true), edit buffer, write)
     unfinished.clear()
   }
 
-  spec all = @text + part.text
-  prove done + part.findings.outcomes() == ended_outcomes(all)
+  spec skipped = listing.heading.lines
   prove all.has('\n') == (@text.has('\n') or part.text.has('\n'))
-  prove listing.skipped == if all.has('\n') { heading_lines(all, @has_heading) } else { 0 }
-  prove listing.skipped <= done.size
-  prove done[listing.skipped..] + part.findings.outcomes() == ended_outcomes(all)[listing.skipped..]
-  listing.add(part.findings, proof_only(done[listing.skipped..]), edit buffer, write)
+  prove skipped == if all.has('\n') { heading_lines(all, @has_heading) } else { 0 }
+  prove listing.outcomes + part.findings.outcomes() == ended_outcomes(all)[skipped..]
+  listing.add(part.findings, edit buffer, write)
   listing.flush(edit buffer, write)
   unfinished.append(part.tail)
-  self = Report {
-    has_heading: @has_heading,
-    skipped: listing.skipped,
-    counts: listing.counts,
-    unfinished,
-    text: proof_only(@text + part.text),
-    written: listing.written,
-  }
+  self = Report { has_heading: @has_heading, listing, unfinished, text: proof_only(all) }
 }
 
 // Checks the last line, if it had no line ending.
 pub fn Report.finish<E>(take self, write: fn([u8]) fails E) -> Finished {
   claim if succeeds { result.text == @text and result.has_heading == @has_heading }
 
-  var listing = Listing { skipped: @skipped, counts: @counts, written: @written }
-  var buffer = List<u8>()
+  var listing = copy @listing, buffer = List<u8>()
   proof rules.top_line_stays(@text, [])
   if not @unfinished.is_empty() {
-    line = @unfinished.line(is_ended: false)
-    listing.add_line(line, @has_heading, proof_only(ended_outcomes(@text)), edit buffer, write)
+    listing.add_line(@unfinished.line(is_ended: false), edit buffer, write)
   }
 
-  prove listing.skipped == heading_lines(@text, @has_heading)
+  prove listing.heading.lines == heading_lines(@text, @has_heading)
   prove listing.lists(buffer, below_heading(@text, @has_heading))
   listing.flush(edit buffer, write)
   Finished {
@@ -120,11 +106,18 @@ pub fn Report.finish<E>(take self, write: fn([u8]) fails E) -> Finished {
   }
 }
 
-// How far a report has got. A Report only takes this up once its lines have all been written.
-type Listing { skipped: Size, counts: Counts, written: ProofOnly<List<u8>> }
+// How far a report has got.
+type Listing {
+  heading: Heading,
+  counts: Counts = Counts {},
+  outcomes: ProofOnly<List<Outcome>> = proof_only([]),  // Of the lines below any heading
+  written: ProofOnly<List<u8>> = proof_only([]),
+}
 
 spec fn Listing.lists(self, buffer: [u8], outcomes: [Outcome]) -> Bool {
-  @counts.are_of(outcomes) and @written + buffer == rules.entries(@skipped, outcomes)
+  @outcomes == outcomes
+    and @counts.are_of(outcomes)
+    and @written + buffer == rules.entries(@heading.lines, outcomes)
 }
 
 // This is the only call of `write`, so `written` is all that it's given.
@@ -135,44 +128,24 @@ fn Listing.flush<E>(edit self, edit buffer: List<u8>, write: fn([u8]) fails E) {
 }
 
 // Adds a line from the edge of a part, which is where the file's first line always is.
-fn Listing.add_line<E>(
-  edit self,
-  line: Line,
-  has_heading: Bool,
-  earlier: ProofOnly<List<Outcome>>,
-  edit buffer: List<u8>,
-  write: fn([u8]) fails E,
-) {
-  proved require line.source is :stocktake
-  proved require @skipped <= earlier.size and @lists(buffer, earlier[@skipped..])
+fn Listing.add_line<E>(edit self, line: Line, edit buffer: List<u8>, write: fn([u8]) fails E) {
+  proved require @lists(buffer, @outcomes), @heading is not :expected or @outcomes == []
 
-  claim if succeeds {
-    @skipped
-        == old @skipped
-          + Int(has_heading and earlier.size == 0 and rules.can_be_heading(line.whole))
-      and @lists(buffer, (earlier + [rules.outcome(line.whole)])[@skipped..])
-  }
+  spec added = if (old @heading).would_skip(line) { [] } else { [rules.outcome(line.whole)] }
+  claim if succeeds { @lists(buffer, old @outcomes + added) }
+  claim @heading == (old @heading).after(line)
 
-  is_first = @skipped + @counts.lines() == 0
-  if has_heading and is_first and heading.can_be_skipped(line) {
-    @skipped = 1
-  } else {
-    @add(Findings.of_line(line), proof_only(earlier[@skipped..]), edit buffer, write)
-  }
+  if not @heading.skips(line) { @add(Findings.of_line(line), edit buffer, write) }
 }
 
-fn Listing.add<E>(
-  edit self,
-  findings: Findings,
-  earlier: ProofOnly<List<Outcome>>,
-  edit buffer: List<u8>,
-  write: fn([u8]) fails E,
-) {
-  proved require @lists(buffer, earlier)
-  claim if succeeds { @lists(buffer, earlier + findings.outcomes()) }
-  claim @skipped == old @skipped
+fn Listing.add<E>(edit self, findings: Findings, edit buffer: List<u8>, write: fn([u8]) fails E) {
+  proved require @lists(buffer, @outcomes)
+  claim if succeeds { @lists(buffer, old @outcomes + findings.outcomes()) }
+  claim @heading == old @heading
 
-  first_number = @skipped + @counts.lines()
+  spec earlier = @outcomes
+  spec skipped = @heading.lines
+  first_number = @heading.lines + @counts.lines()
   var number = first_number, mistyped = 0, at: Size = 0, numbering = Numbering {}
   spec var done = earlier
   proof counts_add_up(earlier)
@@ -180,11 +153,11 @@ fn Listing.add<E>(
   for index, failure in findings.failures {
     invariant at == checker.quoted_size(findings.failures[..index]) and at <= findings.quoted.size
     invariant done == earlier + checker.unpacked(findings.failures[..index], findings.quoted[..at])
-    invariant number == @skipped + done.size and numbering.thousand <= number
-    invariant @skipped == old @skipped and @counts == old @counts
+    invariant number == skipped + done.size and numbering.thousand <= number
+    invariant @heading == old @heading and @counts == old @counts
     invariant rules.mistyped_count(done) == @counts.mistyped + mistyped
     invariant rules.malformed_count(done) == @counts.malformed + index - mistyped
-    invariant @written + buffer == rules.entries(@skipped, done)
+    invariant @written + buffer == rules.entries(skipped, done)
 
     proof next_failure(findings, index, at)
     spec found = Outcome {
@@ -192,7 +165,7 @@ fn Listing.add<E>(
       quoted: findings.quoted[at..at + failure.quoted_size],
     }
 
-    proof failure_is_entered(@skipped, done, failure.good_before, found)
+    proof failure_is_entered(skipped, done, failure.good_before, found)
     spec done = done + goods(failure.good_before) + [found]
 
     number += Int(failure.good_before) + 1
@@ -201,18 +174,19 @@ fn Listing.add<E>(
     wording.extend_short(edit buffer, findings.quoted[at..], failure.quoted_size, 16)
     at += failure.quoted_size
     wording.extend_verdict(edit buffer, failure.reason)
-    prove @written + buffer == rules.entries(@skipped, done)
+    prove @written + buffer == rules.entries(skipped, done)
     if buffer.size > buffer_size - longest_line { @flush(edit buffer, write) }
   }
 
   prove findings.failures[..findings.failures.size] == findings.failures
     and findings.quoted[..at] == findings.quoted
   prove earlier + findings.outcomes() == done + goods(findings.good_after)
-  proof goods_are_not_entered(@skipped, done, findings.good_after)
+  proof goods_are_not_entered(skipped, done, findings.good_after)
   proof counts_add_up(done)
   @counts.good += number - first_number - findings.failures.size + findings.good_after
   @counts.mistyped += mistyped
   @counts.malformed += findings.failures.size - mistyped
+  @outcomes = proof_only(earlier + findings.outcomes())
 }
 
 // Failures that are near each other share all but the last three digits of their line numbers, so
