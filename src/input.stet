@@ -34,7 +34,7 @@ pub data Unreadable { cause: io.Error }
 pub data InputIsOutput {}
 
 // Reads standard input if there's no path.
-pub fn print_report(path: Path?, has_heading: Bool, sizes: Sizes = Sizes {}) -> Finished {
+pub fn print_check_report(path: Path?, has_heading: Bool, sizes: Sizes = Sizes {}) -> Finished {
   claim never uses files except [files.read]
   claim before io.write_stdout(_) { is_standard_output returned false }
   claim if succeeds { check_in_order never failed and check_on_cores never failed }

@@ -1,7 +1,7 @@
 import system { FakeDisk, FakeStdin, FakeStdout }
 import tasks
 import ./plain { Outcome, Stretch }
-import ./report { Counts }
+import ./report { CheckCounts }
 
 with Fs, Disk, FileInfo, FileControl = FakeDisk.new(),
   Stdout, Console = FakeStdout.new(),
@@ -9,7 +9,8 @@ with Fs, Disk, FileInfo, FileControl = FakeDisk.new(),
 
 fn outcome_of(file: [u8], sizes: Sizes, has_heading: Bool = false) -> Outcome {
   Fs.files["labels"] = file
-  Counts { good, mistyped, malformed } = print_report("labels", has_heading, sizes).counts
+  CheckCounts { good, mistyped, malformed } =
+    print_check_report("labels", has_heading, sizes).counts
   Outcome { report: Stdout.out, good, mistyped, malformed }
 }
 
@@ -161,7 +162,7 @@ test "however and whenever a file is changed, what's printed is true of one vers
   (finished, _) = simulate(
     only: [],
     () => tasks.all(
-      () => print_report("labels", false, sizes),
+      () => print_check_report("labels", false, sizes),
       () => save_after(Int(turns) % 64, after),
     ),
   ) catch Unreadable(failure) {
@@ -170,7 +171,7 @@ test "however and whenever a file is changed, what's printed is true of one vers
     return
   }
 
-  Counts { good, mistyped, malformed } = finished.counts
+  CheckCounts { good, mistyped, malformed } = finished.counts
   outcome = Outcome { report: Stdout.out, good, mistyped, malformed }
   expect outcome == plain.check(before) or outcome == plain.check(after)
 }

@@ -38,7 +38,7 @@ spec fn covers_file(counted: Tally, name: Str, has_heading: Bool) -> Bool {
 }
 
 // Reads the stocktake from standard input if it has no path.
-pub fn print_report(list_path: Path, typed_path: Path?, headings: Headings) -> Tally {
+pub fn print_reconcile_report(list_path: Path, typed_path: Path?, headings: Headings) -> Tally {
   claim never uses files except [files.read]
   claim if succeeds {
     io.printed() == stock_rules.report_on(result.stock.lines, result.heading.lines, result.typed)

@@ -8,7 +8,7 @@ with Fs, Disk, FileInfo, FileControl = FakeDisk.new(),
   Stdin = FakeStdin.new("")
 
 fn report_and_summary(headings: Headings = Headings {}) -> (Text, Text) {
-  summary = print_report("stock", "typed", headings).summary()
+  summary = print_reconcile_report("stock", "typed", headings).summary()
   (Stdout.out.utf8_lossy(), summary)
 }
 

@@ -7,17 +7,17 @@ import ./heading { Heading }
 import ./rules { Outcome, below_heading, ended_outcomes, goods, heading_lines }
 import ./wording
 
-pub data Counts { good: Size = 0, mistyped: Size = 0, malformed: Size = 0 }
+pub data CheckCounts { good: Size = 0, mistyped: Size = 0, malformed: Size = 0 }
 
-pub spec fn Counts.are_of(self, outcomes: [Outcome]) -> Bool {
+pub spec fn CheckCounts.are_of(self, outcomes: [Outcome]) -> Bool {
   @good == rules.good_count(outcomes)
     and @mistyped == rules.mistyped_count(outcomes)
     and @malformed == rules.malformed_count(outcomes)
 }
 
-pub fn Counts.lines(self) -> Int { @good + @mistyped + @malformed }
+pub fn CheckCounts.lines(self) -> Int { @good + @mistyped + @malformed }
 
-pub fn Counts.summary(self) -> Text {
+pub fn CheckCounts.summary(self) -> Text {
   lines = @lines().with_noun("line", "lines")
   failures = "{@mistyped.with_commas()} mistyped, {@malformed.with_commas()} malformed"
   "{lines}: {@good.with_commas()} good, {failures}"
@@ -43,7 +43,7 @@ pub type Report {
 // A report that has been written to its end.
 pub type Finished {
   pub readonly has_heading: Bool,
-  pub readonly counts: Counts,
+  pub readonly counts: CheckCounts,
   pub readonly text: ProofOnly<List<u8>>,     // All the parts that were added
   pub readonly written: ProofOnly<List<u8>>,  // All that was passed to `write`
 }
@@ -109,7 +109,7 @@ pub fn Report.finish<E>(take self, write: fn([u8]) fails E) -> Finished {
 // How far a report has got.
 type Listing {
   heading: Heading,
-  counts: Counts = Counts {},
+  counts: CheckCounts = CheckCounts {},
   outcomes: ProofOnly<List<Outcome>> = proof_only([]),  // Of the lines below any heading
   written: ProofOnly<List<u8>> = proof_only([]),
 }

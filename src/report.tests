@@ -20,7 +20,7 @@ fn check_in_pieces(
     report.add(part, more => text.extend(more))
   }
 
-  Counts { good, mistyped, malformed } = report.finish(more => text.extend(more)).counts
+  CheckCounts { good, mistyped, malformed } = report.finish(more => text.extend(more)).counts
   plain.Outcome { report: text, good, mistyped, malformed }
 }
 
@@ -36,7 +36,7 @@ expect report_on([0x1b, '"', '\\', 0xff])
 
 expect report_on("7".repeat(33)) == "line 1: \"{"7".repeat(32)}\"... malformed: too long\n"
 
-expect Counts { good: 1_000_000, mistyped: 2000, malformed: 3000 }.summary()
+expect CheckCounts { good: 1_000_000, mistyped: 2000, malformed: 3000 }.summary()
   == "1,005,000 lines: 1,000,000 good, 2,000 mistyped, 3,000 malformed"
 
 test "the failures are those of the plain check, however the file is cut" (

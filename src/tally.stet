@@ -11,7 +11,7 @@ import ./stock { StockList }
 import ./stock_rules { first_slip, is_listed, is_one_slip, label_in }
 import ./wording
 
-pub data Counts {
+pub data ReconcileCounts {
   found: Size = 0,
   repeated: Size = 0,
   unlisted: Size = 0,
@@ -19,12 +19,14 @@ pub data Counts {
   malformed: Size = 0,
 }
 
-pub fn Counts.lines(self) -> Int { @found + @repeated + @unlisted + @mistyped + @malformed }
+pub fn ReconcileCounts.lines(self) -> Int {
+  @found + @repeated + @unlisted + @mistyped + @malformed
+}
 
 // What a line of the stocktake turns out to be.
 type Finding = found(position: Size) | repeated(first: Int) | unlisted | wrong(label.Problem)
 
-fn Counts.add(edit self, finding: Finding) {
+fn ReconcileCounts.add(edit self, finding: Finding) {
   match finding {
     :found(_) => @found += 1
     :repeated(_) => @repeated += 1
@@ -39,7 +41,7 @@ pub type Tally {
   found_on: List<Int?>,             // The number of the first line that has each listed label
   hints: Map<Digits, Int> = Map(),  // The first wrong line that's one slip from a listed label
   pub readonly heading: Heading,
-  pub readonly counts: Counts = Counts {},
+  pub readonly counts: ReconcileCounts = ReconcileCounts {},
   pub readonly typed: ProofOnly<List<List<u8>>> = proof_only([]),  // All the other lines so far
 }
   claim if @heading is :expected { @typed == [] }

@@ -32,7 +32,7 @@ spec fn are_first_slips(
   }
 }
 
-spec fn Counts.are_of(self, list: [List<u8>], typed: [List<u8>]) -> Bool {
+spec fn ReconcileCounts.are_of(self, list: [List<u8>], typed: [List<u8>]) -> Bool {
   @found + @repeated + @unlisted + @mistyped + @malformed == typed.size
     and @unlisted == typed.count(line => label.is_label(line) and not is_listed(list, line))
     and @mistyped == rules.mistyped_count(typed.map(line => rules.outcome(line)))
