@@ -1,8 +1,8 @@
 // Reads a stocktake or a stock list one line at a time, in memory that only grows with a place.
 import io
 import system
+import ./file_io { Watch, byte_order_mark, without_mark }
 import ./fragments { Fragment, Line, Source }
-import ./input { Watch, byte_order_mark, without_mark }
 import ./rules { lines_of }
 
 pub type LineReader {

@@ -1,5 +1,5 @@
 import system { FakeDisk, FakeStdin }
-import ./input { Unreadable }
+import ./file_io { Unreadable }
 import ./plain { Stretch }
 
 with Fs, Disk, FileInfo, FileControl = FakeDisk.new(), Stdin = FakeStdin.new("")

@@ -2,8 +2,9 @@
 import cli
 import io
 import system
-import ./input { InputIsOutput, Unreadable }
-import ./reconciler { Headings, InputIsList }
+import ./check_driver { print_check_report }
+import ./file_io { InputIsOutput, Unreadable }
+import ./reconciler { Headings, InputIsList, print_reconcile_report }
 import ./rules
 import ./sample
 import ./stock
@@ -59,9 +60,9 @@ fn Messages.report_error(self, exit_code: u8, message: Str) -> u8 {
 
 fn Command.reads_standard_error(self) -> Bool {
   match self {
-    :check(options) => input.is_standard_error(options.file?.path())
-    :reconcile(options) =>
-      input.is_standard_error(options.list.path()) or input.is_standard_error(options.file?.path())
+    :check(options) => file_io.is_standard_error(options.file?.path())
+    :reconcile(options) => file_io.is_standard_error(options.list.path())
+      or file_io.is_standard_error(options.file?.path())
     :sample(_) => false
   }
 }
@@ -79,20 +80,17 @@ spec fn is_clean(file: [u8], has_heading: Bool) -> Bool {
 
 fn check(options: Check, messages: Messages) -> u8 {
   claim if succeeds {
-    input.print_check_report returned _
-      and every input.print_check_report(_, _, _) returned report {
-        result == exit_code_for(report.text, report.has_heading)
-      }
+    print_check_report returned _ and every print_check_report(_, _, _) returned report {
+      result == exit_code_for(report.text, report.has_heading)
+    }
   }
 
-  claim every input.print_check_report(_, _, _) returned report {
-    report.has_heading == options.heading
-  }
+  claim every print_check_report(_, _, _) returned report { report.has_heading == options.heading }
 
   // There's no summary unless the whole report was written.
-  claim before io.print_error(_) { input.print_check_report returned _ }
+  claim before io.print_error(_) { print_check_report returned _ }
 
-  counts = input.print_check_report(options.file?.path(), options.heading).counts
+  counts = print_check_report(options.file?.path(), options.heading).counts
   if counts.lines() == 0 {
     return messages.report_error(exit_bad_input, "the input is empty")
   }
@@ -107,18 +105,17 @@ spec fn exit_code_against(list: [List<u8>], typed: [List<u8>]) -> Int {
 
 fn reconcile(options: Reconcile, messages: Messages) -> u8 {
   claim if succeeds {
-    reconciler.print_reconcile_report returned _
-      and every reconciler.print_reconcile_report(_, _, _) returned tally {
-        result == exit_code_against(tally.stock.lines, tally.typed)
-      }
+    print_reconcile_report returned _ and every print_reconcile_report(_, _, _) returned tally {
+      result == exit_code_against(tally.stock.lines, tally.typed)
+    }
   }
 
   claim before io.print_error(_) {
-    any reconciler.print_reconcile_report(_, _, _) returned tally { tally.typed.size > 0 }
+    any print_reconcile_report(_, _, _) returned tally { tally.typed.size > 0 }
   }
 
   headings = Headings { list: options.list_heading, typed: options.heading }
-  tally = reconciler.print_reconcile_report(options.list.path(), options.file?.path(), headings)
+  tally = print_reconcile_report(options.list.path(), options.file?.path(), headings)
   if tally.counts.lines() == 0 {
     return messages.report_error(exit_bad_input, "the input is empty")
   }
@@ -149,19 +146,19 @@ fn print_sample(options: Sample) -> u8 {
 
 fn main() -> u8 {
   // A file that wasn't read to its end, or a report that was lost, never looks like a result.
-  claim if result <= 1 { input.print_check_report never failed }
-  claim every input.print_check_report(_, _, _) returned report {
+  claim if result <= 1 { print_check_report never failed }
+  claim every print_check_report(_, _, _) returned report {
     result == exit_code_for(report.text, report.has_heading)
   }
 
   // A script is only told to carry on if some label was checked, and every line was good.
-  claim every input.print_check_report(_, _, _) returned report {
+  claim every print_check_report(_, _, _) returned report {
     result != 0 or is_clean(report.text, report.has_heading)
   }
 
   // With `reconcile`, that takes every listed label exactly once, and nothing else.
-  claim if result <= 1 { reconciler.print_reconcile_report never failed }
-  claim every reconciler.print_reconcile_report(_, _, _) returned tally {
+  claim if result <= 1 { print_reconcile_report never failed }
+  claim every print_reconcile_report(_, _, _) returned tally {
     result == exit_code_against(tally.stock.lines, tally.typed)
   }
 

@@ -1,6 +1,6 @@
-// Reads a stock list and a stocktake, and prints the report on how they differ.
+// Runs `reconcile`: reads a stock list and a stocktake, and prints the report on how they differ.
 import io
-import ./input { InputIsOutput, Unreadable, Watch }
+import ./file_io { InputIsOutput, Unreadable, Watch }
 import ./line_reader { LineReader }
 import ./rules
 import ./stock { Refusal, StockList }
@@ -16,7 +16,7 @@ pub data Headings { list: Bool = false, typed: Bool = false }
 // The missing labels are written once there are this many bytes of them.
 const buffer_size = 64 * 1024
 
-spec fn lines_in(contents: [u8]) -> [List<u8>] { rules.lines_of(input.without_mark(contents)) }
+spec fn lines_in(contents: [u8]) -> [List<u8>] { rules.lines_of(file_io.without_mark(contents)) }
 
 // The stock list has all of a file's lines but its heading.
 spec fn has_listed(list: StockList, lines: [List<u8>], has_heading: Bool) -> Bool {
@@ -61,18 +61,18 @@ pub fn print_reconcile_report(list_path: Path, typed_path: Path?, headings: Head
   // Nothing is read or written until both files have been compared with the output and each other.
   claim before io.write_stdout(_) { LineReader.new returned _ }
   claim before LineReader.new(_, _) {
-    input.is_standard_output.calls.size == 2
-      and not (input.is_standard_output returned true)
-      and input.is_same_regular_file returned false
+    file_io.is_standard_output.calls.size == 2
+      and not (file_io.is_standard_output returned true)
+      and file_io.is_same_regular_file returned false
   }
 
-  list_file = input.open(list_path) catch cause { fail Unreadable { cause } }
-  typed_file = input.open(typed_path) catch cause { fail Unreadable { cause } }
-  if input.is_standard_output(list_file) or input.is_standard_output(typed_file) {
+  list_file = file_io.open(list_path) catch cause { fail Unreadable { cause } }
+  typed_file = file_io.open(typed_path) catch cause { fail Unreadable { cause } }
+  if file_io.is_standard_output(list_file) or file_io.is_standard_output(typed_file) {
     fail InputIsOutput {}
   }
 
-  if input.is_same_regular_file(list_file, typed_file) { fail InputIsList {} }
+  if file_io.is_same_regular_file(list_file, typed_file) { fail InputIsList {} }
 
   var listed = LineReader.new(list_file, :stock_list)
   list = read_list(edit listed, headings.list)
@@ -184,6 +184,6 @@ fn print_missing(counted: Tally) {
 fn flush(edit text: List<u8>) {
   claim if succeeds { io.printed() == old text and text == [] }
 
-  input.print(text)
+  file_io.print(text)
   text.clear()
 }

@@ -84,12 +84,6 @@ test "a file is still checked if the system won't say where the output goes" {
   expect outcome_of(mixed, Sizes {}) == plain.check(mixed)
 }
 
-test "a file isn't taken for standard error if the system won't say where that goes" {
-  Fs.files["labels"] = []
-  Fs.denied = [each("/dev/stderr", "labels")]
-  expect not is_standard_error("labels")
-}
-
 test "a file that's emptied while it's read doesn't pass as clean" {
   Fs.files["labels"] = copy "400638133334\n".repeat(10_000).bytes
   file = io.open("labels")

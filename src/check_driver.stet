@@ -1,9 +1,10 @@
-// Reads a stocktake file, and prints its report. A large file is cut into parts, which all the
-// cores read and check at once. A small one, or a pipe, is checked as it arrives.
+// Runs `check`: reads a stocktake, and prints its report. A large file is cut into parts, which all
+// the cores read and check at once. A small one, or a pipe, is checked as it arrives.
 import cores
 import io
 import system
 import ./checker { Part }
+import ./file_io { InputIsOutput, Unreadable, Watch, byte_order_mark, print, without_mark }
 import ./report { Finished, Report }
 
 // A core reads a part in pieces, each of which stays in its cache while it's checked.
@@ -13,13 +14,6 @@ data Sizes { part: Size = 512 * 1024, piece: Size = 64 * 1024 }
 // Only one core can write at a time, so more than this would just wait for their turn.
 const most_cores = 8
 
-// Spreadsheets and some editors start a file with this, and don't show it.
-pub const byte_order_mark: [u8; 3] = [0xef, 0xbb, 0xbf]
-
-pub spec fn without_mark(contents: [u8]) -> [u8] {
-  if contents.starts_with([0xef, 0xbb, 0xbf]) { contents[3..] } else { contents }
-}
-
 // What's checked of the bytes from `start` to `end`.
 spec fn text_between(contents: [u8], start: Int, end: Int) -> [u8] {
   require 0 <= start <= end <= contents.size
@@ -27,16 +21,10 @@ spec fn text_between(contents: [u8], start: Int, end: Int) -> [u8] {
   if start == 0 { without_mark(contents[..end]) } else { contents[start..end] }
 }
 
-// Tells a failure to read from a failure to write, which stays an io.Error.
-pub data Unreadable { cause: io.Error }
-
-// Standard output is the file that was to be checked.
-pub data InputIsOutput {}
-
 // Reads standard input if there's no path.
 pub fn print_check_report(path: Path?, has_heading: Bool, sizes: Sizes = Sizes {}) -> Finished {
   claim never uses files except [files.read]
-  claim before io.write_stdout(_) { is_standard_output returned false }
+  claim before io.write_stdout(_) { file_io.is_standard_output returned false }
   claim if succeeds { check_in_order never failed and check_on_cores never failed }
   claim if succeeds {
     io.write_stdout never failed and Watch.fail_if_changed never failed
@@ -45,89 +33,17 @@ pub fn print_check_report(path: Path?, has_heading: Bool, sizes: Sizes = Sizes {
   claim if succeeds { check_in_order returned _ or check_on_cores returned _ }
   claim if succeeds { result.has_heading == has_heading }
 
-  opened = open(path) catch cause { fail Unreadable { cause } }
-  if is_standard_output(opened) { fail InputIsOutput {} }
+  opened = file_io.open(path) catch cause { fail Unreadable { cause } }
+  if file_io.is_standard_output(opened) { fail InputIsOutput {} }
 
   watch = Watch.new(opened)
   some(file) = opened else return check_in_order(io.stdin(), watch, has_heading)
 
-  if watch.at_start is some(version) and version.size > sizes.part {
-    check_on_cores(file, version.size, watch, has_heading, sizes)
+  if watch.size_at_start() is some(size) and size > sizes.part {
+    check_on_cores(file, size, watch, has_heading, sizes)
   } else {
     check_in_order(file.reader(), watch, has_heading)
   }
-}
-
-// Returns none if standard input has to be read in order. It may still be a file, if some of it has
-// been read already or it's open for writing too.
-pub fn open(path: Path?) -> io.File? {
-  if path is some(named) { io.open(named) } else { io.open_stdin() }
-}
-
-// Only a regular file counts, since a terminal is often both. It's false if the system can't say
-// where the output goes.
-pub fn is_standard_output(file: read io.File?) -> Bool {
-  input = stat_of(file) else return false
-  if input.kind is not :file { return false }
-
-  output = (io.stat("/dev/stdout") catch _ { none }) else return false
-  input.is_same_file(output)
-}
-
-// This goes by the name, or by standard input if there's none, so it works for a file that's never
-// opened. Only a regular file counts, and it's false if the system can't say.
-pub fn is_standard_error(path: Path?) -> Bool {
-  input = (io.stat(path else "/dev/stdin") catch _ { none }) else return false
-  errors = (io.stat("/dev/stderr") catch _ { none }) else return false
-  input.kind is :file and input.is_same_file(errors)
-}
-
-pub fn is_same_regular_file(first: read io.File?, second: read io.File?) -> Bool {
-  one = stat_of(first) else return false
-  other = stat_of(second) else return false
-  one.kind is :file and one.is_same_file(other)
-}
-
-// Notices if the input is saved while it's being read. Bytes from before and after that would join
-// up into lines that nobody typed, so ask this after each read, before reporting what was read.
-pub type Watch {
-  file: read io.File?,  // What `open` returned
-  at_start: Version?,
-}
-
-data Version { size: Size, modified: system.FileTime }
-
-pub fn Watch.new(file: read io.File?) -> Watch { Watch { file, at_start: version_of(file) } }
-
-fn Watch.has_changed(self) -> Bool { @at_start is not none and version_of(@file) != @at_start }
-
-pub fn Watch.fail_if_changed(self) {
-  if @has_changed() {
-    fail Unreadable {
-      cause: io.Error { path: @file?.name else "standard input", reason: :changed },
-    }
-  }
-}
-
-// A Reader that finds its file cut short only says that it's busy.
-pub fn Watch.explain(self, cause: io.Error) -> Unreadable {
-  Unreadable { cause: if @has_changed() { io.Error { ..cause, reason: :changed } } else { cause } }
-}
-
-// A pipe or a terminal has none.
-fn version_of(file: read io.File?) -> Version? {
-  stat = try stat_of(file)
-  if stat.kind is :file { Version { size: stat.size, modified: stat.modified } } else { none }
-}
-
-fn stat_of(file: read io.File?) -> io.Stat? {
-  (if file is some(opened) { opened.stat() } else { io.stat("/dev/stdin") }) catch cause {
-    fail Unreadable { cause }
-  }
-}
-
-pub fn print(text: [u8]) {
-  if not text.is_empty() { io.write_stdout(text) }
 }
 
 fn check_in_order(take reader: io.Reader, watch: Watch, has_heading: Bool) -> Finished {
