@@ -56,8 +56,7 @@ fn check_in_order(take reader: io.Reader, watch: Watch, has_heading: Bool) -> Fi
   }
 
   spec name = reader.name
-  _ = reader.fill(byte_order_mark.size) catch cause { fail watch.explain(cause) }
-  if reader.buffered().starts_with(byte_order_mark) { reader.skip(byte_order_mark.size) }
+  file_io.skip_mark(edit reader, watch)
 
   var labels = Report.new(has_heading)
   loop {

@@ -10,6 +10,12 @@ pub spec fn without_mark(contents: [u8]) -> [u8] {
   if contents.starts_with([0xef, 0xbb, 0xbf]) { contents[3..] } else { contents }
 }
 
+// The reader has to be at the start of its input.
+pub fn skip_mark(edit reader: io.Reader, watch: Watch) {
+  _ = reader.fill(byte_order_mark.size) catch cause { fail watch.explain(cause) }
+  if reader.buffered().starts_with(byte_order_mark) { reader.skip(byte_order_mark.size) }
+}
+
 // Tells a failure to read from a failure to write, which stays an io.Error.
 pub data Unreadable { cause: io.Error }
 
@@ -22,28 +28,29 @@ pub fn open(path: Path?) -> io.File? {
   if path is some(named) { io.open(named) } else { io.open_stdin() }
 }
 
-// Only a regular file counts, since a terminal is often both. It's false if the system can't say
-// where the output goes.
 pub fn is_standard_output(file: read io.File?) -> Bool {
-  input = stat_of(file) else return false
-  if input.kind is not :file { return false }
-
-  output = (io.stat("/dev/stdout") catch _ { none }) else return false
-  input.is_same_file(output)
+  are_one_file(stat_of(file), stat_if_known("/dev/stdout"))
 }
 
 // This goes by the name, or by standard input if there's none, so it works for a file that's never
-// opened. Only a regular file counts, and it's false if the system can't say.
+// opened.
 pub fn is_standard_error(path: Path?) -> Bool {
-  input = (io.stat(path else "/dev/stdin") catch _ { none }) else return false
-  errors = (io.stat("/dev/stderr") catch _ { none }) else return false
-  input.kind is :file and input.is_same_file(errors)
+  are_one_file(stat_if_known(path else "/dev/stdin"), stat_if_known("/dev/stderr"))
 }
 
 pub fn is_same_regular_file(first: read io.File?, second: read io.File?) -> Bool {
-  one = stat_of(first) else return false
-  other = stat_of(second) else return false
+  are_one_file(stat_of(first), stat_of(second))
+}
+
+// Only a regular file counts, since a terminal is often both an input and an output. It's false if
+// the system can't say what either is.
+fn are_one_file(first: io.Stat?, second: io.Stat?) -> Bool {
+  (some(one), some(other)) = (first, second) else return false
   one.kind is :file and one.is_same_file(other)
+}
+
+fn stat_if_known(path: Path) -> io.Stat? {
+  io.stat(path) catch _ { none }
 }
 
 // Notices if the input is saved while it's being read. Bytes from before and after that would join

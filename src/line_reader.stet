@@ -1,7 +1,7 @@
 // Reads a stocktake or a stock list one line at a time, in memory that only grows with a place.
 import io
 import system
-import ./file_io { Watch, byte_order_mark, without_mark }
+import ./file_io { Watch, without_mark }
 import ./fragments { Fragment, Line, Source }
 import ./rules { lines_of }
 
@@ -40,9 +40,7 @@ pub fn LineReader.new(file: read io.File?, source: Source) -> LineReader {
 
   watch = Watch.new(file)
   var reader = if file is some(opened) { opened.reader() } else { io.stdin() }
-  _ = reader.fill(byte_order_mark.size) catch cause { fail watch.explain(cause) }
-  if reader.buffered().starts_with(byte_order_mark) { reader.skip(byte_order_mark.size) }
-
+  file_io.skip_mark(edit reader, watch)
   watch.fail_if_changed()
   LineReader { reader, watch, current: Fragment.new(source) }
 }
