@@ -130,8 +130,9 @@ pub fn digits_of(line: [u8]) -> Digits {
 // Fills in the check digits after a serial number. Returns false if either would be 10, since such
 // a serial number has no label.
 pub fn set_check_digits(edit digits: [u8]) -> Bool {
-  require digits.size == size, digits.all(character => character.is_digit())
+  proved require is_well_formed(digits)
   claim result == is_label(digits)
+  claim is_well_formed(digits)
 
   first = check_digit(digits, first_weights)
   second = check_digit(digits, second_weights)

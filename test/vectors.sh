@@ -68,5 +68,9 @@ run_copy() {
   cmp report expected
 }
 
-run_copy v2 0  # SSE
-if grep -qw avx2 /proc/cpuinfo; then run_copy v3 0x1f; fi  # AVX2
+# The runtime has a bit for each group of instructions that it found. With none, it runs the SSE
+# copy. The lowest five include 0x10, which the AVX2 copy needs, and leave out those for AVX-512.
+no_features=0
+up_to_avx2=0x1f
+run_copy v2 $no_features
+if grep -qw avx2 /proc/cpuinfo; then run_copy v3 $up_to_avx2; fi

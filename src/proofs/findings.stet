@@ -5,7 +5,7 @@ spec fn is_line_start(text: [u8], at: Int) -> Bool {
   0 <= at <= text.size and (at == 0 or text[at - 1] == '\n')
 }
 
-pub proof fn failure_is_added(failures: [Failure], quoted: [u8], failure: Failure, more: [u8]) {
+proof fn failure_is_added(failures: [Failure], quoted: [u8], failure: Failure, more: [u8]) {
   require more.size == failure.quoted_size
   claim unpacked(failures + [failure], quoted + more)
     == unpacked(failures, quoted)

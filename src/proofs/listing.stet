@@ -1,7 +1,7 @@
 // Why the report's loop numbers and counts each line once.
 part of report
 
-pub proof fn counts_add_up(all: [Outcome]) {
+proof fn counts_add_up(all: [Outcome]) {
   claim rules.good_count(all) + rules.mistyped_count(all) + rules.malformed_count(all) == all.size
 }
 
