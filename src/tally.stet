@@ -72,7 +72,7 @@ pub fn Tally.add(edit self, line: Line, edit text: List<u8>) {
   if not @heading.skips(line) { @tick_off(line, edit text) }
 }
 
-fn Tally.tick_off(edit self, line: Line, edit text: List<u8>) {
+inline fn Tally.tick_off(edit self, line: Line, edit text: List<u8>) {
   proved require @heading is not :expected
   claim @typed == old @typed + [line.whole] and identical(@stock, old @stock)
   claim @heading == old @heading
