@@ -81,6 +81,9 @@ inline fn Tally.tick_off(edit self, line: Line, edit text: List<u8>) {
   number = @heading.lines + @counts.lines() + 1
   finding = @finding_for(line.kept)
   proof fragments.start_is_enough(line)
+  proof extras_after(@stock.lines, @typed, line.whole)
+  prove (finding is :found(_))
+    == (is_listed(@stock.lines, line.whole) and not @typed.has(line.whole))
   extend_entry(edit text, number, line.kept, finding)
   match finding {
     :found(position) => @found_on[position] = number

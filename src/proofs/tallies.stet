@@ -43,6 +43,12 @@ spec fn has_no_extras(list: [List<u8>], typed: [List<u8>]) -> Bool {
   every line in typed { is_listed(list, line) and typed.count_of(line) == 1 }
 }
 
+// One more line is an extra unless it's a listed label that hadn't been typed.
+proof fn extras_after(list: [List<u8>], typed: [List<u8>], line: List<u8>) {
+  claim has_no_extras(list, typed + [line])
+    == (has_no_extras(list, typed) and is_listed(list, line) and not typed.has(line))
+}
+
 spec fn Finding.is_true_of(
   self,
   line: [u8],
