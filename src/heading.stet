@@ -45,7 +45,7 @@ spec fn is_skippable(line: Line) -> Bool {
 fn can_be_skipped(line: Line) -> Bool {
   claim result == is_skippable(line)
 
-  proof fragments.start_is_enough(line)
+  proof fragments.start_is_enough(line)  // Its start is like a label just when all of it is.
   text = match line.source {
     :stocktake => line.kept
     :stock_list => line.kept.cut(',').0

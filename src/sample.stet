@@ -47,14 +47,7 @@ fn any_digit(edit rng: Rng) -> u8 { u8('0' + rng.below(10)) }
 fn any_label(edit rng: Rng) -> [u8; label.size] {
   var digits = [u8('0'); label.size]
   loop {
-    invariant label.is_well_formed(digits)
-
-    for at in 0..label.serial_size {
-      invariant label.is_well_formed(digits)
-
-      digits[at] = any_digit(edit rng)
-    }
-
+    for at in 0..label.serial_size { digits[at] = any_digit(edit rng) }
     if label.set_check_digits(edit digits) { return digits }
   }
 }
